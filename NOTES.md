@@ -1,0 +1,22 @@
+# Notes
+
+## Open questions about the spec
+- **How fast can the user react?** The spec doesn't say. We take it that they can act at the very
+  time at which they observe an event, as is usual for these networks. A user who needs time to react
+  says so with a gap whose minimum is above 0.
+- **Does a plan have a starting point?** The spec names none, so there's none, and no constraint is
+  hidden. An event only comes first if the gaps say that it does.
+
+## Rules that must always hold
+1. If my plan is accepted and I follow the instructions, every gap is kept, however long each link
+   takes within its bounds.
+2. I'm never left stuck: until every event has happened, there's something to do or to wait for, and
+   time in which it can happen.
+3. No instruction depends on an event that I haven't reported yet.
+4. If I'm given a fixed timetable, it works for all durations. If I'm told that I have to react, no
+   fixed timetable would have worked.
+5. My plan is only rejected if nothing could guarantee it, and the constraints that the rejection
+   names are my own, and can't be guaranteed together.
+6. A call that's refused changes nothing.
+
+## Other rules

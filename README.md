@@ -1,0 +1,3 @@
+# contingent
+
+A Stet package that checks plans with uncertain durations, and says when to act as they run.
