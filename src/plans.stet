@@ -1,0 +1,113 @@
+// What the user states: events, the gaps permitted between them, and the links whose length is out
+// of their hands.
+
+// The most that the sizes of all of a plan's bounds may add up to. Any chain of them can then be
+// added to a time without leaving 64 bits.
+pub const max_total = 1 << 61
+
+pub type Event = index of Plan.names
+pub type GapId = index of Plan.gaps
+
+pub type Span = Int where -max_total <= it <= max_total
+
+// `to` happens from `min` to `max` after `from`. A bound that's none doesn't apply.
+pub data Gap { from: Event, to: Event, min: Span?, max: Span? }
+
+// An uncertain event happens by itself, from `min` to `max` after `start`.
+pub data Link { start: Event, min: Span, max: Span } where 0 <= min <= max
+
+// The link that leads to each event, or none if the user decides when it happens.
+pub type Links = SideTable<Event, Link?>
+
+// One thing that the user stated. A link is known by the uncertain event that it leads to.
+pub type Constraint = gap(GapId) | link(Event)
+
+pub type PlanError = unknown_event | invalid_duration | too_long
+
+PlanError is Shown {
+  fn text(self) -> Text {
+    match self {
+      :unknown_event => "the event isn't in this plan"
+      :invalid_duration => "an uncertain duration needs 0 <= min <= max"
+      :too_long => "the plan's bounds add up to more than 2^61"
+    }
+  }
+}
+
+pub type Plan {
+  pub readonly names: List<Text>,
+  pub readonly links: Links,
+  pub readonly gaps: List<Gap>,
+  total: Span,
+}
+
+pub fn Plan.new() -> Plan {
+  Plan { names: [], links: SideTable.new(), gaps: [], total: 0 }
+}
+
+// Adds an event whose time the user decides. Its name is only used in descriptions.
+pub fn Plan.add_event(edit self, name: Str) -> Event {
+  @names.push(name)
+  @links.push(none)
+  Event(@names.size - 1)
+}
+
+// Adds an event that happens by itself, from `min` to `max` after `start`, which may be uncertain
+// too.
+pub fn Plan.add_uncertain(edit self, name: Str, start: Event, min: Int, max: Int) -> Event
+    fails PlanError {
+  if not @has(start) { fail :unknown_event }
+  if not 0 <= min <= max { fail :invalid_duration }
+  @total = total_with(@total, min, max)
+  @names.push(name)
+  @links.push(Link { start, min, max })
+  Event(@names.size - 1)
+}
+
+// Requires `to` to happen from `min` to `max` after `from`. Either bound may be negative or left
+// out.
+pub fn Plan.add_gap(
+  edit self,
+  from: Event,
+  to: Event,
+  min: Int? = none,
+  max: Int? = none,
+) -> ignorable GapId fails PlanError {
+  if not @has(from) or not @has(to) { fail :unknown_event }
+  @total = total_with(@total, min else 0, max else 0)
+  @gaps.push(Gap { from, to, min, max })
+  GapId(@gaps.size - 1)
+}
+
+fn total_with(total: Span, min: Int, max: Int) -> Span {
+  Span.of(i128(total) + magnitude(min) + magnitude(max)) else fail PlanError.too_long
+}
+
+fn magnitude(bound: Int) -> i128 {
+  if bound < 0 { -i128(bound) } else { bound }
+}
+
+fn Plan.has(self, event: Event) -> Bool { Int(event) < @names.size }
+
+// Puts one of this plan's constraints into words, as in "serve must be 0 to 5 after baked".
+pub fn Plan.describe(self, constraint: Constraint) -> Text {
+  match constraint {
+    :gap(id) => {
+      gap = @gaps[id]
+      "{@names[gap.to]} must be {range_text(gap.min, gap.max)} after {@names[gap.from]}"
+    }
+    :link(event) => {
+      link = @links[event] else panic("the constraint is from another plan")
+      "{@names[event]} happens {range_text(link.min, link.max)} after {@names[link.start]}"
+    }
+  }
+}
+
+fn range_text(min: Span?, max: Span?) -> Text {
+  match (min, max) {
+    (some(low), some(high)) => if low == high { "exactly {low}" } else { "{low} to {high}" }
+    (some(low), none) => "at least {low}"
+    (none, some(high)) => "at most {high}"
+    (none, none) => "any time before or"
+  }
+}
