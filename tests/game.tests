@@ -1,0 +1,110 @@
+// The spec as a game between the user and nature, which is solved by trying every move. It knows
+// nothing of edges or waits, and reads only what the user stated.
+//
+// It's as kind to the user as the spec allows: at each time, they learn which uncertain events
+// happen then and which don't, before they choose what to do.
+import ../src/plans { Event, Gap, Link, Plan }
+
+pub data Game { links: List<Link?>, gaps: List<Gap>, solved: Map<Position, Bool> = Map() }
+
+// `ages` has how long ago each event happened. `not_now` has the uncertain events that are known
+// not to happen at this time.
+data Position { ages: List<Int?>, not_now: List<Int> = [] }
+
+pub fn game_of(plan: Plan) -> Game { Game { links: plan.links.items, gaps: plan.gaps } }
+
+pub fn Game.can_win(edit self) -> Bool { @wins(Position { ages: @links.map(_ => none) }) }
+
+// Whether the user can still be sure to win at `now`, when events have happened at these times.
+pub fn Game.can_win_from(edit self, times: [Int?], now: Int) -> Bool {
+  keeps_gaps(@gaps, times) and @wins(Position { ages: times.map(time => time.map(at => now - at)) })
+}
+
+// Whether each gap between two events that have happened was kept.
+pub fn keeps_gaps(gaps: [Gap], times: [Int?]) -> Bool {
+  gaps.all(gap => {
+    from = times[Int(gap.from)] else return true
+    to = times[Int(gap.to)] else return true
+    fits(gap, to - from)
+  })
+}
+
+fn fits(gap: Gap, length: Int) -> Bool { (gap.min else length) <= length <= (gap.max else length) }
+
+fn Game.wins(edit self, position: Position) -> Bool {
+  if @solved.get(position) is some(is_won) { return is_won }
+  is_won = @solve(position)
+  @solved[position] = is_won
+  is_won
+}
+
+fn Game.solve(edit self, position: Position) -> Bool {
+  if position.ages.all(age => age is not none) { return true }
+  if @gaps.any(gap => is_missed(gap, position.ages)) { return false }
+
+  // Nature goes first, and the user has to win whatever it chooses.
+  for event in 0..@links.size {
+    link = @links[event] else continue
+    elapsed = position.ages[Int(link.start)] else continue
+    if position.ages[event] is not none or position.not_now.has(event) { continue }
+    if elapsed < link.min { continue }
+
+    later = Position { ..position, not_now: position.not_now + [event] }
+    return @wins_after(position, event) and (elapsed == link.max or @wins(later))
+  }
+
+  for event in 0..@links.size {
+    is_choice = @links[event] is none and position.ages[event] is none
+    if is_choice and @wins_after(position, event) { return true }
+  }
+
+  // Ages beyond every bound are all alike, so waiting ends up changing nothing.
+  oldest = @longest_bound() + 1
+  ages = position.ages.map(age => age.map(it => min(it + 1, oldest)))
+  ages != position.ages and @wins(Position { ages })
+}
+
+fn Game.wins_after(edit self, position: Position, event: Int) -> Bool {
+  var next = copy position
+  next.ages[event] = 0
+  times = next.ages.map(age => age.map(it => -it))
+  new_gaps = @gaps.filter(gap => Int(gap.from) == event or Int(gap.to) == event)
+  keeps_gaps(new_gaps, times) and @wins(next)
+}
+
+// Whether it's too late for the end of a gap that hasn't happened. This only shortens the search.
+fn is_missed(gap: Gap, ages: [Int?]) -> Bool {
+  match (ages[Int(gap.from)], ages[Int(gap.to)]) {
+    (some(age), none) => gap.max is some(max) and age > max
+    (none, some(age)) => gap.min is some(min) and -age < min
+    else => false
+  }
+}
+
+fn Game.longest_bound(self) -> Int {
+  var longest = 0
+  for link in @links { longest = max(longest, link?.max else 0) }
+  for gap in @gaps {
+    longest = max(longest, max((gap.min else 0).abs(), (gap.max else 0).abs()))
+  }
+
+  longest
+}
+
+test "the user can react to an uncertain event, but can't anticipate it" {
+  (min, max, can_win) =
+    each((0, 0, true), (1, 2, true), (-1, -1, false), (-2, -1, false), (-3, -1, true))
+  var plan = Plan.new()
+  baked = plan.add_uncertain("baked", plan.add_event("bake"), 2, 4)
+  plan.add_gap(baked, plan.add_event("serve"), min, max)
+  var game = game_of(plan)
+  expect game.can_win() == can_win
+}
+
+test "the user can't shorten or lengthen a link" {
+  (min, max, can_win) = each((2, 4, true), (3, 4, false), (2, 3, false))
+  var plan = Plan.new()
+  plan.add_gap(Event(0), plan.add_uncertain("baked", plan.add_event("bake"), 2, 4), min, max)
+  var game = game_of(plan)
+  expect game.can_win() == can_win
+}
