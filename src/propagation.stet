@@ -7,15 +7,25 @@
 // so a search that reaches an event is put aside until that event's own search has finished. If
 // that one is already waiting, some events all have to come after each other, which is impossible.
 
-import ./plans { Event, Gap, Links }
+import ./plans { Constraint, Event, Gap, GapId, Links }
 import ./rules { RuleBook, Rules }
+
+// Constraints that can't be guaranteed together: the links and then the gaps, as they were added.
+pub data Conflict { constraints: List<Constraint> }
 
 // What an edge leads to. One to `:latest_start(e)` leads to the start of e's link, but only binds
 // while e hasn't happened, and so may yet take as long as it can. Such an edge is a wait.
 type Target = event(Event) | latest_start(Event)
 
+data Ends { from: Event, target: Target }
+
+// An edge was either stated, or made by putting a deadline or a link in front of another edge.
+type Reason = stated(Constraint) | deadline_then(Ends) | link_then(Ends)
+
+data Edge { weight: Int, reason: Reason }
+
 // An edge that a search has yet to extend.
-data Lead { from: Event, target: Target, weight: Int }
+data Lead { ends: Ends, weight: Int }
 
 data Search { event: Event, leads: Heap<Lead> }
 
@@ -23,89 +33,94 @@ type Progress = unstarted | searching | finished
 
 data Node {
   // The lightest edges to this event, and to the latest start of its link, by where they're from.
-  edges: Map<Event, Int> = Map(),
-  waits: Map<Event, Int> = Map(),
+  edges: Map<Event, Edge> = Map(),
+  waits: Map<Event, Edge> = Map(),
   // The edges to it that aren't negative, listed once its search has finished.
   deadlines: List<(Event, Int)> = [],
   // The uncertain events whose links start here.
-  ends: List<Event> = [],
+  link_ends: List<Event> = [],
   progress: Progress = :unstarted,
   rank: Size = 0,
 }
 
 type Graph { links: Links, nodes: SideTable<Event, Node>, unfinished: Size }
 
-// Returns none if the gaps can't be guaranteed. It takes time cubic in the number of events at
-// worst.
-pub fn derive(links: Links, gaps: [Gap]) -> RuleBook? {
+// This takes time cubic in the number of events at worst.
+pub fn derive(links: Links, gaps: [Gap]) -> RuleBook fails Conflict {
   var graph = Graph.new(links, gaps)
-  for index in 0..links.items.size {
-    if not graph.search_from(Event(index)) { return none }
-  }
-
+  for index in 0..links.items.size { graph.search_from(Event(index)) }
   graph.into_rules()
 }
 
 fn Graph.new(links: Links, gaps: [Gap]) -> Graph {
   size = links.items.size
   var graph = Graph { links, nodes: SideTable.with_size(size, Node {}), unfinished: size }
-  for gap in gaps {
-    if gap.max is some(max) { graph.tighten(gap.from, :event(gap.to), max) }
-    if gap.min is some(min) { graph.tighten(gap.to, :event(gap.from), -min) }
+  for index, gap in gaps {
+    reason = Reason.stated(:gap(GapId(index)))
+    if gap.max is some(max) {
+      graph.tighten(gap.from, :event(gap.to), Edge { weight: max, reason })
+    }
+
+    if gap.min is some(min) {
+      graph.tighten(gap.to, :event(gap.from), Edge { weight: -min, reason })
+    }
   }
 
   for index, found in links.items {
     link = found else continue
     end = Event(index)
-    graph.nodes[link.start].ends.push(end)
-    graph.tighten(end, :latest_start(end), -link.max)
+    graph.nodes[link.start].link_ends.push(end)
+    graph.tighten(end, :latest_start(end), Edge { weight: -link.max, reason: :stated(:link(end)) })
   }
 
   graph
 }
 
 // Keeps an edge if it says something new, and returns whether it did.
-fn Graph.tighten(edit self, from: Event, target: Target, weight: Int) -> ignorable Bool {
-  if target == :event(from) and weight >= 0 { return false }
+fn Graph.tighten(edit self, from: Event, target: Target, edge: Edge) -> ignorable Bool {
+  if target == :event(from) and edge.weight >= 0 { return false }
   edit edges = @edges_to(target)
-  if edges.get(from) is some(known) and known <= weight { return false }
-  edges[from] = weight
+  if edges.get(from) is some(known) and known.weight <= edge.weight { return false }
+  edges[from] = edge
   true
 }
 
-fn Graph.edges_to(self, target: Target) -> edit Map<Event, Int> {
+fn Graph.edges_to(self, target: Target) -> edit Map<Event, Edge> {
   match target {
     :event(event) => @nodes[event].edges
     :latest_start(end) => @nodes[end].waits
   }
 }
 
-// Finishes this event's search and all that it needs, or returns false if they wait for each other.
-// It keeps its own stack, since a plan may be one long chain.
-fn Graph.search_from(edit self, root: Event) -> Bool {
-  if @nodes[root].progress is :finished { return true }
+fn Graph.edge(self, ends: Ends) -> Edge { @edges_to(ends.target)[ends.from] }
+
+// Finishes this event's search and all that it needs. It keeps its own stack, since a plan may be
+// one long chain.
+fn Graph.search_from(edit self, root: Event) {
+  if @nodes[root].progress is :finished { return }
   var stack: List<Search> = [@begin(root)]
   while stack.pop() is some(popped) {
     var search = popped
     needed = @advance(edit search) else continue
     stack.push(search)
-    if @nodes[needed].progress is :searching { return false }
+    if @nodes[needed].progress is :searching { fail @conflict_of(circle_from(stack, needed)) }
     stack.push(@begin(needed))
   }
-
-  true
 }
 
 fn Graph.begin(edit self, event: Event) -> Search {
   @nodes[event].progress = :searching
   var leads = List<Lead>()
-  for from, weight in @nodes[event].edges {
-    if weight < 0 { leads.push(Lead { from, target: :event(event), weight }) }
+  for from, Edge { weight, .. } in @nodes[event].edges {
+    if weight < 0 {
+      leads.push(Lead { ends: Ends { from, target: :event(event) }, weight })
+    }
   }
 
   // A link is followed even if it takes no time, since a deadline on its end binds its start.
-  for end in @nodes[event].ends {
-    leads.push(Lead { from: end, target: :latest_start(end), weight: @nodes[end].waits[end] })
+  for end in @nodes[event].link_ends {
+    ends = Ends { from: end, target: :latest_start(end) }
+    leads.push(Lead { ends, weight: @edge(ends).weight })
   }
 
   Search { event, leads: Heap.of(leads, is_lighter) }
@@ -117,39 +132,77 @@ fn is_lighter(a: Lead, b: Lead) -> Bool { a.weight < b.weight }
 // on, or none if it has finished.
 fn Graph.advance(edit self, edit search: Search) -> Event? {
   while search.leads.peek() is some(lead) {
-    if @nodes[lead.from].progress is not :finished { return lead.from }
+    if @nodes[lead.ends.from].progress is not :finished { return lead.ends.from }
     search.leads.pop(is_lighter)
-    is_current = @edges_to(lead.target)[lead.from] == lead.weight
+    is_current = @edge(lead.ends).weight == lead.weight
     if is_current { @extend(edit search, lead) }
   }
 
   @unfinished -= 1
   edit node = @nodes[search.event]
-  node.deadlines =
-    node.edges.filter_map((from, weight) => if weight >= 0 { (from, weight) } else { none })
+  for from, Edge { weight, .. } in node.edges {
+    if weight >= 0 { node.deadlines.push((from, weight)) }
+  }
+
   node.progress = :finished
   node.rank = @unfinished
   none
 }
 
 fn Graph.extend(edit self, edit search: Search, lead: Lead) {
-  for index in 0..@nodes[lead.from].deadlines.size {
-    (from, weight) = @nodes[lead.from].deadlines[index]
-    @offer(edit search, Lead { ..lead, from, weight: lead.weight + weight })
+  Ends { from: via, target } = lead.ends
+  for index in 0..@nodes[via].deadlines.size {
+    (from, limit) = @nodes[via].deadlines[index]
+    edge = Edge { weight: limit + lead.weight, reason: :deadline_then(lead.ends) }
+    @offer(edit search, from, target, edge)
   }
 
   // An uncertain event may come as early as it can, though not while it's also taking its longest.
-  if @links[lead.from] is some(link) and lead.target != :latest_start(lead.from) {
-    @offer(edit search, Lead { ..lead, from: link.start, weight: lead.weight + link.min })
+  if @links[via] is some(link) and target != :latest_start(via) {
+    edge = Edge { weight: link.min + lead.weight, reason: :link_then(lead.ends) }
+    @offer(edit search, link.start, target, edge)
   }
 }
 
-fn Graph.offer(edit self, edit search: Search, lead: Lead) {
-  if lead.weight >= 0 {
-    // Even if it came from a wait, it binds now, since a link's end can't be seen before its start.
-    @tighten(lead.from, :event(search.event), lead.weight)
-  } else if @tighten(lead.from, lead.target, lead.weight) {
-    search.leads.push(lead, is_lighter)
+fn Graph.offer(edit self, edit search: Search, from: Event, target: Target, edge: Edge) {
+  if edge.weight >= 0 {
+    // Even if it came from a wait, it always binds, since a link's end can't be seen before its
+    // start.
+    @tighten(from, :event(search.event), edge)
+  } else if @tighten(from, target, edge) {
+    search.leads.push(Lead { ends: Ends { from, target }, weight: edge.weight }, is_lighter)
+  }
+}
+
+// The edges on which the searches are waiting for each other, from this event's search on.
+fn circle_from(stack: [Search], event: Event) -> List<Ends> {
+  first = stack.find_last_where(search => search.event == event) else panic("it's being searched")
+  stack[first..].map(search => search.leads.peek()?.ends else panic("it was put aside at a lead"))
+}
+
+// Traces edges back to the constraints that they were made from.
+fn Graph.conflict_of(self, take pending: List<Ends>) -> Conflict {
+  var seen = Set<Ends>(), constraints = Set<Constraint>()
+  while pending.pop() is some(ends) {
+    if not seen.add(ends) { continue }
+    match @edge(ends).reason {
+      :stated(constraint) => constraints.add(constraint)
+      :deadline_then(rest) =>
+        pending.extend([rest, Ends { from: ends.from, target: :event(rest.from) }])
+      :link_then(rest) => {
+        constraints.add(:link(rest.from))
+        pending.push(rest)
+      }
+    }
+  }
+
+  Conflict { constraints: constraints.keys().sorted_by(listing_order) }
+}
+
+fn listing_order(constraint: Constraint) -> (Int, Int) {
+  match constraint {
+    :link(event) => (0, Int(event))
+    :gap(id) => (1, Int(id))
   }
 }
 
@@ -159,11 +212,11 @@ fn Graph.into_rules(take self) -> RuleBook {
   for node in take @nodes.items {
     event = Event(index)
     for (from, weight) in node.deadlines { book[event].deadlines[from] = weight }
-    for from, weight in node.edges {
+    for from, Edge { weight, .. } in node.edges {
       if weight < 0 { book[from].delays[event] = -weight }
     }
 
-    for from, weight in node.waits {
+    for from, Edge { weight, .. } in node.waits {
       if from != event { book[from].waits[event] = -weight }
     }
 

@@ -3,7 +3,7 @@
 //
 // It's as kind to the user as the spec allows: at each time, they learn which uncertain events
 // happen then and which don't, before they choose what to do.
-import ../src/plans { Event, Gap, Link, Plan }
+import ../src/plans { Constraint, Event, Gap, Link, Plan }
 
 pub data Game { links: List<Link?>, gaps: List<Gap>, solved: Map<Position, Bool> = Map() }
 
@@ -12,6 +12,19 @@ pub data Game { links: List<Link?>, gaps: List<Gap>, solved: Map<Position, Bool>
 data Position { ages: List<Int?>, not_now: List<Int> = [] }
 
 pub fn game_of(plan: Plan) -> Game { Game { links: plan.links.items, gaps: plan.gaps } }
+
+// The game with only these constraints, in which the user decides when the other events happen.
+pub fn game_of_only(plan: Plan, constraints: [Constraint]) -> Game {
+  var game = Game { links: plan.links.items.map(_ => none), gaps: [] }
+  for constraint in constraints {
+    match constraint {
+      :gap(id) => game.gaps.push(plan.gaps[id])
+      :link(event) => game.links[Int(event)] = plan.links[event] else panic("there's no such link")
+    }
+  }
+
+  game
+}
 
 pub fn Game.can_win(edit self) -> Bool { @wins(Position { ages: @links.map(_ => none) }) }
 
