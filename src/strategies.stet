@@ -1,0 +1,83 @@
+// Rules that have been checked. The check knows nothing of how they were derived, so what's
+// promised of a run doesn't depend on the search being right.
+
+import ./plans { Event, Gap, Links }
+import ./rules { RuleBook }
+
+// How to carry out a plan, whatever its durations turn out to be.
+pub type Strategy {
+  pub readonly links: Links,
+  pub readonly gaps: List<Gap>,
+  pub readonly rules: RuleBook,
+}
+
+// Returns none unless following the rules is sure to keep the gaps.
+pub fn Strategy.of(links: Links, gaps: [Gap], take rules: RuleBook) -> Strategy? {
+  if not is_sound(links, gaps, rules) { return none }
+  Strategy { links, gaps, rules }
+}
+
+pub fn is_sound(links: Links, gaps: [Gap], rules: RuleBook) -> Bool {
+  size = links.items.size
+  rules.items.size == size
+    and (every index in 0..size { is_ranked(links, rules, Event(index)) })
+    and (every index in 0..size { is_closed(links, rules, Event(index)) })
+    and gaps.all(gap => covers(rules, gap))
+}
+
+// The event's rules name events of the plan, and all that it waits for has a lower rank.
+pub fn is_ranked(links: Links, rules: RuleBook, event: Event) -> Bool {
+  own = rules[event]
+  (every other, limit in own.deadlines { limit >= 0 and Int(other) < rules.items.size })
+    and (every other, delay in own.delays { delay > 0 and is_below(rules, other, own.rank) })
+    and (every end, wait in own.waits {
+      wait > 0 and links.get(end) is some(some(link)) and is_below(rules, link.start, own.rank)
+    })
+    and if links[event] is some(link) { is_below(rules, link.start, own.rank) } else { true }
+}
+
+pub fn is_below(rules: RuleBook, event: Event, rank: Size) -> Bool {
+  Int(event) < rules.items.size and rules[event].rank < rank
+}
+
+// Whenever the event can be forced to happen, by a deadline or by nature, it has nothing left to
+// wait for. And if it's uncertain, it meets its deadlines even if it takes as long as it can.
+pub fn is_closed(links: Links, rules: RuleBook, event: Event) -> Bool {
+  deadlines = rules[event].deadlines
+  (every from, limit in deadlines { is_free_by(links, rules, event, from, limit) })
+    and if links[event] is some(link) {
+      is_free_by(links, rules, event, link.start, link.min) and every from, limit in deadlines {
+        ensures_wait(links, rules, from, event, link.max - limit)
+      }
+    } else {
+      true
+    }
+}
+
+// The rules ensure that the event's delays and waits are over by this long after `from`.
+pub fn is_free_by(links: Links, rules: RuleBook, event: Event, from: Event, elapsed: Int) -> Bool {
+  own = rules[event]
+  (every other, delay in own.delays { ensures(rules, from, other, elapsed - delay) })
+    and every end, wait in own.waits { ensures_wait(links, rules, from, end, wait - elapsed) }
+}
+
+pub fn covers(rules: RuleBook, gap: Gap) -> Bool {
+  Int(gap.from) < rules.items.size
+    and Int(gap.to) < rules.items.size
+    and (if gap.max is some(max) { ensures(rules, gap.from, gap.to, max) } else { true })
+    and if gap.min is some(min) { ensures(rules, gap.to, gap.from, -min) } else { true }
+}
+
+// A single rule ensures that `to` is at most `limit` after `from`.
+pub fn ensures(rules: RuleBook, from: Event, to: Event, limit: Int) -> Bool {
+  (from == to and limit >= 0)
+    or (rules[from].delays.get(to) is some(delay) and -delay <= limit)
+    or (rules[to].deadlines.get(from) is some(deadline) and deadline <= limit)
+}
+
+// A single rule ensures that `from` waits for `end`, or until `wait` after the start of its link.
+pub fn ensures_wait(links: Links, rules: RuleBook, from: Event, end: Event, wait: Int) -> Bool {
+  from == end
+    or (rules[from].waits.get(end) is some(stated) and stated >= wait)
+    or (links[end] is some(link) and ensures(rules, from, link.start, -wait))
+}
