@@ -1,0 +1,124 @@
+// Carries out a strategy. A run knows only the times that it has been told, so no instruction can
+// depend on an event that hasn't been observed.
+
+import ./plans { Event, max_total }
+import ./strategies { Strategy }
+
+// This leaves room in 64 bits to add any of a plan's bounds.
+pub const max_time = 2 * max_total
+
+pub type Time = Int where 0 <= it <= max_time
+
+// When each event happened, or none if it hasn't yet.
+pub type Times = SideTable<Event, Time?>
+
+// When an event may happen, with both ends included, unless something else is recorded first.
+pub data Window { event: Event, earliest: Int, latest: Int? }
+
+// What may happen next. The user may do any of the actions within its window, and mustn't let one's
+// window close. Each awaited event happens by itself within its window.
+pub data Next { actions: List<Window>, awaited: List<Window> }
+
+pub type Refusal =
+  | unknown_event
+  | invalid_time
+  | already_happened
+  // The event has to wait for another one.
+  | not_ready
+  | too_early(Window)
+  // This window, which may be another event's, closed before the time that was given.
+  | overdue(Window)
+
+Refusal is Shown {
+  fn text(self) -> Text {
+    match self {
+      :unknown_event => "the event isn't in this plan"
+      :invalid_time => "a time has to be from 0 to 2^62"
+      :already_happened => "the event has already happened"
+      :not_ready => "the event has to wait for another one"
+      :too_early(window) => "the event can't happen before {window.earliest}"
+      :overdue(window) => "event {Int(window.event)} had to happen before that"
+    }
+  }
+}
+
+// `now` is the time of the last event that was recorded.
+pub type Run { pub readonly strategy: Strategy, pub readonly times: Times, pub readonly now: Time }
+
+pub fn Run.new(take strategy: Strategy) -> Run {
+  times = Times.with_size(strategy.rules.items.size, none)
+  Run { strategy, times, now: 0 }
+}
+
+pub fn Run.is_finished(self) -> Bool { @times.items.all(time => time is not none) }
+
+// Ask again after each event that's recorded, since that may open, move or narrow any window.
+pub fn Run.next(self) -> Next {
+  var next = Next { actions: [], awaited: [] }
+  for index in 0..@times.items.size {
+    window = @window(Event(index)) else continue
+    if @strategy.links[window.event] is none {
+      next.actions.push(window)
+    } else {
+      next.awaited.push(window)
+    }
+  }
+
+  next
+}
+
+// Records that the user did an action or observed an uncertain event. Events have to be recorded in
+// order of time.
+pub fn Run.record(edit self, event: Event, at: Int) fails Refusal {
+  if Int(event) >= @times.items.size { fail :unknown_event }
+  time = Time.of(at) else fail :invalid_time
+  if @times[event] is not none { fail :already_happened }
+  window = @window(event) else fail :not_ready
+  if time < window.earliest { fail :too_early(window) }
+  if @closed_before(time) is some(missed) { fail :overdue(missed) }
+  @times[event] = time
+  @now = time
+}
+
+fn Run.closed_before(self, time: Time) -> Window? {
+  for index in 0..@times.items.size {
+    window = @window(Event(index)) else continue
+    if window.latest is some(latest) and latest < time { return window }
+  }
+
+  none
+}
+
+// Returns none if the event has happened, or has to wait for another one.
+fn Run.window(self, event: Event) -> Window? {
+  if @times[event] is not none { return none }
+  if @strategy.links[event] is some(link) {
+    start = try @times[link.start]
+    return Window { event, earliest: max(@now, start + link.min), latest: start + link.max }
+  }
+
+  Window { event, earliest: try @earliest(event), latest: @latest(event) }
+}
+
+fn Run.earliest(self, event: Event) -> Int? {
+  rules = @strategy.rules[event]
+  var earliest: Int = @now
+  for other, delay in rules.delays { earliest = max(earliest, (try @times[other]) + delay) }
+  for end, wait in rules.waits {
+    if @times[end] is not none { continue }
+    link = @strategy.links[end] else panic("a wait is for an uncertain event")
+    earliest = max(earliest, (try @times[link.start]) + wait)
+  }
+
+  earliest
+}
+
+fn Run.latest(self, event: Event) -> Int? {
+  var latest: Int? = none
+  for other, limit in @strategy.rules[event].deadlines {
+    deadline = (@times[other] else continue) + limit
+    latest = min(latest else deadline, deadline)
+  }
+
+  latest
+}

@@ -1,0 +1,126 @@
+import random
+import ../tests/game { game_of, keeps_gaps }
+import ../tests/samples { random_plan, small_plan }
+import ./plans { Plan }
+import ./propagation { derive }
+
+fn start(plan: Plan) -> Run {
+  Run.new(Strategy.of(plan.links, plan.gaps, derive(plan.links, plan.gaps)) else panic("unsound"))
+}
+
+const bake = Event(0)
+const baked = Event(1)
+const sauce = Event(2)
+
+// The sauce is made from 5 before the dish is baked to 2 after, and baking starts at 100.
+fn dinner_in_the_oven() -> Run {
+  var plan = Plan.new()
+  _ = plan.add_uncertain("baked", plan.add_event("bake"), 20, 30)
+  plan.add_gap(baked, plan.add_event("sauce"), -5, 2)
+  var run = start(plan)
+  expect run.next()
+    == Next { actions: [Window { event: bake, earliest: 0, latest: none }], awaited: [] }
+  expect run.record(sauce, 100) fails :not_ready
+  expect run.record(baked, 100) fails :not_ready
+  run.record(bake, 100)
+  run
+}
+
+test "a wait ends when its time is up" {
+  var run = dinner_in_the_oven()
+  expect run.next() == Next {
+    actions: [Window { event: sauce, earliest: 125, latest: none }],
+    awaited: [Window { event: baked, earliest: 120, latest: 130 }],
+  }
+
+  run.record(sauce, 125)
+  expect not run.is_finished()
+  run.record(baked, 130)
+  expect run.is_finished() and run.next() == Next { actions: [], awaited: [] }
+}
+
+test "a wait ends early when its event is observed" {
+  var run = dinner_in_the_oven()
+  run.record(baked, 121)
+  window = Window { event: sauce, earliest: 121, latest: 123 }
+  expect run.next() == Next { actions: [window], awaited: [] }
+  expect run.record(sauce, 120) fails Refusal.too_early(window)
+  expect run.record(sauce, 124) fails Refusal.overdue(window)
+}
+
+test "a refusal says why, and changes nothing" {
+  var run = dinner_in_the_oven()
+  before = copy run
+  expect run.record(Event(3), 125) fails :unknown_event
+  expect run.record(sauce, each(-1, max_time + 1, Int.min_value())) fails :invalid_time
+  expect run.record(bake, 125) fails :already_happened
+  expect run.record(sauce, 124) fails :too_early(Window { earliest: 125, .. })
+  expect run.record(baked, 119) fails :too_early(Window { earliest: 120, .. })
+  expect run.record(each(baked, sauce), 131) fails :overdue(Window { latest: 130, .. })
+  expect run == before
+}
+
+// Takes one of the steps that the instructions allow, often at the very edge of its window.
+fn take_any_step(edit run: Run, edit rng: random.Rng) {
+  next = run.next()
+  windows = next.actions + next.awaited
+  deadline = windows.filter_map(window => window.latest).min()
+  open = windows.filter(window => window.earliest <= (deadline else window.earliest))
+  window = rng.choice(open) else panic("the run is stuck")
+  last = deadline else (window.earliest + 3)
+  times = [window.earliest, last, rng.between(window.earliest, last)]
+  run.record(window.event, times[rng.below(3)])
+}
+
+test "any way of following the instructions keeps every gap" (seed: u32) {
+  scale = each(3, 100)
+  var rng = random.new(seed)
+  for _ in 0..20 {
+    plan = random_plan(edit rng, rng.between(2, 15), scale)
+    var run = start(plan) catch _ { continue }
+    while not run.is_finished() { take_any_step(edit run, edit rng) }
+    expect keeps_gaps(plan.gaps, run.times.items.map(time => time.map(at => Int(at))))
+  }
+}
+
+// Whether nature could have let the run get to this time, with this event happening then.
+fn nature_allows(plan: Plan, times: [Int?], event: Event, at: Int) -> Bool {
+  if plan.links[event] is some(link)
+      and not (times[Int(link.start)] is some(begun) and begun + link.min <= at) {
+    return false
+  }
+
+  every index, found in plan.links.items {
+    not (found is some(link)
+      and times[index] is none
+      and times[Int(link.start)] is some(begun)
+      and begun + link.max < at)
+  }
+}
+
+test "a step is allowed exactly when the game can still be won after it" (seed: u32) {
+  var rng = random.new(seed)
+  for _ in 0..4 {
+    plan = small_plan(edit rng)
+    var game = game_of(plan), run = start(plan) catch _ { continue }
+    while not run.is_finished() {
+      times = run.times.items.map(time => time.map(at => Int(at)))
+      for index, time in times {
+        if time is not none { continue }
+        for at in run.now..run.now + 7 {
+          var after = copy times
+          after[index] = at
+          is_safe = nature_allows(plan, times, Event(index), at) and game.can_win_from(after, at)
+          expect accepts(run, Event(index), at) == is_safe
+        }
+      }
+
+      take_any_step(edit run, edit rng)
+    }
+  }
+}
+
+fn accepts(take run: Run, event: Event, at: Int) -> Bool {
+  run.record(event, at) catch _ { return false }
+  true
+}
