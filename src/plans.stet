@@ -13,6 +13,8 @@ pub type Span = Int where -max_total <= it <= max_total
 // `to` happens from `min` to `max` after `from`. A bound that's none doesn't apply.
 pub data Gap { from: Event, to: Event, min: Span?, max: Span? }
 
+pub fn Gap.allows(self, length: Int) -> Bool { (@min else length) <= length <= (@max else length) }
+
 // An uncertain event happens by itself, from `min` to `max` after `start`.
 pub data Link { start: Event, min: Span, max: Span } where 0 <= min <= max
 

@@ -1,0 +1,93 @@
+import random
+import ../tests/game { keeps_gaps }
+import ../tests/samples { small_plan }
+
+test "a timetable leaves room for the longest duration and the shortest" {
+  var plan = Plan.new()
+  bake = plan.add_event("bake")
+  baked = plan.add_uncertain("baked", bake, 20, 30)
+  serve = plan.add_event("serve")
+  plan.add_gap(baked, serve, 0, 10)
+  expect find_timetable(plan)?.items == [some(0), none, some(30)]
+
+  plan.add_gap(baked, serve, max: 9)
+  expect find_timetable(plan) is none
+}
+
+test "a link that leads to both ends of a gap doesn't count against it" {
+  var plan = Plan.new()
+  arrived = plan.add_uncertain("arrived", plan.add_event("leave"), 0, 1000)
+  parked = plan.add_uncertain("parked", arrived, 1, 2)
+  seated = plan.add_uncertain("seated", arrived, 5, 6)
+  plan.add_gap(parked, seated, 3, 5)
+  expect find_timetable(plan)?.items == [some(0), none, none, none]
+}
+
+// When an event happens in one scenario: this long after one of the user's events.
+data Offset { root: Int, length: Int }
+
+// Every combination of durations.
+fn scenarios(plan: Plan) -> List<List<Offset>> {
+  var all: List<List<Offset>> = [[]]
+  for index, found in plan.links.items {
+    var longer = List<List<Offset>>()
+    for scenario in all {
+      link = found else {
+        longer.push(scenario + [Offset { root: index, length: 0 }])
+        continue
+      }
+
+      start = scenario[Int(link.start)]
+      for duration in link.min..=link.max {
+        longer.push(scenario + [Offset { ..start, length: start.length + duration }])
+      }
+    }
+
+    all = longer
+  }
+
+  all
+}
+
+// Puts the user's events off until no gap is broken in any scenario, or it's clear that one always
+// is.
+fn plain_timetable(plan: Plan) -> List<Int>? {
+  all = scenarios(plan)
+  var times = List.filled(plan.names.size, 0)
+  for _ in 0..=plan.names.size {
+    before = copy times
+    for scenario in all {
+      for gap in plan.gaps {
+        (from, to) = (scenario[Int(gap.from)], scenario[Int(gap.to)])
+        length = times[to.root] + to.length - times[from.root] - from.length
+        if gap.min is some(min) and length < min { times[to.root] += min - length }
+        if gap.max is some(max) and length > max { times[from.root] += length - max }
+      }
+    }
+
+    if times == before { return times }
+  }
+
+  none
+}
+
+test "there's a timetable exactly when one works in every scenario, and it's the earliest" (
+  seed: u32,
+) {
+  var rng = random.new(seed)
+  for _ in 0..30 {
+    plan = small_plan(edit rng)
+    timetable = find_timetable(plan) else {
+      expect plain_timetable(plan) is none
+      continue
+    }
+
+    expect timetable.items.map(time => time is none)
+      == plan.links.items.map(link => link is not none)
+    times = timetable.items.map(time => Int(time else 0))
+    expect plain_timetable(plan) == times
+    for scenario in scenarios(plan) {
+      expect keeps_gaps(plan.gaps, scenario.map(offset => some(times[offset.root] + offset.length)))
+    }
+  }
+}
