@@ -4,13 +4,52 @@
 pub module
 
 import ./src/plans
+import ./src/propagation
+import ./src/rules
+import ./src/runs
+import ./src/strategies
+import ./src/timetables
 
-pub type Span = plans.Span
-
+// What the user states.
 pub type Plan = plans.Plan
 pub type PlanError = plans.PlanError
 pub type Event = plans.Event
 pub type Gap = plans.Gap
 pub type GapId = plans.GapId
 pub type Link = plans.Link
+pub type Span = plans.Span
 pub type Constraint = plans.Constraint
+
+// What `check` finds.
+pub type Timetable = timetables.Timetable
+pub type Strategy = strategies.Strategy
+pub type Rules = rules.Rules
+pub type Conflict = propagation.Conflict
+
+// Carrying out a strategy.
+pub type Run = runs.Run
+pub type Next = runs.Next
+pub type Window = runs.Window
+pub type Time = runs.Time
+pub type Refusal = runs.Refusal
+
+pub type Verdict =
+  // The timetable works for all durations. The strategy does too, and leaves more choice.
+  | fixed(Timetable, Strategy)
+  // No timetable works for all durations, but reacting to what's observed does.
+  | reactive(Strategy)
+  // Nothing can guarantee the plan.
+  | impossible(Conflict)
+
+pub fn check(plan: Plan) -> Verdict {
+  derived = propagation.derive(plan.links, plan.gaps) catch conflict {
+    return :impossible(conflict)
+  }
+
+  strategy = Strategy.of(plan.links, plan.gaps, derived) else panic("derived rules are sound")
+  if timetables.find_timetable(plan) is some(timetable) {
+    :fixed(timetable, strategy)
+  } else {
+    :reactive(strategy)
+  }
+}

@@ -1,0 +1,57 @@
+import random
+import ./tests/game { game_of }
+import ./tests/samples { small_plan }
+
+// Serving has to come from `min` to `max` after a dish that takes 20 to 30 is baked.
+fn verdict_on_serving(min: Int, max: Int) -> Verdict {
+  var plan = Plan.new()
+  baked = plan.add_uncertain("baked", plan.add_event("bake"), 20, 30)
+  plan.add_gap(baked, plan.add_event("serve"), min, max)
+  check(plan)
+}
+
+test "the verdict depends on how much room there is, and on which side" {
+  expect verdict_on_serving(0, 10) is :fixed(_, _)
+  expect verdict_on_serving(-11, -1) is :fixed(_, _)
+  expect verdict_on_serving(0, 9) is :reactive(_)
+  expect verdict_on_serving(0, 0) is :reactive(_)
+  expect verdict_on_serving(-10, -1) is :impossible(_)
+}
+
+test "an empty plan is finished before it starts" {
+  :fixed(timetable, strategy) = check(Plan.new()) else panic("it needs no reaction")
+  expect timetable.is_empty() and Run.new(strategy).is_finished()
+}
+
+test "the longest plan that's allowed can be carried out" {
+  var plan = Plan.new()
+  bake = plan.add_event("bake")
+  baked = plan.add_uncertain("baked", bake, 0, plans.max_total - 1)
+  serve = plan.add_event("serve")
+  plan.add_gap(baked, serve, min: 1)
+  :fixed(timetable, strategy) = check(plan) else panic("it needs no reaction")
+  expect timetable[serve] == plans.max_total
+
+  var run = Run.new(strategy)
+  run.record(bake, runs.max_time - plans.max_total)
+  run.record(baked, runs.max_time - 1)
+  run.record(serve, runs.max_time)
+  expect run.is_finished()
+}
+
+test "a plan is accepted exactly when the game can be won, and every verdict comes up" {
+  var rng = random.new(1), fixed = 0, reactive = 0, impossible = 0
+  for _ in 0..2000 {
+    plan = small_plan(edit rng)
+    verdict = check(plan)
+    var game = game_of(plan)
+    expect (verdict is not :impossible(_)) == game.can_win()
+    match verdict {
+      :fixed(_, _) => fixed += 1
+      :reactive(_) => reactive += 1
+      :impossible(_) => impossible += 1
+    }
+  }
+
+  expect fixed >= 100 and reactive >= 100 and impossible >= 100
+}
