@@ -3,6 +3,7 @@
 
 pub module
 
+import ./src/narrowing
 import ./src/plans
 import ./src/propagation
 import ./src/rules
@@ -53,3 +54,7 @@ pub fn check(plan: Plan) -> Verdict {
     :reactive(strategy)
   }
 }
+
+// Returns a conflict that dropping any one of its constraints would resolve, or none if the plan
+// can be guaranteed. It's slower than `check`, whose conflict may have a few more than it needs.
+pub fn minimal_conflict(plan: Plan) -> Conflict? { narrowing.minimal_conflict(plan) }
