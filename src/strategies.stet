@@ -1,7 +1,7 @@
 // Rules that have been checked. The check knows nothing of how they were derived, so what's
 // promised of a run doesn't depend on the search being right.
 
-import ./plans { Event, Gap, Links }
+import ./plans { Event, Gap, Link, Links }
 import ./rules { RuleBook }
 
 // How to carry out a plan, whatever its durations turn out to be.
@@ -40,25 +40,34 @@ pub fn is_below(rules: RuleBook, event: Event, rank: Size) -> Bool {
   Int(event) < rules.items.size and rules[event].rank < rank
 }
 
-// Whenever the event can be forced to happen, by a deadline or by nature, it has nothing left to
-// wait for. And if it's uncertain, it meets its deadlines even if it takes as long as it can.
 pub fn is_closed(links: Links, rules: RuleBook, event: Event) -> Bool {
-  deadlines = rules[event].deadlines
-  (every from, limit in deadlines { is_free_by(links, rules, event, from, limit) })
-    and if links[event] is some(link) {
-      is_free_by(links, rules, event, link.start, link.min) and every from, limit in deadlines {
-        ensures_wait(links, rules, from, event, link.max - limit)
-      }
-    } else {
-      true
+  is_free_by_deadlines(links, rules, event)
+    and if links[event] is some(link) { suits_nature(links, rules, event, link) } else { true }
+}
+
+// The event's delays and waits are over by each of its deadlines. The deadlines are the inner loop
+// so that it keeps looking in the same map, which is several times faster on a large plan.
+pub fn is_free_by_deadlines(links: Links, rules: RuleBook, event: Event) -> Bool {
+  own = rules[event]
+  (every other, delay in own.delays {
+    every from, limit in own.deadlines { ensures(rules, from, other, limit - delay) }
+  })
+    and every end, wait in own.waits {
+      every from, limit in own.deadlines { ensures_wait(links, rules, from, end, wait - limit) }
     }
 }
 
-// The rules ensure that the event's delays and waits are over by this long after `from`.
-pub fn is_free_by(links: Links, rules: RuleBook, event: Event, from: Event, elapsed: Int) -> Bool {
+// An uncertain event's delays and waits are over by the soonest that it can happen, and it meets
+// its deadlines even if it takes as long as it can.
+pub fn suits_nature(links: Links, rules: RuleBook, event: Event, link: Link) -> Bool {
   own = rules[event]
-  (every other, delay in own.delays { ensures(rules, from, other, elapsed - delay) })
-    and every end, wait in own.waits { ensures_wait(links, rules, from, end, wait - elapsed) }
+  (every other, delay in own.delays { ensures(rules, link.start, other, link.min - delay) })
+    and (every end, wait in own.waits {
+      ensures_wait(links, rules, link.start, end, wait - link.min)
+    })
+    and every from, limit in own.deadlines {
+      ensures_wait(links, rules, from, event, link.max - limit)
+    }
 }
 
 pub fn covers(rules: RuleBook, gap: Gap) -> Bool {
@@ -71,13 +80,13 @@ pub fn covers(rules: RuleBook, gap: Gap) -> Bool {
 // A single rule ensures that `to` is at most `limit` after `from`.
 pub fn ensures(rules: RuleBook, from: Event, to: Event, limit: Int) -> Bool {
   (from == to and limit >= 0)
-    or (rules[from].delays.get(to) is some(delay) and -delay <= limit)
     or (rules[to].deadlines.get(from) is some(deadline) and deadline <= limit)
+    or (rules[from].delays.get(to) is some(delay) and -delay <= limit)
 }
 
 // A single rule ensures that `from` waits for `end`, or until `wait` after the start of its link.
 pub fn ensures_wait(links: Links, rules: RuleBook, from: Event, end: Event, wait: Int) -> Bool {
   from == end
-    or (rules[from].waits.get(end) is some(stated) and stated >= wait)
     or (links[end] is some(link) and ensures(rules, from, link.start, -wait))
+    or (rules[from].waits.get(end) is some(stated) and stated >= wait)
 }

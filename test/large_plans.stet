@@ -1,0 +1,103 @@
+// Checks and carries out large plans, as a user of the package would, and prints how long that
+// takes.
+import contingent { Event, Plan, Run, Strategy }
+import random
+
+// Crews that each do one task after another. Every task takes an uncertain time, the next has to
+// start soon after it, and some have to start near a task of another crew. All share one deadline.
+fn project(crews: Int, tasks: Int, time_per_task: Int) -> Plan {
+  var plan = Plan.new(), rng = random.new(1)
+  kickoff = plan.add_event("kickoff")
+  var latest = List.filled(crews, kickoff)
+  for task in 0..tasks {
+    earlier = copy latest
+    for crew in 0..crews {
+      start = plan.add_event("start {crew}.{task}")
+      plan.add_gap(earlier[crew], start, 1, if crew == 0 { 8 } else { none })
+      if crew > 0 { plan.add_gap(earlier[rng.below(crews)], start, min: 0) }
+      latest[crew] = plan.add_uncertain("end {crew}.{task}", start, rng.between(10, 19), 30)
+    }
+  }
+
+  for end in latest { plan.add_gap(kickoff, end, max: tasks * time_per_task) }
+  plan
+}
+
+// The same, but each task also has to end within a limit of a task some way before it, so that most
+// pairs of events get an implied deadline.
+fn project_with_milestones(crews: Int, tasks: Int) -> Plan {
+  var plan = project(crews, tasks, 31)
+  stride = 2 * crews
+  for index in 1..plan.names.size - 3 * stride by 2 {
+    plan.add_gap(Event(index), Event(index + 3 * stride + 1), max: 400)
+  }
+
+  plan
+}
+
+// Every pair of events has a gap, which is about the most work that a plan of this size can take.
+fn dense(size: Int) -> Plan {
+  var plan = Plan.new(), rng = random.new(1), events = List<Event>()
+  for index in 0..size {
+    event = if index % 10 == 9 {
+      plan.add_uncertain("e{index}", events[index - 1], 8, 12)
+    } else {
+      plan.add_event("e{index}")
+    }
+
+    for other, earlier in events {
+      length = 10 * (index - other)
+      plan.add_gap(earlier, event, length - rng.between(4, 50), length + rng.between(4, 50))
+    }
+
+    events.push(event)
+  }
+
+  plan
+}
+
+fn carry_out(plan: Plan, take strategy: Strategy) {
+  var run = Run.new(strategy), rng = random.new(2)
+  while not run.is_finished() {
+    next = run.next()
+    windows = next.actions + next.awaited
+    first = windows.min_by(window => window.earliest) else panic("the run is stuck")
+    deadline = windows.filter_map(window => window.latest).min() else first.earliest
+    run.record(first.event, rng.between(first.earliest, deadline))
+  }
+
+  for gap in plan.gaps {
+    (some(from), some(to)) = (run.times[gap.from], run.times[gap.to]) else panic("it's finished")
+    if not gap.allows(to - from) { panic("a gap was broken") }
+  }
+}
+
+fn try_plan(title: Str, plan: Plan, expected: Str, is_run: Bool = true) {
+  begun = Clock.monotonic()
+  verdict = contingent.check(plan)
+  checked = Clock.monotonic()
+  found = match verdict {
+    :fixed(_, _) => "fixed"
+    :reactive(_) => "reactive"
+    :impossible(_) => "impossible"
+  }
+
+  if is_run and verdict is :fixed(_, strategy) | :reactive(strategy) { carry_out(plan, strategy) }
+  Console.print("{title}: {plan.names.size} events, {plan.gaps.size} gaps, {found}")
+  Console.print("  checked in {checked - begun}, run in {Clock.monotonic() - checked}")
+  if found != expected { panic("the verdict is wrong") }
+}
+
+fn main() {
+  try_plan("project", project(10, 500, 31), "reactive")
+  try_plan("late project", project(10, 500, 30), "impossible")
+  try_plan("milestones", project_with_milestones(10, 100), "reactive")
+  try_plan("dense", dense(300), "fixed")
+
+  // A run looks at every event in each step, so this one is only checked.
+  try_plan("one long chain", project(1, 100_000, 31), "reactive", is_run: false)
+
+  // The crew can't make it: its 200 links, the gap before each, and its deadline.
+  conflict = contingent.minimal_conflict(project(1, 200, 30)) else panic("it's late")
+  if conflict.constraints.size != 401 { panic("the conflict isn't the whole chain") }
+}
