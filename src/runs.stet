@@ -1,8 +1,10 @@
 // Carries out a strategy. A run knows only the times that it has been told, so no instruction can
 // depend on an event that hasn't been observed.
 
-import ./plans { Event, max_total }
-import ./strategies { Strategy }
+part proofs/runs
+
+import ./plans { Event, Gap, Links, max_total }
+import ./strategies { Strategy, covers, ensures, ensures_wait, is_closed, is_ranked }
 
 // This leaves room in 64 bits to add any of a plan's bounds.
 pub const max_time = 2 * max_total
@@ -44,8 +46,20 @@ Refusal is Shown {
 
 // `now` is the time of the last event that was recorded.
 pub type Run { pub readonly strategy: Strategy, pub readonly times: Times, pub readonly now: Time }
+  // Every gap between two events that have happened was kept.
+  claim every gap in @strategy.gaps { is_kept(gap, @times) }
+  claim is_consistent(@strategy, @times, @now)
+
+pub spec fn is_kept(gap: Gap, times: Times) -> Bool {
+  if times.get(gap.from) is some(some(from)) and times.get(gap.to) is some(some(to)) {
+    (if gap.min is some(min) { min <= to - from }) and if gap.max is some(max) { to - from <= max }
+  }
+}
 
 pub fn Run.new(take strategy: Strategy) -> Run {
+  claim identical(result.strategy, old strategy) and result.now == 0
+  claim result.times.items.all(time => time is none)
+
   times = Times.with_size(strategy.rules.items.size, none)
   Run { strategy, times, now: 0 }
 }
@@ -70,17 +84,30 @@ pub fn Run.next(self) -> Next {
 // Records that the user did an action or observed an uncertain event. Events have to be recorded in
 // order of time.
 pub fn Run.record(edit self, event: Event, at: Int) fails Refusal {
+  claim if fails { identical(self, old self) }
+  claim if succeeds {
+    identical(@strategy, old @strategy)
+      and @now == at
+      and @times.items == (old @times.items).with_item_at(Int(event), some(@now))
+  }
+
   if Int(event) >= @times.items.size { fail :unknown_event }
   time = Time.of(at) else fail :invalid_time
   if @times[event] is not none { fail :already_happened }
   window = @window(event) else fail :not_ready
   if time < window.earliest { fail :too_early(window) }
   if @closed_before(time) is some(missed) { fail :overdue(missed) }
+  spec before = @times
+  proof time_may_pass(@strategy, @times, @now, time)
   @times[event] = time
   @now = time
+  proof event_may_happen(@strategy, before, time, event, @times)
+  proof gaps_are_kept(@strategy, @times, time)
 }
 
 fn Run.closed_before(self, time: Time) -> Window? {
+  claim (result is none) == no_window_closes(@strategy, @times, time)
+
   for index in 0..@times.items.size {
     window = @window(Event(index)) else continue
     if window.latest is some(latest) and latest < time { return window }
@@ -91,6 +118,13 @@ fn Run.closed_before(self, time: Time) -> Window? {
 
 // Returns none if the event has happened, or has to wait for another one.
 fn Run.window(self, event: Event) -> Window? {
+  require Int(event) < @times.items.size
+  claim (result is not none) == is_ready(@strategy, @times, event)
+  claim if result is some(window) {
+    window.event == event and is_exact(@strategy, @times, @now, window)
+  }
+
+  proof was_checked(@strategy, event)
   if @times[event] is not none { return none }
   if @strategy.links[event] is some(link) {
     start = try @times[link.start]
@@ -101,6 +135,16 @@ fn Run.window(self, event: Event) -> Window? {
 }
 
 fn Run.earliest(self, event: Event) -> Int? {
+  proved require Int(event) < @times.items.size and not is_done(@times, event)
+  proved require @strategy.links.get(event) is some(none)
+  claim (result is not none) == is_ready(@strategy, @times, event)
+  claim if result is some(earliest) {
+    every time: Int {
+      (earliest <= time) == is_late_enough(@strategy, @times, @now, event, time)
+    }
+  }
+
+  proof was_checked(@strategy, event)
   rules = @strategy.rules[event]
   var earliest: Int = @now
   for other, delay in rules.delays { earliest = max(earliest, (try @times[other]) + delay) }
@@ -114,6 +158,13 @@ fn Run.earliest(self, event: Event) -> Int? {
 }
 
 fn Run.latest(self, event: Event) -> Int? {
+  proved require Int(event) < @times.items.size and not is_done(@times, event)
+  proved require @strategy.links.get(event) is some(none)
+  claim every time: Int {
+    (time <= (result else time)) == is_soon_enough(@strategy, @times, event, time)
+  }
+
+  proof was_checked(@strategy, event)
   var latest: Int? = none
   for other, limit in @strategy.rules[event].deadlines {
     deadline = (@times[other] else continue) + limit

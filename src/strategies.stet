@@ -10,9 +10,12 @@ pub type Strategy {
   pub readonly gaps: List<Gap>,
   pub readonly rules: RuleBook,
 }
+  claim is_sound(@links, @gaps, @rules)
 
 // Returns none unless following the rules is sure to keep the gaps.
 pub fn Strategy.of(links: Links, gaps: [Gap], take rules: RuleBook) -> Strategy? {
+  claim if result is some(strategy) { strategy.links == links and strategy.gaps == gaps }
+
   if not is_sound(links, gaps, rules) { return none }
   Strategy { links, gaps, rules }
 }

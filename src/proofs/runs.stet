@@ -1,0 +1,267 @@
+// Why a run keeps its gaps and is never stuck. Each step keeps every rule, because the strategy's
+// check has shown that an event which is forced to happen never has anything left to wait for.
+part of runs
+
+spec fn is_done(times: Times, event: Event) -> Bool { times.get(event) is some(some(_)) }
+
+// When an event happened, or else the soonest that it still could.
+spec fn reached(times: Times, now: Int, event: Event) -> Int {
+  if times.get(event) is some(some(time)) { time } else { now }
+}
+
+// So far, `to` is no more than `limit` after `from`.
+spec fn holds(times: Times, now: Int, from: Event, to: Event, limit: Int) -> Bool {
+  if is_done(times, from) { reached(times, now, to) <= reached(times, now, from) + limit }
+}
+
+spec fn wait_holds(
+  links: Links,
+  times: Times,
+  now: Int,
+  from: Event,
+  end: Event,
+  wait: Int,
+) -> Bool {
+  is_done(times, end)
+    or (links.get(end) is some(some(link)) and holds(times, now, from, link.start, -wait))
+}
+
+spec fn obeys(strategy: Strategy, times: Times, now: Int, event: Event) -> Bool {
+  own = strategy.rules.get(event) else return true
+  reached(times, now, event) <= now
+    and (every other, limit in own.deadlines { holds(times, now, other, event, limit) })
+    and (every other, delay in own.delays { holds(times, now, event, other, -delay) })
+    and (every end, wait in own.waits { wait_holds(strategy.links, times, now, event, end, wait) })
+    and if strategy.links.get(event) is some(some(link)) {
+      holds(times, now, link.start, event, link.max)
+    }
+}
+
+// No rule has been broken, and no deadline has passed.
+spec fn is_consistent(strategy: Strategy, times: Times, now: Int) -> Bool {
+  times.items.size == strategy.rules.items.size
+    and every event: Event { obeys(strategy, times, now, event) }
+}
+
+// The event hasn't happened, and all that it has to wait for has.
+spec fn is_ready(strategy: Strategy, times: Times, event: Event) -> Bool {
+  own = strategy.rules.get(event) else return false
+  if is_done(times, event) { return false }
+  if strategy.links.get(event) is some(some(link)) { return is_done(times, link.start) }
+  (every other, _ in own.delays { is_done(times, other) }) and every end, _ in own.waits {
+    is_done(times, end)
+      or (strategy.links.get(end) is some(some(link)) and is_done(times, link.start))
+  }
+}
+
+// For an event that's ready, this time isn't before its window.
+spec fn is_late_enough(
+  strategy: Strategy,
+  times: Times,
+  now: Int,
+  event: Event,
+  time: Int,
+) -> Bool {
+  own = strategy.rules.get(event) else return false
+  if time < now { return false }
+  if strategy.links.get(event) is some(some(link)) {
+    return reached(times, now, link.start) + link.min <= time
+  }
+
+  (every other, delay in own.delays { reached(times, now, other) + delay <= time })
+    and every end, wait in own.waits {
+      is_done(times, end)
+        or (strategy.links.get(end) is some(some(link))
+          and reached(times, now, link.start) + wait <= time)
+    }
+}
+
+// For an event that's ready, this time isn't after its window.
+spec fn is_soon_enough(strategy: Strategy, times: Times, event: Event, time: Int) -> Bool {
+  own = strategy.rules.get(event) else return false
+  if strategy.links.get(event) is some(some(link)) {
+    return holds(times, time, link.start, event, link.max)
+  }
+
+  every other, limit in own.deadlines { holds(times, time, other, event, limit) }
+}
+
+spec fn is_exact(strategy: Strategy, times: Times, now: Int, window: Window) -> Bool {
+  (every time: Int {
+    (window.earliest <= time) == is_late_enough(strategy, times, now, window.event, time)
+  })
+    and every time: Int {
+      (time <= (window.latest else time)) == is_soon_enough(strategy, times, window.event, time)
+    }
+}
+
+spec fn no_window_closes(strategy: Strategy, times: Times, time: Int) -> Bool {
+  every event: Event {
+    if is_ready(strategy, times, event) { is_soon_enough(strategy, times, event, time) }
+  }
+}
+
+proof fn was_checked(strategy: Strategy, event: Event) {
+  require Int(event) < strategy.rules.items.size
+  claim strategy.links.items.size == strategy.rules.items.size
+  claim is_ranked(strategy.links, strategy.rules, event)
+  claim is_closed(strategy.links, strategy.rules, event)
+}
+
+// An event that isn't ready needs no window, since what it waits for has the same deadline or a
+// sooner one.
+proof fn meets_deadline(
+  strategy: Strategy,
+  times: Times,
+  now: Int,
+  time: Int,
+  event: Event,
+  from: Event,
+  limit: Int,
+) {
+  require is_consistent(strategy, times, now), now <= time, no_window_closes(strategy, times, time)
+  require Int(event) < strategy.rules.items.size, not is_done(times, event), is_done(times, from)
+  require strategy.rules[event].deadlines.get(from) is some(deadline) and deadline <= limit
+  claim time <= reached(times, now, from) + limit
+  decreases strategy.rules[event].rank
+
+  was_checked(strategy, event)
+  was_checked(strategy, from)
+  prove obeys(strategy, times, now, from)
+  own = strategy.rules[event]
+  deadline = own.deadlines[from]
+  if strategy.links[event] is some(link) {
+    prove ensures_wait(strategy.links, strategy.rules, from, event, link.max - deadline)
+    if is_done(times, link.start) {
+      prove is_ready(strategy, times, event)
+      wait_is_kept(strategy, times, now, from, event, link.max - deadline)
+    } else {
+      meets_deadline(strategy, times, now, time, link.start, from, limit)
+    }
+  } else if time > reached(times, now, from) + limit {
+    prove every other, delay in own.delays { is_done(times, other) } by {
+      prove ensures(strategy.rules, from, other, deadline - delay)
+      if not is_done(times, other) {
+        meets_deadline(strategy, times, now, time, other, from, limit)
+      }
+    }
+
+    prove every end, wait in own.waits {
+      is_done(times, end)
+        or (strategy.links.get(end) is some(some(link)) and is_done(times, link.start))
+    } by {
+      prove ensures_wait(strategy.links, strategy.rules, from, end, wait - deadline)
+      if strategy.links.get(end) is some(some(link))
+          and not is_done(times, end)
+          and not is_done(times, link.start) {
+        meets_deadline(strategy, times, now, time, link.start, from, limit)
+      }
+    }
+
+    prove is_ready(strategy, times, event)
+  }
+}
+
+proof fn bound_is_kept(
+  strategy: Strategy,
+  times: Times,
+  now: Int,
+  from: Event,
+  to: Event,
+  limit: Int,
+) {
+  require is_consistent(strategy, times, now)
+  require Int(from) < times.items.size, Int(to) < times.items.size, -max_time <= limit <= max_time
+  require ensures(strategy.rules, from, to, limit)
+  claim holds(times, now, from, to, limit)
+
+  prove obeys(strategy, times, now, from) and obeys(strategy, times, now, to)
+}
+
+proof fn wait_is_kept(
+  strategy: Strategy,
+  times: Times,
+  now: Int,
+  from: Event,
+  end: Event,
+  wait: Int,
+) {
+  require is_consistent(strategy, times, now)
+  require Int(from) < times.items.size, Int(end) < times.items.size, -max_time <= wait <= max_time
+  require strategy.links.get(end) is some(some(_))
+  require ensures_wait(strategy.links, strategy.rules, from, end, wait)
+  claim wait_holds(strategy.links, times, now, from, end, wait)
+
+  was_checked(strategy, end)
+  prove obeys(strategy, times, now, from)
+  if strategy.links[end] is some(link) and ensures(strategy.rules, from, link.start, -wait) {
+    bound_is_kept(strategy, times, now, from, link.start, -wait)
+  }
+}
+
+// Time may pass for as long as no window closes.
+proof fn time_may_pass(strategy: Strategy, times: Times, now: Int, time: Int) {
+  require is_consistent(strategy, times, now), now <= time, no_window_closes(strategy, times, time)
+  claim is_consistent(strategy, times, time)
+
+  prove every event: Event { obeys(strategy, times, time, event) } by {
+    if Int(event) < strategy.rules.items.size {
+      was_checked(strategy, event)
+      prove obeys(strategy, times, now, event)
+      prove every from, limit in strategy.rules[event].deadlines {
+        holds(times, time, from, event, limit)
+      } by {
+        if is_done(times, from) and not is_done(times, event) {
+          meets_deadline(strategy, times, now, time, event, from, limit)
+        }
+      }
+
+      prove if is_ready(strategy, times, event) { is_soon_enough(strategy, times, event, time) }
+    }
+  }
+}
+
+// An event may happen once it's ready and its window has opened.
+proof fn event_may_happen(strategy: Strategy, times: Times, now: Int, event: Event, after: Times) {
+  require is_consistent(strategy, times, now)
+  require is_ready(strategy, times, event), is_late_enough(strategy, times, now, event, now)
+  require after.items.size == times.items.size
+  require every other: Event {
+    is_done(after, other) == (other == event or is_done(times, other))
+  }
+
+  require every other: Event { reached(after, now, other) == reached(times, now, other) }
+  claim is_consistent(strategy, after, now)
+
+  was_checked(strategy, event)
+  own = strategy.rules[event]
+  prove every other, delay in own.delays { holds(after, now, event, other, -delay) } by {
+    if strategy.links[event] is some(link) {
+      bound_is_kept(strategy, times, now, link.start, other, link.min - delay)
+    }
+  }
+
+  prove every end, wait in own.waits {
+    wait_holds(strategy.links, after, now, event, end, wait)
+  } by {
+    if strategy.links[event] is some(link) {
+      wait_is_kept(strategy, times, now, link.start, end, wait - link.min)
+    }
+  }
+
+  prove every other: Event { obeys(strategy, after, now, other) } by {
+    if Int(other) < strategy.rules.items.size { was_checked(strategy, other) }
+    prove obeys(strategy, times, now, other)
+  }
+}
+
+proof fn gaps_are_kept(strategy: Strategy, times: Times, now: Int) {
+  require is_consistent(strategy, times, now)
+  claim every gap in strategy.gaps { is_kept(gap, times) }
+
+  prove every gap in strategy.gaps { is_kept(gap, times) } by {
+    prove covers(strategy.rules, gap)
+    if gap.max is some(max) { bound_is_kept(strategy, times, now, gap.from, gap.to, max) }
+    if gap.min is some(min) { bound_is_kept(strategy, times, now, gap.to, gap.from, -min) }
+  }
+}
