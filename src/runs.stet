@@ -21,6 +21,13 @@ pub data Window { event: Event, earliest: Int, latest: Int? }
 // window close. Each awaited event happens by itself within its window.
 pub data Next { actions: List<Window>, awaited: List<Window> }
 
+// The event's window has opened by this time, and no window has closed.
+pub spec fn Next.allows(self, event: Event, time: Int) -> Bool {
+  windows = @actions + @awaited
+  (any window in windows { window.event == event and window.earliest <= time })
+    and every window in windows { time <= (window.latest else time) }
+}
+
 pub type Refusal =
   | unknown_event
   | invalid_time
@@ -68,8 +75,36 @@ pub fn Run.is_finished(self) -> Bool { @times.items.all(time => time is not none
 
 // Ask again after each event that's recorded, since that may open, move or narrow any window.
 pub fn Run.next(self) -> Next {
+  claim never panics
+  claim terminates
+
+  // Something can always happen until the run is finished, and no window is empty.
+  claim @is_finished() or any window in result.actions + result.awaited {
+    result.allows(window.event, window.earliest)
+  }
+
+  claim every window in result.actions + result.awaited {
+    @now <= window.earliest <= (window.latest else window.earliest)
+  }
+
+  // The user is never told to make an uncertain event happen, and each link that's under way is
+  // awaited for all that's left of its stated bounds.
+  claim every window in result.actions { @strategy.links.get(window.event) is some(none) }
+  claim every window in result.awaited { @is_stated(window) }
+  claim every event: Event {
+    if @is_under_way(event) {
+      any window in result.awaited { window.event == event }
+    }
+  }
+
+  claim lists_windows(@strategy, @times, @now, result, @times.items.size)
+
   var next = Next { actions: [], awaited: [] }
   for index in 0..@times.items.size {
+    invariant lists_windows(@strategy, @times, @now, next, index)
+    invariant every window in next.actions { @strategy.links.get(window.event) is some(none) }
+    invariant every window in next.awaited { @is_stated(window) }
+
     window = @window(Event(index)) else continue
     if @strategy.links[window.event] is none {
       next.actions.push(window)
@@ -78,17 +113,41 @@ pub fn Run.next(self) -> Next {
     }
   }
 
+  proof something_can_happen(@strategy, @times, @now, next)
   next
+}
+
+// The event's link has started, and hasn't ended.
+pub spec fn Run.is_under_way(self, event: Event) -> Bool {
+  @strategy.links.get(event) is some(some(link))
+    and is_done(@times, link.start)
+    and not is_done(@times, event)
+}
+
+// The window is what's left of the bounds of a link that's under way.
+pub spec fn Run.is_stated(self, window: Window) -> Bool {
+  @strategy.links.get(window.event) is some(some(link))
+    and @times.get(link.start) is some(some(start))
+    and window.earliest == max(@now, start + link.min)
+    and window.latest is some(latest)
+    and latest == start + link.max
 }
 
 // Records that the user did an action or observed an uncertain event. Events have to be recorded in
 // order of time.
 pub fn Run.record(edit self, event: Event, at: Int) fails Refusal {
+  claim never panics
+  claim terminates
+  claim succeeds == ((old self).next().allows(event, at) and at <= max_time)
   claim if fails { identical(self, old self) }
   claim if succeeds {
     identical(@strategy, old @strategy)
       and @now == at
       and @times.items == (old @times.items).with_item_at(Int(event), some(@now))
+  }
+
+  proof if Time.of(at) is some(valid) {
+    allowed_means(@strategy, @times, @now, @next(), event, valid)
   }
 
   if Int(event) >= @times.items.size { fail :unknown_event }
@@ -123,6 +182,8 @@ fn Run.window(self, event: Event) -> Window? {
   claim if result is some(window) {
     window.event == event and is_exact(@strategy, @times, @now, window)
   }
+
+  claim if result is some(window) and @strategy.links[event] is not none { @is_stated(window) }
 
   proof was_checked(@strategy, event)
   if @times[event] is not none { return none }

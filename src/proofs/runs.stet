@@ -95,6 +95,19 @@ spec fn is_exact(strategy: Strategy, times: Times, now: Int, window: Window) -> 
     }
 }
 
+// `next` has the window of each event that's ready, among the first `count`, and no others.
+spec fn lists_windows(strategy: Strategy, times: Times, now: Int, next: Next, count: Int) -> Bool {
+  windows = next.actions + next.awaited
+  (every window in windows {
+    is_ready(strategy, times, window.event) and is_exact(strategy, times, now, window)
+  })
+    and every event: Event {
+      if Int(event) < count and is_ready(strategy, times, event) {
+        any window in windows { window.event == event }
+      }
+    }
+}
+
 spec fn no_window_closes(strategy: Strategy, times: Times, time: Int) -> Bool {
   every event: Event {
     if is_ready(strategy, times, event) { is_soon_enough(strategy, times, event, time) }
@@ -264,4 +277,122 @@ proof fn gaps_are_kept(strategy: Strategy, times: Times, now: Int) {
     if gap.max is some(max) { bound_is_kept(strategy, times, now, gap.from, gap.to, max) }
     if gap.min is some(min) { bound_is_kept(strategy, times, now, gap.to, gap.from, -min) }
   }
+}
+
+proof fn allowed_means(
+  strategy: Strategy,
+  times: Times,
+  now: Int,
+  next: Next,
+  event: Event,
+  time: Time,
+) {
+  require lists_windows(strategy, times, now, next, strategy.rules.items.size)
+  claim next.allows(event, time)
+    == (is_ready(strategy, times, event)
+      and is_late_enough(strategy, times, now, event, time)
+      and no_window_closes(strategy, times, time))
+}
+
+// Following what an event waits for leads down the ranks to one that's ready.
+proof fn something_is_ready(strategy: Strategy, times: Times, event: Event) {
+  require Int(event) < strategy.rules.items.size, not is_done(times, event)
+  claim any other: Event { is_ready(strategy, times, other) }
+  decreases strategy.rules[event].rank
+
+  was_checked(strategy, event)
+  own = strategy.rules[event]
+  if strategy.links[event] is some(link) and not is_done(times, link.start) {
+    something_is_ready(strategy, times, link.start)
+  }
+
+  if not any other: Event { is_ready(strategy, times, other) } {
+    prove every other, _ in own.delays { is_done(times, other) } by {
+      if not is_done(times, other) { something_is_ready(strategy, times, other) }
+    }
+
+    prove every end, _ in own.waits {
+      strategy.links.get(end) is some(some(link)) and is_done(times, link.start)
+    } by {
+      if strategy.links[end] is some(link) and not is_done(times, link.start) {
+        something_is_ready(strategy, times, link.start)
+      }
+    }
+
+    prove is_ready(strategy, times, event)
+  }
+}
+
+proof fn window_is_not_empty(strategy: Strategy, times: Times, now: Time, window: Window) {
+  require is_consistent(strategy, times, now)
+  require is_ready(strategy, times, window.event), is_exact(strategy, times, now, window)
+  claim now <= window.earliest <= (window.latest else window.earliest)
+
+  event = window.event
+  was_checked(strategy, event)
+  own = strategy.rules[event]
+  prove obeys(strategy, times, now, event)
+  prove is_late_enough(strategy, times, now, event, window.earliest)
+  if strategy.links[event] is some(link) {
+    prove is_late_enough(strategy, times, now, event, reached(times, now, link.start) + link.max)
+  } else {
+    prove every from, limit in own.deadlines {
+      holds(times, window.earliest, from, event, limit)
+    } by {
+      if is_done(times, from) {
+        deadline = reached(times, now, from) + limit
+        prove every other, delay in own.delays {
+          reached(times, now, other) + delay <= deadline
+        } by {
+          bound_is_kept(strategy, times, now, from, other, limit - delay)
+        }
+
+        prove every end, wait in own.waits {
+          wait_holds(strategy.links, times, now, from, end, wait - limit)
+        } by {
+          wait_is_kept(strategy, times, now, from, end, wait - limit)
+        }
+
+        prove is_late_enough(strategy, times, now, event, deadline)
+      }
+    }
+  }
+
+  prove is_soon_enough(strategy, times, event, window.earliest)
+}
+
+// The window that opens first does so before any closes.
+proof fn something_can_happen(strategy: Strategy, times: Times, now: Time, next: Next) {
+  require is_consistent(strategy, times, now)
+  require lists_windows(strategy, times, now, next, times.items.size)
+  claim every window in next.actions + next.awaited {
+    now <= window.earliest <= (window.latest else window.earliest)
+  }
+
+  claim (every time in times.items { time is not none })
+    or any window in next.actions + next.awaited { next.allows(window.event, window.earliest) }
+
+  windows = next.actions + next.awaited
+  prove every window in windows {
+    now <= window.earliest <= (window.latest else window.earliest)
+  } by {
+    window_is_not_empty(strategy, times, now, window)
+  }
+
+  if times.items.find_where(time => time is none) is some(index) {
+    something_is_ready(strategy, times, Event(index))
+    prove windows.size > 0
+    first = first_to_open(windows)
+    prove next.allows(first.event, first.earliest)
+  }
+}
+
+spec fn first_to_open(windows: [Window]) -> Window {
+  require windows.size > 0
+  claim any window in windows { window == result }
+  claim every window in windows { result.earliest <= window.earliest }
+
+  if windows.size == 1 { return windows[0] }
+  rest = first_to_open(windows[1..])
+  if rest.earliest < windows[0].earliest { rest } else { windows[0] }
 }
