@@ -43,6 +43,13 @@ pub type Verdict =
   | impossible(Conflict)
 
 pub fn check(plan: Plan) -> Verdict {
+  // The claims on a Run are about its strategy's gaps and links, which are the plan's own.
+  claim if result is :fixed(_, strategy) | :reactive(strategy) {
+    strategy.links == plan.links and strategy.gaps == plan.gaps
+  }
+
+  claim if result is :fixed(timetable, _) { timetables.always_works(plan, timetable) }
+
   derived = propagation.derive(plan.links, plan.gaps) catch conflict {
     return :impossible(conflict)
   }

@@ -7,8 +7,55 @@ import ./rules { RuleBook }
 // A time for each event that the user decides, and none for each uncertain one. The first is at 0.
 pub type Timetable = SideTable<Event, Span?>
 
+// One way that things could go: the time of every event.
+pub type Outcome = SideTable<Event, Int>
+
+// Every gap is kept if the user's events are on time, however long the links take within their
+// bounds.
+pub spec fn always_works(plan: Plan, timetable: Timetable) -> Bool {
+  every outcome: Outcome {
+    if follows(plan.links, timetable, outcome) and fits_links(plan.links, outcome) {
+      every gap in plan.gaps { keeps(outcome, gap) }
+    }
+  }
+}
+
+spec fn follows(links: Links, timetable: Timetable, outcome: Outcome) -> Bool {
+  every event: Event {
+    if links.get(event) is some(none) {
+      timetable.get(event) is some(some(time))
+        and outcome.get(event) is some(actual)
+        and actual == time
+    }
+  }
+}
+
+spec fn fits_links(links: Links, outcome: Outcome) -> Bool {
+  every event: Event {
+    if links.get(event) is some(some(link)) {
+      link.min <= between(outcome, link.start, event) <= link.max
+    }
+  }
+}
+
+spec fn keeps(outcome: Outcome, gap: Gap) -> Bool {
+  length = between(outcome, gap.from, gap.to)
+  (if gap.min is some(min) { min <= length }) and if gap.max is some(max) { length <= max }
+}
+
+spec fn between(outcome: Outcome, from: Event, to: Event) -> Int {
+  (outcome.get(to) else 0) - (outcome.get(from) else 0)
+}
+
 // Returns the timetable that has each event as early as it can be, or none if no timetable works.
 pub fn find_timetable(plan: Plan) -> Timetable? {
+  claim if result is some(timetable) { always_works(plan, timetable) }
+  claim if result is some(timetable) {
+    timetable.items.size == plan.links.items.size and every index, link in plan.links.items {
+      (link is none) == (timetable.items[index] is not none)
+    }
+  }
+
   gaps = plan.gaps.map(gap => without_links(plan.links, gap))
   rules = derive(Links.with_size(plan.names.size, none), gaps) catch _ { return none }
   times = earliest_times(rules)
@@ -18,7 +65,24 @@ pub fn find_timetable(plan: Plan) -> Timetable? {
 
   var timetable = Timetable.new()
   for index, link in plan.links.items {
+    invariant timetable.items.size == index
+    invariant every i in 0..index {
+      timetable.items[i] == if plan.links.items[i] is none { times.items.get(i) } else { none }
+    }
+
     timetable.push(if link is none { times.items[index] } else { none })
+  }
+
+  prove every outcome: Outcome {
+    if follows(plan.links, timetable, outcome) and fits_links(plan.links, outcome) {
+      every gap in plan.gaps { keeps(outcome, gap) }
+    }
+  } by {
+    prove every index, gap in plan.gaps { keeps(outcome, gap) } by {
+      moved = gaps[index]
+      prove between(outcome, moved.from, moved.to) == times[moved.to] - times[moved.from]
+      prove keeps(outcome, moved)
+    }
   }
 
   timetable
@@ -27,7 +91,17 @@ pub fn find_timetable(plan: Plan) -> Timetable? {
 // Moves a gap's ends back along their links, and narrows it by all that those may vary. Links that
 // lead to both ends move them alike, so it stops if the ends meet.
 fn without_links(links: Links, take gap: Gap) -> Gap {
+  claim result.from == result.to
+    or (links.get(result.from) is some(none) and links.get(result.to) is some(none))
+  claim every outcome: Outcome {
+    if fits_links(links, outcome) and keeps(outcome, result) { keeps(outcome, old gap) }
+  }
+
   while gap.from != gap.to {
+    invariant every outcome: Outcome {
+      if fits_links(links, outcome) and keeps(outcome, gap) { keeps(outcome, old gap) }
+    }
+
     // A link's start was added before its end, so the ends can't pass each other.
     if links[gap.to] is some(link) and (links[gap.from] is none or gap.from < gap.to) {
       gap = Gap {
