@@ -42,6 +42,7 @@ pub type Plan {
   pub readonly gaps: List<Gap>,
   total: Span,
 }
+  claim @links.items.size == @names.size
 
 pub fn Plan.new() -> Plan {
   Plan { names: [], links: SideTable.new(), gaps: [], total: 0 }
@@ -49,6 +50,9 @@ pub fn Plan.new() -> Plan {
 
 // Adds an event whose time the user decides. Its name is only used in descriptions.
 pub fn Plan.add_event(edit self, name: Str) -> Event {
+  claim Int(result) == old @names.size
+  claim @links.items == old @links.items + [none] and @gaps == old @gaps
+
   @names.push(name)
   @links.push(none)
   Event(@names.size - 1)
@@ -58,6 +62,13 @@ pub fn Plan.add_event(edit self, name: Str) -> Event {
 // too.
 pub fn Plan.add_uncertain(edit self, name: Str, start: Event, min: Int, max: Int) -> Event
     fails PlanError {
+  claim if fails { identical(self, old self) }
+  claim if succeeds {
+    Int(result) == old @names.size
+      and @links.items == old @links.items + [some(Link { start, min, max })]
+      and @gaps == old @gaps
+  }
+
   if not @has(start) { fail :unknown_event }
   if not 0 <= min <= max { fail :invalid_duration }
   @total = total_with(@total, min, max)
@@ -75,6 +86,13 @@ pub fn Plan.add_gap(
   min: Int? = none,
   max: Int? = none,
 ) -> ignorable GapId fails PlanError {
+  claim if fails { identical(self, old self) }
+  claim if succeeds {
+    Int(result) == old @gaps.size
+      and @gaps == old @gaps + [Gap { from, to, min, max }]
+      and @links == old @links
+  }
+
   if not @has(from) or not @has(to) { fail :unknown_event }
   @total = total_with(@total, min else 0, max else 0)
   @gaps.push(Gap { from, to, min, max })
