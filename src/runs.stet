@@ -4,7 +4,7 @@
 part proofs/runs
 
 import ./plans { Event, Gap, Links, max_total }
-import ./strategies { Strategy, covers, ensures, ensures_wait, is_closed, is_ranked }
+import ./strategies { Strategy, ensures, ensures_wait, is_closed, is_ranked }
 
 // This leaves room in 64 bits to add any of a plan's bounds.
 pub const max_time = 2 * max_total
@@ -55,6 +55,7 @@ Refusal is Shown {
 pub type Run { pub readonly strategy: Strategy, pub readonly times: Times, pub readonly now: Time }
   // Every gap between two events that have happened was kept.
   claim every gap in @strategy.gaps { is_kept(gap, @times) }
+
   claim is_consistent(@strategy, @times, @now)
 
 pub spec fn is_kept(gap: Gap, times: Times) -> Bool {
@@ -101,10 +102,6 @@ pub fn Run.next(self) -> Next {
 
   var next = Next { actions: [], awaited: [] }
   for index in 0..@times.items.size {
-    invariant lists_windows(@strategy, @times, @now, next, index)
-    invariant every window in next.actions { @strategy.links.get(window.event) is some(none) }
-    invariant every window in next.awaited { @is_stated(window) }
-
     window = @window(Event(index)) else continue
     if @strategy.links[window.event] is none {
       next.actions.push(window)
@@ -138,6 +135,8 @@ pub spec fn Run.is_stated(self, window: Window) -> Bool {
 pub fn Run.record(edit self, event: Event, at: Int) fails Refusal {
   claim never panics
   claim terminates
+
+  // It accepts just what the instructions allow.
   claim succeeds == ((old self).next().allows(event, at) and at <= max_time)
   claim if fails { identical(self, old self) }
   claim if succeeds {
@@ -185,7 +184,6 @@ fn Run.window(self, event: Event) -> Window? {
 
   claim if result is some(window) and @strategy.links[event] is not none { @is_stated(window) }
 
-  proof was_checked(@strategy, event)
   if @times[event] is not none { return none }
   if @strategy.links[event] is some(link) {
     start = try @times[link.start]
@@ -205,7 +203,6 @@ fn Run.earliest(self, event: Event) -> Int? {
     }
   }
 
-  proof was_checked(@strategy, event)
   rules = @strategy.rules[event]
   var earliest: Int = @now
   for other, delay in rules.delays { earliest = max(earliest, (try @times[other]) + delay) }
@@ -225,7 +222,6 @@ fn Run.latest(self, event: Event) -> Int? {
     (time <= (result else time)) == is_soon_enough(@strategy, @times, event, time)
   }
 
-  proof was_checked(@strategy, event)
   var latest: Int? = none
   for other, limit in @strategy.rules[event].deadlines {
     deadline = (@times[other] else continue) + limit

@@ -73,18 +73,6 @@ pub fn find_timetable(plan: Plan) -> Timetable? {
     timetable.push(if link is none { times.items[index] } else { none })
   }
 
-  prove every outcome: Outcome {
-    if follows(plan.links, timetable, outcome) and fits_links(plan.links, outcome) {
-      every gap in plan.gaps { keeps(outcome, gap) }
-    }
-  } by {
-    prove every index, gap in plan.gaps { keeps(outcome, gap) } by {
-      moved = gaps[index]
-      prove between(outcome, moved.from, moved.to) == times[moved.to] - times[moved.from]
-      prove keeps(outcome, moved)
-    }
-  }
-
   timetable
 }
 
@@ -98,6 +86,7 @@ fn without_links(links: Links, take gap: Gap) -> Gap {
   }
 
   while gap.from != gap.to {
+    // Keeping the gap that has been moved so far keeps the one that was stated.
     invariant every outcome: Outcome {
       if fits_links(links, outcome) and keeps(outcome, gap) { keeps(outcome, old gap) }
     }

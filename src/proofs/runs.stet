@@ -187,8 +187,6 @@ proof fn bound_is_kept(
   require Int(from) < times.items.size, Int(to) < times.items.size, -max_time <= limit <= max_time
   require ensures(strategy.rules, from, to, limit)
   claim holds(times, now, from, to, limit)
-
-  prove obeys(strategy, times, now, from) and obeys(strategy, times, now, to)
 }
 
 proof fn wait_is_kept(
@@ -204,12 +202,6 @@ proof fn wait_is_kept(
   require strategy.links.get(end) is some(some(_))
   require ensures_wait(strategy.links, strategy.rules, from, end, wait)
   claim wait_holds(strategy.links, times, now, from, end, wait)
-
-  was_checked(strategy, end)
-  prove obeys(strategy, times, now, from)
-  if strategy.links[end] is some(link) and ensures(strategy.rules, from, link.start, -wait) {
-    bound_is_kept(strategy, times, now, from, link.start, -wait)
-  }
 }
 
 // Time may pass for as long as no window closes.
@@ -219,8 +211,6 @@ proof fn time_may_pass(strategy: Strategy, times: Times, now: Int, time: Int) {
 
   prove every event: Event { obeys(strategy, times, time, event) } by {
     if Int(event) < strategy.rules.items.size {
-      was_checked(strategy, event)
-      prove obeys(strategy, times, now, event)
       prove every from, limit in strategy.rules[event].deadlines {
         holds(times, time, from, event, limit)
       } by {
@@ -228,8 +218,6 @@ proof fn time_may_pass(strategy: Strategy, times: Times, now: Int, time: Int) {
           meets_deadline(strategy, times, now, time, event, from, limit)
         }
       }
-
-      prove if is_ready(strategy, times, event) { is_soon_enough(strategy, times, event, time) }
     }
   }
 }
@@ -248,11 +236,7 @@ proof fn event_may_happen(strategy: Strategy, times: Times, now: Int, event: Eve
 
   was_checked(strategy, event)
   own = strategy.rules[event]
-  prove every other, delay in own.delays { holds(after, now, event, other, -delay) } by {
-    if strategy.links[event] is some(link) {
-      bound_is_kept(strategy, times, now, link.start, other, link.min - delay)
-    }
-  }
+  prove every other, delay in own.delays { holds(after, now, event, other, -delay) }
 
   prove every end, wait in own.waits {
     wait_holds(strategy.links, after, now, event, end, wait)
@@ -264,19 +248,12 @@ proof fn event_may_happen(strategy: Strategy, times: Times, now: Int, event: Eve
 
   prove every other: Event { obeys(strategy, after, now, other) } by {
     if Int(other) < strategy.rules.items.size { was_checked(strategy, other) }
-    prove obeys(strategy, times, now, other)
   }
 }
 
 proof fn gaps_are_kept(strategy: Strategy, times: Times, now: Int) {
   require is_consistent(strategy, times, now)
   claim every gap in strategy.gaps { is_kept(gap, times) }
-
-  prove every gap in strategy.gaps { is_kept(gap, times) } by {
-    prove covers(strategy.rules, gap)
-    if gap.max is some(max) { bound_is_kept(strategy, times, now, gap.from, gap.to, max) }
-    if gap.min is some(min) { bound_is_kept(strategy, times, now, gap.to, gap.from, -min) }
-  }
 }
 
 proof fn allowed_means(
@@ -300,7 +277,6 @@ proof fn something_is_ready(strategy: Strategy, times: Times, event: Event) {
   claim any other: Event { is_ready(strategy, times, other) }
   decreases strategy.rules[event].rank
 
-  was_checked(strategy, event)
   own = strategy.rules[event]
   if strategy.links[event] is some(link) and not is_done(times, link.start) {
     something_is_ready(strategy, times, link.start)
@@ -318,8 +294,6 @@ proof fn something_is_ready(strategy: Strategy, times: Times, event: Event) {
         something_is_ready(strategy, times, link.start)
       }
     }
-
-    prove is_ready(strategy, times, event)
   }
 }
 
@@ -331,7 +305,6 @@ proof fn window_is_not_empty(strategy: Strategy, times: Times, now: Time, window
   event = window.event
   was_checked(strategy, event)
   own = strategy.rules[event]
-  prove obeys(strategy, times, now, event)
   prove is_late_enough(strategy, times, now, event, window.earliest)
   if strategy.links[event] is some(link) {
     prove is_late_enough(strategy, times, now, event, reached(times, now, link.start) + link.max)
