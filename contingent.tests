@@ -55,3 +55,36 @@ test "a plan is accepted exactly when the game can be won, and every verdict com
 
   expect fixed >= 100 and reactive >= 100 and impossible >= 100
 }
+
+test "bounds of any size get the verdict that small ones do" (seed: u32) {
+  var rng = random.new(seed)
+  small = small_plan(edit rng)
+  factor = plans.max_total / max(1, total_of(small))
+  var large = Plan.new()
+  for index, name in small.names {
+    _ = match small.links.items[index] {
+      some(link) => large.add_uncertain(name, link.start, link.min * factor, link.max * factor)
+      none => large.add_event(name)
+    }
+  }
+
+  for gap in small.gaps {
+    large.add_gap(gap.from, gap.to, gap.min.map(it => it * factor), gap.max.map(it => it * factor))
+  }
+
+  (expected, found) = (check(small), check(large))
+  expect (found is :fixed(_, _)) == (expected is :fixed(_, _))
+  expect minimal_conflict(large) == minimal_conflict(small)
+}
+
+fn total_of(plan: Plan) -> Int {
+  plan.links.items.sum(link => Int(link?.min else 0) + (link?.max else 0))
+    + plan.gaps.sum(gap => Int(gap.min else 0).abs() + Int(gap.max else 0).abs())
+}
+
+test "failures can be shown to a user" {
+  window = Window { event: Event(2), earliest: 25, latest: 30 }
+  expect "{PlanError.too_long}" == "the plan's bounds add up to more than 2^61"
+  expect "{Refusal.too_early(window)}" == "the event can't happen before 25"
+  expect "{Refusal.overdue(window)}" == "event 2 had to happen before that"
+}
