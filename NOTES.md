@@ -20,3 +20,15 @@
 6. A call that's refused changes nothing.
 
 ## Other rules
+- A link needs `0 <= min <= max`, or it's refused when it's added. A gap whose minimum is above its
+  maximum is accepted, and makes the plan impossible.
+- A link may start at an uncertain event, and several may start at the same event.
+- Events at the same time have no order. With a gap of at least 0 from A to B, B may be recorded first
+  if A is then sure to happen at that same time.
+- Events are recorded in order of time. One that's reported after a later one is refused.
+- An observation outside its link's bounds is refused, and so is any step after a window has closed.
+  The guarantee no longer holds then, so the user makes a new plan for what's left.
+- A conflict lists links and then gaps, each in the order added. An uncertain event whose link isn't
+  listed counts as one that the user decides. If a plan has several conflicts, only one is named.
+- Names are only labels, and needn't differ. An event is its position in its plan, so one from
+  another plan is only refused if it's out of range.

@@ -1,3 +1,115 @@
 # contingent
 
-A Stet package that checks plans with uncertain durations, and says when to act as they run.
+A Stet package for plans with uncertain durations. You decide when baking starts, but only know that
+it takes 20 to 30 minutes. It tells you whether your timing constraints can be met whatever such
+durations turn out to be, and when to act as you observe them. (The literature calls these plans
+simple temporal networks with uncertainty.)
+
+Add it with `stet add PATH/TO/contingent kitchen/contingent`, where `kitchen` is a scope of your choice.
+
+```stet
+import kitchen/contingent { Plan, Run, check }
+
+fn main() {
+  var plan = Plan.new()
+  bake = plan.add_event("bake")
+  baked = plan.add_uncertain("baked", bake, 20, 30)
+  sauce = plan.add_event("sauce")
+  plan.add_gap(baked, sauce, -5, 2)  // From 5 minutes before it's baked to 2 after.
+
+  match check(plan) {
+    :fixed(timetable, _) => if timetable[sauce] is some(time) { Console.print("sauce at {time}") }
+    :impossible(conflict) => for constraint in conflict.constraints {
+      Console.print(plan.describe(constraint))
+    }
+    :reactive(strategy) => {
+      var run = Run.new(strategy)
+      run.record(bake, 0)
+      show(plan, run)  // sauce from 25
+      run.record(baked, 22)
+      show(plan, run)  // sauce from 22 to 24
+    }
+  }
+}
+
+fn show(plan: Plan, run: Run) {
+  for window in run.next().actions {
+    end = if window.latest is some(latest) { " to {latest}" } else { "" }
+    Console.print("{plan.names[window.event]} from {window.earliest}{end}")
+  }
+}
+```
+
+[demo/main.stet](demo/main.stet) is a whole program that gets each verdict and runs a plan to its end.
+Build it with `stet build demo/main.stet -o tmp/demo`.
+
+## Stating and checking a plan
+
+| Call | What it does |
+|-|-|
+| `plan.add_event(name)` | Adds an event whose time you decide. |
+| `plan.add_uncertain(name, start, min, max)` | Adds an event that happens by itself, `min` to `max` after `start`. That's its *link*. |
+| `plan.add_gap(from, to, min, max)` | Requires `to` to be `min` to `max` after `from`. Either bound may be negative or left out. |
+| `check(plan)` | Returns `:fixed(timetable, strategy)`, `:reactive(strategy)` or `:impossible(conflict)`. |
+| `minimal_conflict(plan)` | Returns a conflict that dropping any one constraint would resolve. It's slower than `check`. |
+| `plan.describe(constraint)` | Puts one of a conflict's constraints into words. |
+| `strategy.rules[event]` | Has the event's implied edges (`deadlines` and `delays`) and its conditional `waits`. |
+
+Times are whole numbers in a unit of your choice, and bounds include both ends. No event comes first
+unless your gaps say so. So to count deadlines from "now", add an event for it, and a gap with
+`min: 0` from it to whatever mustn't come earlier.
+
+## Running a plan
+
+`run.next()` returns a window for each of the `actions` that you may do next, and for each uncertain
+event that's `awaited`. Until `run.is_finished()`:
+
+- Do any action at any time in its window, and don't let an action's window close.
+- Call `run.record(event, time)` for each action as you do it, and each uncertain event as it happens.
+- Then ask `next()` again, since any window may have changed.
+
+`record` refuses a step that the windows don't allow, and says why. A run never reads a clock, and
+knows only the times that you've recorded, so its instructions can't depend on anything else.
+
+## What's proved
+
+- However a run goes, every gap of your plan between two recorded events is kept.
+- Until a run is finished, `next` allows some step, and none of its windows is empty.
+- `next` never tells you to make an uncertain event happen. It awaits each link that's under way for
+  all that's left of its stated bounds.
+- `record` accepts exactly the steps that `next` allows, up to time 2^62. Neither can panic or hang.
+- A refused `record`, `add_gap` or `add_uncertain` changes nothing.
+
+Together these say that following the instructions meets every constraint, for any durations within
+the bounds, in a run that ends by time 2^62.
+
+**Checked on every call.** `check` tests the rules that it derives before it returns a strategy, and
+tests a timetable before it returns that. It's proved that rules which pass give the guarantees above,
+and that a timetable which passes keeps every gap for all durations. That they always pass is only
+tested, and `check` would panic if they didn't.
+
+**Only tested,** against a search of every move that you and nature could make in small random plans:
+
+- A plan is only rejected if nothing could guarantee it, and the same is true of just the constraints
+  that its conflict names. A minimal conflict needs all of them.
+- A run only refuses a step that's impossible or could lead to a broken gap.
+
+Also only tested, against every combination of durations: a plan is only called reactive if no
+timetable works, and a timetable has each event as early as it can be.
+
+## Size
+
+At worst, `check` takes time that's cubic in the number of events, and memory that's quadratic. It
+depends on how many pairs of events get an implied edge. On one core:
+
+| Plan | Events | Gaps | `check` |
+|-|-:|-:|-:|
+| One chain of tasks | 200,000 | 100,000 | 0.2 s |
+| Ten crews with one deadline | 10,000 | 9,500 | 0.01 s |
+| Ten crews with a deadline on every task | 2,000 | 2,900 | 1 s |
+| The same, longer | 10,000 | 14,500 | 4 minutes, 2 GB |
+| A gap between every two events | 1,000 | 500,000 | 9 s |
+
+Each step of a run looks at every event, which took 0.05 to 2 ms in the plans of 10,000. So that
+everything fits in 64 bits, the sizes of a plan's bounds may add up to 2^61, and times go from 0 to
+2^62.
