@@ -1,6 +1,7 @@
 import random
-import ./tests/game { game_of }
-import ./tests/samples { small_plan }
+import ./tests/closure { is_controllable }
+import ./tests/game { game_of, game_of_only }
+import ./tests/samples { borderline_plans, small_plan }
 
 // Serving has to come from `min` to `max` after a dish that takes 20 to 30 is baked.
 fn verdict_on_serving(min: Int, max: Int) -> Verdict {
@@ -49,11 +50,55 @@ test "a plan is accepted exactly when the game can be won, and every verdict com
     match verdict {
       :fixed(_, _) => fixed += 1
       :reactive(_) => reactive += 1
-      :impossible(_) => impossible += 1
+      :impossible(conflict) => {
+        var part = game_of_only(plan, conflict.constraints)
+        expect not part.can_win() and is_as_stated(plan, conflict)
+        impossible += 1
+      }
     }
   }
 
   expect fixed >= 100 and reactive >= 100 and impossible >= 100
+}
+
+// Whether the conflict has only the plan's constraints, once each: links and then gaps, as added.
+fn is_as_stated(plan: Plan, conflict: Conflict) -> Bool {
+  var stated = List<Constraint>()
+  for index, link in plan.links.items {
+    if link is not none { stated.push(:link(Event(index))) }
+  }
+
+  for index in 0..plan.gaps.size { stated.push(:gap(GapId(index))) }
+  conflict.constraints == stated.filter(constraint => conflict.constraints.has(constraint))
+}
+
+test "a larger plan is rejected just when it has to be, for constraints that conflict" (seed: u32) {
+  var rng = random.new(seed)
+  (possible, plan) = borderline_plans(edit rng, tried => check(tried) is not :impossible(_))
+  expect is_controllable(game_of(possible)) and minimal_conflict(possible) is none
+  expect not is_controllable(game_of(plan))
+
+  :impossible(first) = check(plan) else panic("it was rejected")
+  minimal = minimal_conflict(plan) else panic("it was rejected")
+  for conflict in [first, minimal] {
+    expect is_as_stated(plan, conflict)
+    expect not is_controllable(game_of_only(plan, conflict.constraints))
+  }
+
+  for dropped in minimal.constraints {
+    expect is_controllable(game_of_only(plan, minimal.constraints.filter(kept => kept != dropped)))
+  }
+}
+
+test "borderline plans often have long conflicts with several links" {
+  var rng = random.new(1), long = 0
+  for _ in 0..20 {
+    (_, plan) = borderline_plans(edit rng, tried => check(tried) is not :impossible(_))
+    needed = minimal_conflict(plan)?.constraints else panic("it was rejected")
+    if needed.size >= 7 and needed.count(constraint => constraint is :link(_)) >= 2 { long += 1 }
+  }
+
+  expect long >= 8
 }
 
 test "bounds of any size get the verdict that small ones do" (seed: u32) {

@@ -52,3 +52,51 @@ pub fn random_plan(edit rng: random.Rng, size: Int, scale: Int) -> Plan {
 fn slack(edit rng: random.Rng, scale: Int) -> Int {
   if rng.chance(0.08) { -1 } else if rng.chance(0.6) { 0 } else { rng.below(scale) }
 }
+
+// Two plans that only differ by 1 in their last bound, of which just the first passes. A large plan
+// that's simply drawn tends to fail for some small reason, but this one fails by a long way round.
+pub fn borderline_plans(edit rng: random.Rng, passes: fn(Plan) -> Bool) -> (Plan, Plan) {
+  size = rng.between(7, 40)
+  scale = [3, 100, 1_000_000_000][rng.below(3)]
+  far = 100 * size * scale
+  var plan = random_events(edit rng, size, scale), borderline: (Plan, Plan)? = none
+  for round in 0..1000 {
+    (from, to) = (Event(rng.below(size)), Event(rng.below(size)))
+    var low = -far, high = far
+    if not passes(with_limit(plan, from, to, high)) { continue }
+    if passes(with_limit(plan, from, to, low)) {
+      plan.add_gap(from, to, max: rng.between(-scale, scale))
+      continue
+    }
+
+    while high - low > 1 {
+      middle = low + (high - low) / 2
+      if passes(with_limit(plan, from, to, middle)) { high = middle } else { low = middle }
+    }
+
+    borderline = (with_limit(plan, from, to, high), with_limit(plan, from, to, low))
+    if round >= 2 * size { break }
+    plan.add_gap(from, to, max: high + rng.below(scale))
+  }
+
+  borderline else panic("some limit is too tight")
+}
+
+fn random_events(edit rng: random.Rng, size: Int, scale: Int) -> Plan {
+  var plan = Plan.new()
+  for index in 0..size {
+    shortest = rng.below(scale)
+    _ = if index > 0 and rng.chance(0.35) {
+      plan.add_uncertain("e{index}", Event(rng.below(index)), shortest, shortest + rng.below(scale))
+    } else {
+      plan.add_event("e{index}")
+    }
+  }
+
+  plan
+}
+
+fn with_limit(take plan: Plan, from: Event, to: Event, limit: Int) -> Plan {
+  plan.add_gap(from, to, max: limit)
+  plan
+}
