@@ -1,6 +1,7 @@
 import random
+import ../contingent { check }
 import ../tests/game { keeps_gaps }
-import ../tests/samples { small_plan }
+import ../tests/samples { borderline_plans, small_plan }
 
 test "a timetable leaves room for the longest duration and the shortest" {
   var plan = Plan.new()
@@ -49,10 +50,32 @@ fn scenarios(plan: Plan) -> List<List<Offset>> {
   all
 }
 
+// For each event, the links on the way to it take their longest, and the rest their shortest. That
+// puts it as far as it can be after every other event, so these have each gap's extremes.
+fn extreme_scenarios(plan: Plan) -> List<List<Offset>> {
+  List.filled_by(plan.names.size, last => {
+    var late: List<Int> = [last]
+    while plan.links.items[late[0]] is some(link) { late.insert(0, Int(link.start)) }
+
+    var scenario = List<Offset>()
+    for index, found in plan.links.items {
+      link = found else {
+        scenario.push(Offset { root: index, length: 0 })
+        continue
+      }
+
+      start = scenario[Int(link.start)]
+      duration = if late.has(index) { link.max } else { link.min }
+      scenario.push(Offset { ..start, length: start.length + duration })
+    }
+
+    scenario
+  })
+}
+
 // Puts the user's events off until no gap is broken in any scenario, or it's clear that one always
 // is.
-fn plain_timetable(plan: Plan) -> List<Int>? {
-  all = scenarios(plan)
+fn plain_timetable(plan: Plan, all: [List<Offset>]) -> List<Int>? {
   var times = List.filled(plan.names.size, 0)
   for _ in 0..=plan.names.size {
     before = copy times
@@ -78,16 +101,35 @@ test "there's a timetable exactly when one works in every scenario, and it's the
   for _ in 0..30 {
     plan = small_plan(edit rng)
     timetable = find_timetable(plan) else {
-      expect plain_timetable(plan) is none
+      expect plain_timetable(plan, scenarios(plan)) is none
       continue
     }
 
     expect timetable.items.map(time => time is none)
       == plan.links.items.map(link => link is not none)
     times = timetable.items.map(time => Int(time else 0))
-    expect plain_timetable(plan) == times
+    expect plain_timetable(plan, scenarios(plan)) == times
     for scenario in scenarios(plan) {
       expect keeps_gaps(plan.gaps, scenario.map(offset => some(times[offset.root] + offset.length)))
     }
   }
+}
+
+test "a larger plan stops being fixed just when no timetable works" (seed: u32) {
+  var rng = random.new(seed)
+  (fixed, tighter) = borderline_plans(edit rng, tried => check(tried) is :fixed(_, _))
+  :fixed(timetable, _) = check(fixed) else panic("it was fixed")
+  times = timetable.items.map(time => Int(time else 0))
+  expect plain_timetable(fixed, extreme_scenarios(fixed)) == times
+  expect plain_timetable(tighter, extreme_scenarios(tighter)) is none
+}
+
+test "a plan that only just isn't fixed is often reactive" {
+  var rng = random.new(1), reactive = 0
+  for _ in 0..20 {
+    (_, plan) = borderline_plans(edit rng, tried => check(tried) is :fixed(_, _))
+    reactive += Int(check(plan) is :reactive(_))
+  }
+
+  expect reactive >= 5
 }

@@ -82,14 +82,18 @@ pub fn borderline_plans(edit rng: random.Rng, passes: fn(Plan) -> Bool) -> (Plan
   borderline else panic("some limit is too tight")
 }
 
+// Most of the user's events have to follow an earlier one, so that it pays to react.
 fn random_events(edit rng: random.Rng, size: Int, scale: Int) -> Plan {
   var plan = Plan.new()
-  for index in 0..size {
+  _ = plan.add_event("e0")
+  for index in 1..size {
+    earlier = Event(rng.between(max(0, index - 3), index - 1))
     shortest = rng.below(scale)
-    _ = if index > 0 and rng.chance(0.35) {
-      plan.add_uncertain("e{index}", Event(rng.below(index)), shortest, shortest + rng.below(scale))
+    if rng.chance(0.35) {
+      _ = plan.add_uncertain("e{index}", earlier, shortest, shortest + rng.below(scale))
     } else {
-      plan.add_event("e{index}")
+      event = plan.add_event("e{index}")
+      if rng.chance(0.9) { plan.add_gap(earlier, event, min: shortest) }
     }
   }
 
