@@ -10,14 +10,19 @@ pub type Timetable = SideTable<Event, Span?>
 // One way that things could go: the time of every event.
 pub type Outcome = SideTable<Event, Int>
 
-// Every gap is kept if the user's events are on time, however long the links take within their
-// bounds.
+// Each of the user's events has a time, and if they're on time, every gap is kept, however long the
+// links take within their bounds.
 pub spec fn always_works(plan: Plan, timetable: Timetable) -> Bool {
-  every outcome: Outcome {
+  is_complete(plan.links, timetable) and every outcome: Outcome {
     if follows(plan.links, timetable, outcome) and fits_links(plan.links, outcome) {
       every gap in plan.gaps { keeps(outcome, gap) }
     }
   }
+}
+
+spec fn is_complete(links: Links, timetable: Timetable) -> Bool {
+  timetable.items.size == links.items.size
+    and every index, link in links.items { (link is none) == (timetable.items[index] is not none) }
 }
 
 spec fn follows(links: Links, timetable: Timetable, outcome: Outcome) -> Bool {
@@ -50,11 +55,6 @@ spec fn between(outcome: Outcome, from: Event, to: Event) -> Int {
 // Returns the timetable that has each event as early as it can be, or none if no timetable works.
 pub fn find_timetable(plan: Plan) -> Timetable? {
   claim if result is some(timetable) { always_works(plan, timetable) }
-  claim if result is some(timetable) {
-    timetable.items.size == plan.links.items.size and every index, link in plan.links.items {
-      (link is none) == (timetable.items[index] is not none)
-    }
-  }
 
   gaps = plan.gaps.map(gap => without_links(plan.links, gap))
   rules = derive(Links.with_size(plan.names.size, none), gaps) catch _ { return none }
