@@ -1,6 +1,6 @@
 // Cuts a conflict down to constraints that are all needed for it.
 
-import ./plans { Constraint, Gap, Links, Plan }
+import ./plans { Constraint, Gap, Links, Plan, is_well_formed }
 import ./propagation { Conflict, derive }
 
 // Returns a conflict that dropping any one of its constraints would resolve, or none if the plan
@@ -12,6 +12,8 @@ pub fn minimal_conflict(plan: Plan) -> Conflict? {
 
 // Dropping a constraint never makes a plan harder, so one that's needed now is needed at the end.
 fn narrow(plan: Plan, conflict: Conflict) -> Conflict {
+  proved require conflict.constraints.size <= 1 << 32
+
   var kept = conflict.constraints
   for candidate in conflict.constraints {
     rest = kept.filter(constraint => constraint != candidate)
@@ -23,8 +25,13 @@ fn narrow(plan: Plan, conflict: Conflict) -> Conflict {
 
 // An uncertain event whose link is left out is one that the user decides.
 fn can_guarantee(plan: Plan, constraints: [Constraint]) -> Bool {
+  proved require constraints.size <= 1 << 32
+
   var links = Links.with_size(plan.names.size, none), gaps = List<Gap>()
-  for constraint in constraints {
+  for index, constraint in constraints {
+    invariant is_well_formed(links, gaps) and links.items.size == plan.names.size
+    invariant gaps.size <= index
+
     match constraint {
       :gap(id) => gaps.push(plan.gaps[id])
       :link(event) => links[event] = plan.links[event]

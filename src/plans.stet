@@ -43,6 +43,22 @@ pub type Plan {
   total: Span,
 }
   claim @links.items.size == @names.size
+  claim is_well_formed(@links, @gaps)
+
+// Each constraint has an id, and only names events that exist.
+pub spec fn is_well_formed(links: Links, gaps: [Gap]) -> Bool {
+  size = links.items.size
+  are_ordered(links)
+    and gaps.size <= 1 << 32
+    and every gap in gaps { Int(gap.from) < size and Int(gap.to) < size }
+}
+
+// Each position is an Event, and each link's start was added before its end.
+pub spec fn are_ordered(links: Links) -> Bool {
+  links.items.size <= 1 << 32 and every end: Event {
+    if links.get(end) is some(some(link)) { link.start < end }
+  }
+}
 
 pub fn Plan.new() -> Plan {
   Plan { names: [], links: SideTable.new(), gaps: [], total: 0 }

@@ -7,7 +7,9 @@
 // so a search that reaches an event is put aside until that event's own search has finished. If
 // that one is already waiting, some events all have to come after each other, which is impossible.
 
-import ./plans { Constraint, Event, Gap, GapId, Links }
+part proofs/searches
+
+import ./plans { Constraint, Event, Gap, GapId, Links, are_ordered, is_well_formed, max_total }
 import ./rules { RuleBook, Rules }
 
 // Constraints that can't be guaranteed together: the links and then the gaps, as they were added.
@@ -47,12 +49,28 @@ type Graph { links: Links, nodes: SideTable<Event, Node>, unfinished: Size }
 
 // This takes time cubic in the number of events at worst.
 pub fn derive(links: Links, gaps: [Gap]) -> RuleBook fails Conflict {
+  proved require is_well_formed(links, gaps)
+  claim never panics
+  claim terminates
+  claim if fails conflict { conflict.constraints.size <= 1 << 32 }
+
   var graph = Graph.new(links, gaps)
-  for index in 0..links.items.size { graph.search_from(Event(index)) }
+  for index in 0..links.items.size {
+    invariant graph.is_intact() and identical(graph.links, links)
+    invariant graph.is_stack([]) and graph.unfinished == graph.unstarted()
+
+    graph.search_from(Event(index))
+  }
+
   graph.into_rules()
 }
 
 fn Graph.new(links: Links, gaps: [Gap]) -> Graph {
+  proved require is_well_formed(links, gaps)
+  claim never panics
+  claim result.is_intact() and identical(result.links, links)
+  claim result.is_stack([]) and result.unfinished == result.unstarted()
+
   size = links.items.size
   var graph = Graph { links, nodes: SideTable.with_size(size, Node {}), unfinished: size }
   for index, gap in gaps {
@@ -69,8 +87,8 @@ fn Graph.new(links: Links, gaps: [Gap]) -> Graph {
   for index, found in links.items {
     link = found else continue
     end = Event(index)
-    graph.nodes[link.start].link_ends.push(end)
     graph.tighten(end, :latest_start(end), Edge { weight: -link.max, reason: :stated(:link(end)) })
+    graph.nodes[link.start].link_ends.push(end)
   }
 
   graph
@@ -78,6 +96,21 @@ fn Graph.new(links: Links, gaps: [Gap]) -> Graph {
 
 // Keeps an edge if it says something new, and returns whether it did.
 fn Graph.tighten(edit self, from: Event, target: Target, edge: Edge) -> ignorable Bool {
+  spec ends = Ends { from, target }
+
+  proved require @is_intact() and is_in_range(@links, ends, edge.weight) and @has_parts(ends, edge)
+  proved require @progress(owner(@links, target)) is not :finished
+  claim never panics
+  claim every other: Ends {
+    @find(other) == if result and other == ends { some(edge) } else { (old self).find(other) }
+  }
+
+  claim result
+    == not ((target == :event(from) and edge.weight >= 0) or (old self).bounds(ends, edge.weight))
+  claim @keeps_nodes(old self)
+  claim @is_intact()
+  claim @slack() + Int(result) <= (old self).slack()
+
   if target == :event(from) and edge.weight >= 0 { return false }
   edit edges = @edges_to(target)
   if edges.get(from) is some(known) and known.weight <= edge.weight { return false }
@@ -97,9 +130,22 @@ fn Graph.edge(self, ends: Ends) -> Edge { @edges_to(ends.target)[ends.from] }
 // Finishes this event's search and all that it needs. It keeps its own stack, since a plan may be
 // one long chain.
 fn Graph.search_from(edit self, root: Event) {
+  proved require @is_intact() and @has(root) and @is_stack([]) and @unfinished == @unstarted()
+  claim never panics
+  claim terminates
+  claim identical(@links, old @links)
+  claim if succeeds {
+    @is_intact() and @is_stack([]) and @unfinished == @unstarted()
+  }
+
   if @nodes[root].progress is :finished { return }
   var stack: List<Search> = [@begin(root)]
   while stack.pop() is some(popped) {
+    invariant @is_intact() and identical(@links, old @links)
+    invariant @is_stack(stack)
+    invariant @unfinished == @unstarted() + stack.size
+    decreases @unfinished + @unstarted()
+
     var search = popped
     needed = @advance(edit search) else continue
     stack.push(search)
@@ -109,9 +155,22 @@ fn Graph.search_from(edit self, root: Event) {
 }
 
 fn Graph.begin(edit self, event: Event) -> Search {
+  proved require @is_intact() and @has(event) and @progress(event) is :unstarted
+  claim never panics
+  claim every ends: Ends { @find(ends) == (old self).find(ends) }
+  claim @is_intact()
+  claim @only_changes(old self, event)
+  claim result.event == event and @is_under_way(result)
+  claim @unfinished == old @unfinished and @unstarted() == (old self).unstarted() - 1
+
   @nodes[event].progress = :searching
+  prove every ends: Ends { @find(ends) == (old self).find(ends) }
+  prove @is_intact()
   var leads = List<Lead>()
   for from, Edge { weight, .. } in @nodes[event].edges {
+    invariant every lead in leads { @leads_to(lead, event) }
+
+    prove @bounds(plain(from, event), weight)
     if weight < 0 {
       leads.push(Lead { ends: Ends { from, target: :event(event) }, weight })
     }
@@ -119,6 +178,8 @@ fn Graph.begin(edit self, event: Event) -> Search {
 
   // A link is followed even if it takes no time, since a deadline on its end binds its start.
   for end in @nodes[event].link_ends {
+    invariant every lead in leads { @leads_to(lead, event) }
+
     ends = Ends { from: end, target: :latest_start(end) }
     leads.push(Lead { ends, weight: @edge(ends).weight })
   }
@@ -131,7 +192,26 @@ fn is_lighter(a: Lead, b: Lead) -> Bool { a.weight < b.weight }
 // Takes a search as far as it can go. Returns the event whose search has to finish before it can go
 // on, or none if it has finished.
 fn Graph.advance(edit self, edit search: Search) -> Event? {
+  proved require @is_intact() and @is_under_way(search) and @unfinished > 0
+  claim never panics
+  claim terminates
+  claim @is_intact()
+  claim search.event == old search.event and @only_changes(old self, search.event)
+  claim @unstarted() == (old self).unstarted()
+  claim @unfinished == old @unfinished - Int(result is none)
+  claim match result {
+    some(needed) => @is_under_way(search)
+      and search.is_waiting_for(needed)
+      and @has(needed)
+      and @progress(needed) is not :finished
+    none => @progress(search.event) is :finished
+  }
+
   while search.leads.peek() is some(lead) {
+    invariant @is_intact() and @is_under_way(search) and search.event == old search.event
+    invariant @keeps_nodes(old self) and @only_changes(old self, search.event)
+    decreases @slack() + search.leads.size
+
     if @nodes[lead.ends.from].progress is not :finished { return lead.ends.from }
     search.leads.pop(is_lighter)
     is_current = @edge(lead.ends).weight == lead.weight
@@ -150,8 +230,15 @@ fn Graph.advance(edit self, edit search: Search) -> Event? {
 }
 
 fn Graph.extend(edit self, edit search: Search, lead: Lead) {
+  proved require @is_intact() and @is_under_way(search) and @leads_to(lead, search.event)
+  proved require @progress(lead.ends.from) is :finished
+  claim never panics
+  claim @is_further(search, old self, old search)
+
   Ends { from: via, target } = lead.ends
   for index in 0..@nodes[via].deadlines.size {
+    invariant @is_further(search, old self, old search)
+
     (from, limit) = @nodes[via].deadlines[index]
     edge = Edge { weight: limit + lead.weight, reason: :deadline_then(lead.ends) }
     @offer(edit search, from, target, edge)
@@ -165,6 +252,13 @@ fn Graph.extend(edit self, edit search: Search, lead: Lead) {
 }
 
 fn Graph.offer(edit self, edit search: Search, from: Event, target: Target, edge: Edge) {
+  proved require @is_intact() and @is_under_way(search) and owner(@links, target) == search.event
+  proved require is_in_range(@links, Ends { from, target }, -1)
+    and -max_total <= edge.weight <= max_total
+  proved require @has_parts(Ends { from, target }, edge)
+  claim never panics
+  claim @is_further(search, old self, old search)
+
   if edge.weight >= 0 {
     // Even if it came from a wait, it always binds, since a link's end can't be seen before its
     // start.
@@ -176,14 +270,28 @@ fn Graph.offer(edit self, edit search: Search, from: Event, target: Target, edge
 
 // The edges on which the searches are waiting for each other, from this event's search on.
 fn circle_from(stack: [Search], event: Event) -> List<Ends> {
+  proved require any search in stack { search.event == event }
+  proved require every search in stack { search.leads.size > 0 }
+  claim never panics
+  claim every ends in result {
+    any search in stack { search.leads.items()[0].ends == ends }
+  }
+
   first = stack.find_last_where(search => search.event == event) else panic("it's being searched")
   stack[first..].map(search => search.leads.peek()?.ends else panic("it was put aside at a lead"))
 }
 
 // Traces edges back to the constraints that they were made from.
 fn Graph.conflict_of(self, take pending: List<Ends>) -> Conflict {
+  proved require @is_intact() and every ends in pending { @find(ends) is not none }
+  claim never panics
+  claim terminates
+
   var seen = Set<Ends>(), constraints = Set<Constraint>()
   while pending.pop() is some(ends) {
+    invariant every next in pending { @find(next) is not none }
+    decreases ((1 << 32) - seen.size, pending.size)
+
     if not seen.add(ends) { continue }
     match @edge(ends).reason {
       :stated(constraint) => constraints.add(constraint)
@@ -207,20 +315,29 @@ fn listing_order(constraint: Constraint) -> (Int, Int) {
 }
 
 fn Graph.into_rules(take self) -> RuleBook {
+  proved require @is_intact()
+  claim never panics
+
+  spec graph = self
   var book: RuleBook = SideTable.filled_by(@nodes.items, node => Rules { rank: node.rank })
-  var index = 0
-  for node in take @nodes.items {
+  for index, node in take @nodes.items {
+    invariant book.items.size == graph.nodes.items.size
+
     event = Event(index)
-    for (from, weight) in node.deadlines { book[event].deadlines[from] = weight }
+    for (from, weight) in node.deadlines {
+      prove graph.has_listed(event)
+      book[event].deadlines[from] = weight
+    }
+
     for from, Edge { weight, .. } in node.edges {
+      prove graph.bounds(plain(from, event), weight)
       if weight < 0 { book[from].delays[event] = -weight }
     }
 
     for from, Edge { weight, .. } in node.waits {
+      prove graph.bounds(Ends { from, target: :latest_start(event) }, weight)
       if from != event { book[from].waits[event] = -weight }
     }
-
-    index += 1
   }
 
   book

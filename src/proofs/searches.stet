@@ -1,0 +1,167 @@
+// Why the searches never panic, and come to an end. All that they look up is there, and each step
+// either uses up a lead or makes an edge lighter.
+part of propagation
+
+spec fn Graph.has(self, event: Event) -> Bool { Int(event) < @nodes.items.size }
+
+spec fn Graph.find(self, ends: Ends) -> Edge? {
+  match ends.target {
+    :event(event) => (try @nodes.get(event)).edges.get(ends.from)
+    :latest_start(end) => (try @nodes.get(end)).waits.get(ends.from)
+  }
+}
+
+// There's an edge between these ends that's at least this light.
+spec fn Graph.bounds(self, ends: Ends, weight: Int) -> Bool {
+  @find(ends) is some(edge) and edge.weight <= weight
+}
+
+spec fn Graph.progress(self, event: Event) -> Progress {
+  @nodes.get(event)?.progress else :unstarted
+}
+
+spec fn Graph.unstarted(self) -> Int { @nodes.items.count(node => node.progress is :unstarted) }
+
+// The event that an edge leads to. Only that event's search changes the edge.
+spec fn owner(links: Links, target: Target) -> Event {
+  match target {
+    :event(event) => event
+    :latest_start(end) => if links.get(end) is some(some(link)) { link.start } else { end }
+  }
+}
+
+spec fn plain(from: Event, to: Event) -> Ends { Ends { from, target: :event(to) } }
+
+// The edge that stands for a link's longest duration.
+spec fn longest(end: Event) -> Ends { Ends { from: end, target: :latest_start(end) } }
+
+// An edge that its owner's search has to extend.
+spec fn is_lead(ends: Ends, weight: Int) -> Bool {
+  weight < 0 or (weight == 0 and ends == longest(ends.from))
+}
+
+spec fn is_in_range(links: Links, ends: Ends, weight: Int) -> Bool {
+  Int(ends.from) < links.items.size and -max_total <= weight <= max_total and match ends.target {
+    :event(to) => Int(to) < links.items.size
+    :latest_start(end) => links.get(end) is some(some(_)) and is_lead(ends, weight)
+  }
+}
+
+// The edges that this one was made from are there.
+spec fn Graph.has_parts(self, ends: Ends, edge: Edge) -> Bool {
+  match edge.reason {
+    :stated(_) => true
+    :deadline_then(rest) =>
+      @find(rest) is not none and @find(plain(ends.from, rest.from)) is not none
+    :link_then(rest) => @find(rest) is not none
+  }
+}
+
+// The node's lists only have edges that are there.
+spec fn Graph.has_listed(self, event: Event) -> Bool {
+  node = @nodes.get(event) else return true
+  (every deadline in node.deadlines {
+    node.progress is :finished
+      and @find(plain(deadline.0, event)) is some(edge)
+      and edge.weight == deadline.1
+      and edge.weight >= 0
+  })
+    and every end in node.link_ends {
+      @find(longest(end)) is not none and owner(@links, :latest_start(end)) == event
+    }
+}
+
+spec fn Graph.is_intact(self) -> Bool {
+  @nodes.items.size == @links.items.size
+    and are_ordered(@links)
+    and (every event: Event { @has_listed(event) })
+    and every ends: Ends {
+      if @find(ends) is some(edge) {
+        is_in_range(@links, ends, edge.weight) and @has_parts(ends, edge)
+      }
+    }
+}
+
+// The lead is an edge to this event, which may have got lighter since.
+spec fn Graph.leads_to(self, lead: Lead, event: Event) -> Bool {
+  owner(@links, lead.ends.target) == event
+    and is_lead(lead.ends, lead.weight)
+    and @bounds(lead.ends, lead.weight)
+}
+
+spec fn Graph.is_under_way(self, search: Search) -> Bool {
+  @progress(search.event) is :searching
+    and every lead in search.leads.items() { @leads_to(lead, search.event) }
+}
+
+spec fn Search.is_waiting_for(self, event: Event) -> Bool {
+  @leads.items().first() is some(lead) and lead.ends.from == event
+}
+
+// The stack has each search that's under way, once, and each is waiting for the next.
+spec fn Graph.is_stack(self, stack: [Search]) -> Bool {
+  (every search in stack { @is_under_way(search) })
+    and (every event: Event {
+      if @progress(event) is :searching {
+        any search in stack { search.event == event }
+      }
+    })
+    and every j in 0..stack.size {
+      every i in 0..j {
+        stack[i].event != stack[j].event
+          and if j == i + 1 { stack[i].is_waiting_for(stack[j].event) }
+      }
+    }
+}
+
+// The event's node is as it was, apart from its edges and waits.
+spec fn Graph.keeps_node(self, before: Graph, event: Event) -> Bool {
+  if @nodes.get(event) is some(node) and before.nodes.get(event) is some(was) {
+    node.deadlines == was.deadlines
+      and node.link_ends == was.link_ends
+      and node.progress == was.progress
+      and node.rank == was.rank
+  }
+}
+
+spec fn Graph.keeps_nodes(self, before: Graph) -> Bool {
+  identical(@links, before.links)
+    and @nodes.items.size == before.nodes.items.size
+    and @unfinished == before.unfinished
+    and @unstarted() == before.unstarted()
+    and every event: Event { @keeps_node(before, event) }
+}
+
+// Only this event's node has changed, and the edges to it, which have only got lighter.
+spec fn Graph.only_changes(self, before: Graph, event: Event) -> Bool {
+  identical(@links, before.links)
+    and @nodes.items.size == before.nodes.items.size
+    and (every other: Event { other == event or @keeps_node(before, other) })
+    and every ends: Ends {
+      (owner(@links, ends.target) == event or @find(ends) == before.find(ends))
+        and if before.find(ends) is some(was) { @bounds(ends, was.weight) }
+    }
+}
+
+// How much lighter the edges could get. One that's missing counts as heavier than any Int.
+spec fn Graph.slack(self) -> Int {
+  claim result >= 0
+
+  @nodes.items.sum(node => slack_of(node.edges) + slack_of(node.waits))
+}
+
+spec fn slack_of(edges: Map<Event, Edge>) -> Int {
+  claim result >= 0
+
+  ((1 << 32) - edges.size) * (1 << 64) + edges.values().sum(edge => edge.weight + (1 << 63))
+}
+
+// The search has added or lightened edges, and has no more work ahead of it than it had.
+spec fn Graph.is_further(self, search: Search, before: Graph, was: Search) -> Bool {
+  @is_intact()
+    and @is_under_way(search)
+    and search.event == was.event
+    and @keeps_nodes(before)
+    and @only_changes(before, search.event)
+    and @slack() + search.leads.size <= before.slack() + was.leads.size
+}
