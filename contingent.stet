@@ -3,6 +3,7 @@
 
 pub module
 
+import ./src/guarantees { is_conflict }
 import ./src/narrowing
 import ./src/plans
 import ./src/propagation
@@ -50,6 +51,11 @@ pub fn check(plan: Plan) -> Verdict {
 
   claim if result is :fixed(timetable, _) { timetables.always_works(plan, timetable) }
 
+  // A rejection names the plan's own constraints, in order, and nothing can guarantee them.
+  claim if result is :impossible(conflict) {
+    is_conflict(plan.links, plan.gaps, conflict.constraints)
+  }
+
   derived = propagation.derive(plan.links, plan.gaps) catch conflict {
     return :impossible(conflict)
   }
@@ -64,4 +70,10 @@ pub fn check(plan: Plan) -> Verdict {
 
 // Returns a conflict that dropping any one of its constraints would resolve, or none if the plan
 // can be guaranteed. It's slower than `check`, whose conflict may have a few more than it needs.
-pub fn minimal_conflict(plan: Plan) -> Conflict? { narrowing.minimal_conflict(plan) }
+pub fn minimal_conflict(plan: Plan) -> Conflict? {
+  claim never panics
+  claim terminates
+  claim if result is some(conflict) { is_conflict(plan.links, plan.gaps, conflict.constraints) }
+
+  narrowing.minimal_conflict(plan)
+}

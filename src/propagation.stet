@@ -7,8 +7,10 @@
 // so a search that reaches an event is put aside until that event's own search has finished. If
 // that one is already waiting, some events all have to come after each other, which is impossible.
 
-part proofs/searches
+part proofs/conflicts, proofs/searches
 
+import ./guarantees { Policy, Selection, is_conflict, is_in_order, is_stated }
+import ./outcomes { Outcome }
 import ./plans { Constraint, Event, Gap, GapId, Links, are_ordered, is_well_formed, max_total }
 import ./rules { RuleBook, Rules }
 
@@ -24,7 +26,7 @@ data Ends { from: Event, target: Target }
 // An edge was either stated, or made by putting a deadline or a link in front of another edge.
 type Reason = stated(Constraint) | deadline_then(Ends) | link_then(Ends)
 
-data Edge { weight: Int, reason: Reason }
+data Edge { weight: Int, reason: Reason, depth: ProofOnly<Depth> = proof_only(Depth { count: 0 }) }
 
 // An edge that a search has yet to extend.
 data Lead { ends: Ends, weight: Int }
@@ -45,18 +47,23 @@ data Node {
   rank: Size = 0,
 }
 
-type Graph { links: Links, nodes: SideTable<Event, Node>, unfinished: Size }
+type Graph {
+  links: Links,
+  gaps: ProofOnly<List<Gap>>,
+  nodes: SideTable<Event, Node>,
+  unfinished: Size,
+}
 
 // This takes time cubic in the number of events at worst.
 pub fn derive(links: Links, gaps: [Gap]) -> RuleBook fails Conflict {
   proved require is_well_formed(links, gaps)
   claim never panics
   claim terminates
-  claim if fails conflict { conflict.constraints.size <= 1 << 32 }
+  claim if fails conflict { is_conflict(links, gaps, conflict.constraints) }
 
   var graph = Graph.new(links, gaps)
   for index in 0..links.items.size {
-    invariant graph.is_intact() and identical(graph.links, links)
+    invariant graph.is_intact() and identical(graph.links, links) and graph.gaps == gaps
     invariant graph.is_stack([]) and graph.unfinished == graph.unstarted()
 
     graph.search_from(Event(index))
@@ -68,11 +75,17 @@ pub fn derive(links: Links, gaps: [Gap]) -> RuleBook fails Conflict {
 fn Graph.new(links: Links, gaps: [Gap]) -> Graph {
   proved require is_well_formed(links, gaps)
   claim never panics
-  claim result.is_intact() and identical(result.links, links)
+  claim result.is_intact() and identical(result.links, links) and result.gaps == gaps
   claim result.is_stack([]) and result.unfinished == result.unstarted()
 
   size = links.items.size
-  var graph = Graph { links, nodes: SideTable.with_size(size, Node {}), unfinished: size }
+  var graph = Graph {
+    links,
+    gaps: proof_only(gaps),
+    nodes: SideTable.with_size(size, Node {}),
+    unfinished: size,
+  }
+
   for index, gap in gaps {
     reason = Reason.stated(:gap(GapId(index)))
     if gap.max is some(max) {
@@ -98,7 +111,7 @@ fn Graph.new(links: Links, gaps: [Gap]) -> Graph {
 fn Graph.tighten(edit self, from: Event, target: Target, edge: Edge) -> ignorable Bool {
   spec ends = Ends { from, target }
 
-  proved require @is_intact() and is_in_range(@links, ends, edge.weight) and @has_parts(ends, edge)
+  proved require @is_intact() and is_in_range(@links, ends, edge.weight) and @explains(ends, edge)
   proved require @progress(owner(@links, target)) is not :finished
   claim never panics
   claim every other: Ends {
@@ -125,7 +138,13 @@ fn Graph.edges_to(self, target: Target) -> edit Map<Event, Edge> {
   }
 }
 
-fn Graph.edge(self, ends: Ends) -> Edge { @edges_to(ends.target)[ends.from] }
+fn Graph.edge(self, ends: Ends) -> Edge {
+  proved require @find(ends) is not none
+  claim never panics
+  claim @find(ends) == result
+
+  @edges_to(ends.target)[ends.from]
+}
 
 // Finishes this event's search and all that it needs. It keeps its own stack, since a plan may be
 // one long chain.
@@ -133,7 +152,8 @@ fn Graph.search_from(edit self, root: Event) {
   proved require @is_intact() and @has(root) and @is_stack([]) and @unfinished == @unstarted()
   claim never panics
   claim terminates
-  claim identical(@links, old @links)
+  claim identical(@links, old @links) and @gaps == old @gaps
+  claim if fails conflict { is_conflict(@links, @gaps, conflict.constraints) }
   claim if succeeds {
     @is_intact() and @is_stack([]) and @unfinished == @unstarted()
   }
@@ -141,7 +161,7 @@ fn Graph.search_from(edit self, root: Event) {
   if @nodes[root].progress is :finished { return }
   var stack: List<Search> = [@begin(root)]
   while stack.pop() is some(popped) {
-    invariant @is_intact() and identical(@links, old @links)
+    invariant @is_intact() and identical(@links, old @links) and @gaps == old @gaps
     invariant @is_stack(stack)
     invariant @unfinished == @unstarted() + stack.size
     decreases @unfinished + @unstarted()
@@ -213,20 +233,38 @@ fn Graph.advance(edit self, edit search: Search) -> Event? {
     decreases @slack() + search.leads.size
 
     if @nodes[lead.ends.from].progress is not :finished { return lead.ends.from }
+    prove @leads_to(lead, search.event)
     search.leads.pop(is_lighter)
     is_current = @edge(lead.ends).weight == lead.weight
     if is_current { @extend(edit search, lead) }
   }
 
+  @finish(search.event)
+  none
+}
+
+fn Graph.finish(edit self, event: Event) {
+  proved require @is_intact() and @progress(event) is :searching and @unfinished > 0
+  claim never panics
+  claim every ends: Ends { @find(ends) == (old self).find(ends) }
+  claim @only_changes(old self, event)
+  claim @progress(event) is :finished and @level(event) == @unfinished
+  claim @unfinished == old @unfinished - 1 and @unstarted() == (old self).unstarted()
+  claim @has_listed(event)
+  claim @is_intact()
+
   @unfinished -= 1
-  edit node = @nodes[search.event]
+  edit node = @nodes[event]
   for from, Edge { weight, .. } in node.edges {
+    invariant every deadline in node.deadlines {
+      node.edges.get(deadline.0) is some(edge) and edge.weight == deadline.1 and edge.weight >= 0
+    }
+
     if weight >= 0 { node.deadlines.push((from, weight)) }
   }
 
   node.progress = :finished
   node.rank = @unfinished
-  none
 }
 
 fn Graph.extend(edit self, edit search: Search, lead: Lead) {
@@ -240,13 +278,23 @@ fn Graph.extend(edit self, edit search: Search, lead: Lead) {
     invariant @is_further(search, old self, old search)
 
     (from, limit) = @nodes[via].deadlines[index]
-    edge = Edge { weight: limit + lead.weight, reason: :deadline_then(lead.ends) }
+    edge = Edge {
+      weight: limit + lead.weight,
+      reason: :deadline_then(lead.ends),
+      depth: proof_only(@depth_after(lead.ends)),
+    }
+
     @offer(edit search, from, target, edge)
   }
 
   // An uncertain event may come as early as it can, though not while it's also taking its longest.
   if @links[via] is some(link) and target != :latest_start(via) {
-    edge = Edge { weight: link.min + lead.weight, reason: :link_then(lead.ends) }
+    edge = Edge {
+      weight: link.min + lead.weight,
+      reason: :link_then(lead.ends),
+      depth: proof_only(@depth_after(lead.ends)),
+    }
+
     @offer(edit search, link.start, target, edge)
   }
 }
@@ -255,7 +303,7 @@ fn Graph.offer(edit self, edit search: Search, from: Event, target: Target, edge
   proved require @is_intact() and @is_under_way(search) and owner(@links, target) == search.event
   proved require is_in_range(@links, Ends { from, target }, -1)
     and -max_total <= edge.weight <= max_total
-  proved require @has_parts(Ends { from, target }, edge)
+  proved require @explains(Ends { from, target: kept_target(@links, target, edge.weight) }, edge)
   claim never panics
   claim @is_further(search, old self, old search)
 
@@ -273,8 +321,9 @@ fn circle_from(stack: [Search], event: Event) -> List<Ends> {
   proved require any search in stack { search.event == event }
   proved require every search in stack { search.leads.size > 0 }
   claim never panics
-  claim every ends in result {
-    any search in stack { search.leads.items()[0].ends == ends }
+  claim 0 < result.size <= stack.size and stack[stack.size - result.size].event == event
+  claim every i, ends in result {
+    ends == stack[stack.size - result.size + i].leads.items()[0].ends
   }
 
   first = stack.find_last_where(search => search.event == event) else panic("it's being searched")
@@ -283,15 +332,22 @@ fn circle_from(stack: [Search], event: Event) -> List<Ends> {
 
 // Traces edges back to the constraints that they were made from.
 fn Graph.conflict_of(self, take pending: List<Ends>) -> Conflict {
-  proved require @is_intact() and every ends in pending { @find(ends) is not none }
+  proved require @is_intact() and @is_circle(pending)
   claim never panics
   claim terminates
+  claim is_conflict(@links, @gaps, result.constraints)
 
+  spec circle = pending
   var seen = Set<Ends>(), constraints = Set<Constraint>()
   while pending.pop() is some(ends) {
     invariant every next in pending { @find(next) is not none }
+    invariant every first in circle { seen.has(first) or pending.has(first) }
+    invariant every done in seen { @is_traced(done, constraints.keys(), seen, pending) }
+    invariant every constraint in constraints { is_stated(@links, @gaps, constraint) }
     decreases ((1 << 32) - seen.size, pending.size)
 
+    prove every done in seen { @is_traced(done, constraints.keys(), seen, pending + [ends]) }
+    prove @find(ends) is some(edge) and @explains(ends, edge)
     if not seen.add(ends) { continue }
     match @edge(ends).reason {
       :stated(constraint) => constraints.add(constraint)
@@ -304,7 +360,10 @@ fn Graph.conflict_of(self, take pending: List<Ends>) -> Conflict {
     }
   }
 
-  Conflict { constraints: constraints.keys().sorted_by(listing_order) }
+  listed = constraints.keys().sorted_by(listing_order)
+  prove is_in_order(listed)
+  proof circle_is_impossible(self, circle, listed, seen)
+  Conflict { constraints: listed }
 }
 
 fn listing_order(constraint: Constraint) -> (Int, Int) {

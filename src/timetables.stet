@@ -1,5 +1,6 @@
 // Finds times for the user's events that work without looking at what happens.
 
+import ./outcomes { Outcome }
 import ./plans { Event, Gap, Link, Links, Plan, Span }
 import ./propagation { derive }
 import ./rules { RuleBook }
@@ -7,15 +8,12 @@ import ./rules { RuleBook }
 // A time for each event that the user decides, and none for each uncertain one. The first is at 0.
 pub type Timetable = SideTable<Event, Span?>
 
-// One way that things could go: the time of every event.
-pub type Outcome = SideTable<Event, Int>
-
 // Each of the user's events has a time, and if they're on time, every gap is kept, however long the
 // links take within their bounds.
 pub spec fn always_works(plan: Plan, timetable: Timetable) -> Bool {
   is_complete(plan.links, timetable) and every outcome: Outcome {
-    if follows(plan.links, timetable, outcome) and fits_links(plan.links, outcome) {
-      every gap in plan.gaps { keeps(outcome, gap) }
+    if follows(plan.links, timetable, outcome) and outcome.fits(plan.links) {
+      every gap in plan.gaps { outcome.keeps(gap) }
     }
   }
 }
@@ -28,28 +26,9 @@ spec fn is_complete(links: Links, timetable: Timetable) -> Bool {
 spec fn follows(links: Links, timetable: Timetable, outcome: Outcome) -> Bool {
   every event: Event {
     if links.get(event) is some(none) {
-      timetable.get(event) is some(some(time))
-        and outcome.get(event) is some(actual)
-        and actual == time
+      timetable.get(event) is some(some(time)) and outcome.time(event) == time
     }
   }
-}
-
-spec fn fits_links(links: Links, outcome: Outcome) -> Bool {
-  every event: Event {
-    if links.get(event) is some(some(link)) {
-      link.min <= between(outcome, link.start, event) <= link.max
-    }
-  }
-}
-
-spec fn keeps(outcome: Outcome, gap: Gap) -> Bool {
-  length = between(outcome, gap.from, gap.to)
-  (if gap.min is some(min) { min <= length }) and if gap.max is some(max) { length <= max }
-}
-
-spec fn between(outcome: Outcome, from: Event, to: Event) -> Int {
-  (outcome.get(to) else 0) - (outcome.get(from) else 0)
 }
 
 // Returns the timetable that has each event as early as it can be, or none if no timetable works.
@@ -82,13 +61,13 @@ fn without_links(links: Links, take gap: Gap) -> Gap {
   claim result.from == result.to
     or (links.get(result.from) is some(none) and links.get(result.to) is some(none))
   claim every outcome: Outcome {
-    if fits_links(links, outcome) and keeps(outcome, result) { keeps(outcome, old gap) }
+    if outcome.fits(links) and outcome.keeps(result) { outcome.keeps(old gap) }
   }
 
   while gap.from != gap.to {
     // Keeping the gap that has been moved so far keeps the one that was stated.
     invariant every outcome: Outcome {
-      if fits_links(links, outcome) and keeps(outcome, gap) { keeps(outcome, old gap) }
+      if outcome.fits(links) and outcome.keeps(gap) { outcome.keeps(old gap) }
     }
 
     // A link's start was added before its end, so the ends can't pass each other.

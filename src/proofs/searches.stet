@@ -30,6 +30,11 @@ spec fn owner(links: Links, target: Target) -> Event {
   }
 }
 
+// An edge that isn't negative is never kept as a wait.
+spec fn kept_target(links: Links, target: Target, weight: Int) -> Target {
+  if weight < 0 { target } else { :event(owner(links, target)) }
+}
+
 spec fn plain(from: Event, to: Event) -> Ends { Ends { from, target: :event(to) } }
 
 // The edge that stands for a link's longest duration.
@@ -44,16 +49,6 @@ spec fn is_in_range(links: Links, ends: Ends, weight: Int) -> Bool {
   Int(ends.from) < links.items.size and -max_total <= weight <= max_total and match ends.target {
     :event(to) => Int(to) < links.items.size
     :latest_start(end) => links.get(end) is some(some(_)) and is_lead(ends, weight)
-  }
-}
-
-// The edges that this one was made from are there.
-spec fn Graph.has_parts(self, ends: Ends, edge: Edge) -> Bool {
-  match edge.reason {
-    :stated(_) => true
-    :deadline_then(rest) =>
-      @find(rest) is not none and @find(plain(ends.from, rest.from)) is not none
-    :link_then(rest) => @find(rest) is not none
   }
 }
 
@@ -75,9 +70,12 @@ spec fn Graph.is_intact(self) -> Bool {
   @nodes.items.size == @links.items.size
     and are_ordered(@links)
     and (every event: Event { @has_listed(event) })
+    and (every event: Event {
+      if @progress(event) is :finished { @level(event) >= @unfinished }
+    })
     and every ends: Ends {
       if @find(ends) is some(edge) {
-        is_in_range(@links, ends, edge.weight) and @has_parts(ends, edge)
+        is_in_range(@links, ends, edge.weight) and @explains(ends, edge)
       }
     }
 }
@@ -126,6 +124,7 @@ spec fn Graph.keeps_node(self, before: Graph, event: Event) -> Bool {
 
 spec fn Graph.keeps_nodes(self, before: Graph) -> Bool {
   identical(@links, before.links)
+    and @gaps == before.gaps
     and @nodes.items.size == before.nodes.items.size
     and @unfinished == before.unfinished
     and @unstarted() == before.unstarted()
@@ -135,6 +134,7 @@ spec fn Graph.keeps_nodes(self, before: Graph) -> Bool {
 // Only this event's node has changed, and the edges to it, which have only got lighter.
 spec fn Graph.only_changes(self, before: Graph, event: Event) -> Bool {
   identical(@links, before.links)
+    and @gaps == before.gaps
     and @nodes.items.size == before.nodes.items.size
     and (every other: Event { other == event or @keeps_node(before, other) })
     and every ends: Ends {

@@ -1,0 +1,21 @@
+// The ways that things could go, in terms of what the user stated. Only claims use these.
+
+import ./plans { Event, Gap, Links }
+
+// One way that things could go: the time of every event.
+pub spec data Outcome { times: List<Int> }
+
+pub spec fn Outcome.time(self, event: Event) -> Int { @times.get(Int(event)) else 0 }
+
+pub spec fn Outcome.between(self, from: Event, to: Event) -> Int { @time(to) - @time(from) }
+
+pub spec fn Outcome.keeps(self, gap: Gap) -> Bool {
+  length = @between(gap.from, gap.to)
+  (if gap.min is some(min) { min <= length }) and if gap.max is some(max) { length <= max }
+}
+
+pub spec fn Outcome.fits(self, links: Links) -> Bool {
+  every end: Event {
+    if links.get(end) is some(some(link)) { link.min <= @between(link.start, end) <= link.max }
+  }
+}
