@@ -100,14 +100,17 @@ timetable works, and a timetable has each event as early as it can be.
 ## Size
 
 At worst, `check` takes time that's cubic in the number of events, and memory that's quadratic. It
-depends on how many pairs of events get an implied edge. On one core:
+depends on how many pairs of events get an implied edge. Deadlines that are all counted from one event
+are cheap. Upper limits between tasks are slow, since they add up to a limit between most pairs. On
+one core:
 
 | Plan | Events | Gaps | `check` |
 |-|-:|-:|-:|
 | One chain of tasks | 200,000 | 100,000 | 0.2 s |
 | Ten crews with one deadline | 10,000 | 9,500 | 0.01 s |
-| Ten crews with a deadline on every task | 2,000 | 2,900 | 1 s |
-| The same, longer | 10,000 | 14,500 | 4 minutes, 2 GB |
+| Ten crews, with a deadline from the kickoff on every task | 10,000 | 14,500 | 0.01 s |
+| Ten crews, with a limit from each task to the third after it | 2,000 | 2,900 | 1 s |
+| The same limits between tasks, in a longer plan | 10,000 | 14,500 | 4 to 6 minutes, 2 GB |
 | A gap between every two events | 1,000 | 500,000 | 9 s |
 
 Each step of a run looks at every event, which took 0.05 to 2 ms in the plans of 10,000. So that

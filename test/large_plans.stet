@@ -23,6 +23,16 @@ fn project(crews: Int, tasks: Int, time_per_task: Int) -> Plan {
   plan
 }
 
+// The same, but each task also has its own deadline, which is counted from the kickoff.
+fn project_with_deadlines(crews: Int, tasks: Int) -> Plan {
+  var plan = project(crews, tasks, 31)
+  for index in 0..crews * tasks {
+    plan.add_gap(Event(0), Event(2 * index + 2), max: 31 * (index / crews + 1))
+  }
+
+  plan
+}
+
 // The same, but each task also has to end within a limit of a task some way before it, so that most
 // pairs of events get an implied deadline.
 fn project_with_milestones(crews: Int, tasks: Int) -> Plan {
@@ -91,6 +101,7 @@ fn try_plan(title: Str, plan: Plan, expected: Str, is_run: Bool = true) {
 fn main() {
   try_plan("project", project(10, 500, 31), "reactive")
   try_plan("late project", project(10, 500, 30), "impossible")
+  try_plan("deadlines", project_with_deadlines(10, 500), "reactive")
   try_plan("milestones", project_with_milestones(10, 100), "reactive")
   try_plan("dense", dense(300), "fixed")
 
