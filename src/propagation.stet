@@ -7,12 +7,13 @@
 // so a search that reaches an event is put aside until that event's own search has finished. If
 // that one is already waiting, some events all have to come after each other, which is impossible.
 
-part proofs/conflicts, proofs/searches
+part proofs/closure, proofs/conflicts, proofs/searches
 
 import ./guarantees { Policy, Selection, is_conflict, is_in_order, is_stated }
 import ./outcomes { Outcome }
 import ./plans { Constraint, Event, Gap, GapId, Links, are_ordered, is_well_formed, max_total }
 import ./rules { RuleBook, Rules }
+import ./strategies { covers, ensures, ensures_wait, is_below, is_closed, is_ranked, is_sound }
 
 // Constraints that can't be guaranteed together: the links and then the gaps, as they were added.
 pub data Conflict { constraints: List<Constraint> }
@@ -59,24 +60,29 @@ pub fn derive(links: Links, gaps: [Gap]) -> RuleBook fails Conflict {
   proved require is_well_formed(links, gaps)
   claim never panics
   claim terminates
+  claim if succeeds { is_sound(links, gaps, result) }
   claim if fails conflict { is_conflict(links, gaps, conflict.constraints) }
 
   var graph = Graph.new(links, gaps)
   for index in 0..links.items.size {
-    invariant graph.is_intact() and identical(graph.links, links) and graph.gaps == gaps
-    invariant graph.is_stack([]) and graph.unfinished == graph.unstarted()
+    invariant graph.is_consistent([]) and identical(graph.links, links) and graph.gaps == gaps
+    invariant every event: Event {
+      if Int(event) < index { graph.progress(event) is :finished }
+    }
 
     graph.search_from(Event(index))
   }
 
-  graph.into_rules()
+  spec searched = graph
+  book = graph.into_rules()
+  proof rules_pass(searched, gaps, book)
+  book
 }
 
 fn Graph.new(links: Links, gaps: [Gap]) -> Graph {
   proved require is_well_formed(links, gaps)
   claim never panics
-  claim result.is_intact() and identical(result.links, links) and result.gaps == gaps
-  claim result.is_stack([]) and result.unfinished == result.unstarted()
+  claim result.is_consistent([]) and identical(result.links, links) and result.gaps == gaps
 
   size = links.items.size
   var graph = Graph {
@@ -87,6 +93,8 @@ fn Graph.new(links: Links, gaps: [Gap]) -> Graph {
   }
 
   for index, gap in gaps {
+    invariant every earlier in gaps[..index] { graph.has_gap(earlier) }
+
     reason = Reason.stated(:gap(GapId(index)))
     if gap.max is some(max) {
       graph.tighten(gap.from, :event(gap.to), Edge { weight: max, reason })
@@ -98,6 +106,11 @@ fn Graph.new(links: Links, gaps: [Gap]) -> Graph {
   }
 
   for index, found in links.items {
+    invariant every gap in gaps { graph.has_gap(gap) }
+    invariant every earlier: Event {
+      if Int(earlier) < index { graph.has_link(earlier) }
+    }
+
     link = found else continue
     end = Event(index)
     graph.tighten(end, :latest_start(end), Edge { weight: -link.max, reason: :stated(:link(end)) })
@@ -149,28 +162,33 @@ fn Graph.edge(self, ends: Ends) -> Edge {
 // Finishes this event's search and all that it needs. It keeps its own stack, since a plan may be
 // one long chain.
 fn Graph.search_from(edit self, root: Event) {
-  proved require @is_intact() and @has(root) and @is_stack([]) and @unfinished == @unstarted()
+  proved require @is_consistent([]) and @has(root)
   claim never panics
   claim terminates
-  claim identical(@links, old @links) and @gaps == old @gaps
+  claim @follows(old self)
+  claim if succeeds { @is_consistent([]) and @progress(root) is :finished }
   claim if fails conflict { is_conflict(@links, @gaps, conflict.constraints) }
-  claim if succeeds {
-    @is_intact() and @is_stack([]) and @unfinished == @unstarted()
-  }
 
   if @nodes[root].progress is :finished { return }
   var stack: List<Search> = [@begin(root)]
+  proof search_has_begun(old self, self, [], stack[0])
   while stack.pop() is some(popped) {
-    invariant @is_intact() and identical(@links, old @links) and @gaps == old @gaps
-    invariant @is_stack(stack)
-    invariant @unfinished == @unstarted() + stack.size
+    invariant @is_consistent(stack) and @follows(old self) and @progress(root) is not :unstarted
     decreases @unfinished + @unstarted()
 
     var search = popped
-    needed = @advance(edit search) else continue
+    spec (before, was) = (self, search)
+    awaited = @advance(edit search)
+    proof search_has_advanced(before, self, stack, was, search)
+    prove @progress(root) is not :unstarted
+    needed = awaited else continue
     stack.push(search)
+    prove @is_consistent(stack)
     if @nodes[needed].progress is :searching { fail @conflict_of(circle_from(stack, needed)) }
-    stack.push(@begin(needed))
+    spec advanced = self
+    next = @begin(needed)
+    proof search_has_begun(advanced, self, stack, next)
+    stack.push(next)
   }
 }
 
@@ -181,14 +199,22 @@ fn Graph.begin(edit self, event: Event) -> Search {
   claim @is_intact()
   claim @only_changes(old self, event)
   claim result.event == event and @is_under_way(result)
+  claim if (old self).has_stated() { @is_caught_up(event, result.leads.items()) }
   claim @unfinished == old @unfinished and @unstarted() == (old self).unstarted() - 1
 
   @nodes[event].progress = :searching
   prove every ends: Ends { @find(ends) == (old self).find(ends) }
   prove @is_intact()
   var leads = List<Lead>()
-  for from, Edge { weight, .. } in @nodes[event].edges {
+  node = @nodes[event]
+  for from, Edge { weight, .. } in node.edges {
     invariant every lead in leads { @leads_to(lead, event) }
+
+    invariant every other: Event {
+      if not _rest.has(other) and @find(plain(other, event)) is some(edge) and edge.weight < 0 {
+        leads.has(Lead { ends: plain(other, event), weight: edge.weight })
+      }
+    }
 
     prove @bounds(plain(from, event), weight)
     if weight < 0 {
@@ -197,7 +223,15 @@ fn Graph.begin(edit self, event: Event) -> Search {
   }
 
   // A link is followed even if it takes no time, since a deadline on its end binds its start.
-  for end in @nodes[event].link_ends {
+  for index, end in node.link_ends {
+    invariant every ends: Ends {
+      is_due = ends.target == :event(event)
+        or (ends == longest(ends.from) and @link_ends(event)[..index].has(ends.from))
+      if is_due and @find(ends) is some(edge) and is_lead(ends, edge.weight) {
+        leads.has(Lead { ends, weight: edge.weight })
+      }
+    }
+
     invariant every lead in leads { @leads_to(lead, event) }
 
     ends = Ends { from: end, target: :latest_start(end) }
@@ -213,23 +247,26 @@ fn is_lighter(a: Lead, b: Lead) -> Bool { a.weight < b.weight }
 // on, or none if it has finished.
 fn Graph.advance(edit self, edit search: Search) -> Event? {
   proved require @is_intact() and @is_under_way(search) and @unfinished > 0
+  proved require @is_caught_up(search.event, search.leads.items())
   claim never panics
   claim terminates
   claim @is_intact()
   claim search.event == old search.event and @only_changes(old self, search.event)
   claim @unstarted() == (old self).unstarted()
   claim @unfinished == old @unfinished - Int(result is none)
+  claim @is_caught_up(search.event, search.leads.items())
   claim match result {
     some(needed) => @is_under_way(search)
       and search.is_waiting_for(needed)
       and @has(needed)
       and @progress(needed) is not :finished
-    none => @progress(search.event) is :finished
+    none => @progress(search.event) is :finished and search.leads.size == 0
   }
 
   while search.leads.peek() is some(lead) {
     invariant @is_intact() and @is_under_way(search) and search.event == old search.event
     invariant @keeps_nodes(old self) and @only_changes(old self, search.event)
+    invariant @is_caught_up(search.event, search.leads.items())
     decreases @slack() + search.leads.size
 
     if @nodes[lead.ends.from].progress is not :finished { return lead.ends.from }
@@ -251,6 +288,7 @@ fn Graph.finish(edit self, event: Event) {
   claim @progress(event) is :finished and @level(event) == @unfinished
   claim @unfinished == old @unfinished - 1 and @unstarted() == (old self).unstarted()
   claim @has_listed(event)
+  claim if (old self).is_caught_up(event, []) { @is_caught_up(event, []) }
   claim @is_intact()
 
   @unfinished -= 1
@@ -272,10 +310,14 @@ fn Graph.extend(edit self, edit search: Search, lead: Lead) {
   proved require @progress(lead.ends.from) is :finished
   claim never panics
   claim @is_further(search, old self, old search)
+  claim @is_extended(lead.ends, lead.weight)
 
   Ends { from: via, target } = lead.ends
   for index in 0..@nodes[via].deadlines.size {
     invariant @is_further(search, old self, old search)
+    invariant every deadline in @nodes[via].deadlines[..index] {
+      @implies(deadline.0, target, deadline.1 + lead.weight)
+    }
 
     (from, limit) = @nodes[via].deadlines[index]
     edge = Edge {
@@ -306,6 +348,7 @@ fn Graph.offer(edit self, edit search: Search, from: Event, target: Target, edge
   proved require @explains(Ends { from, target: kept_target(@links, target, edge.weight) }, edge)
   claim never panics
   claim @is_further(search, old self, old search)
+  claim @implies(from, target, edge.weight)
 
   if edge.weight >= 0 {
     // Even if it came from a wait, it always binds, since a link's end can't be seen before its
@@ -374,26 +417,55 @@ fn listing_order(constraint: Constraint) -> (Int, Int) {
 }
 
 fn Graph.into_rules(take self) -> RuleBook {
-  proved require @is_intact()
+  proved require @is_intact() and @is_finished()
   claim never panics
+  claim @is_written(result, @nodes.items.size)
 
   spec graph = self
   var book: RuleBook = SideTable.filled_by(@nodes.items, node => Rules { rank: node.rank })
   for index, node in take @nodes.items {
-    invariant book.items.size == graph.nodes.items.size
+    invariant graph.is_written(book, index)
 
     event = Event(index)
-    for (from, weight) in node.deadlines {
-      prove graph.has_listed(event)
+    prove graph.has_listed(event) and graph.progress(event) is :finished
+    for done, (from, weight) in node.deadlines {
+      invariant graph.is_written(book, index)
+      invariant every earlier in node.deadlines[..done] { has_deadline(book, earlier.0, event) }
+
+      prove graph.deadline(from, event) == weight and -max_total <= weight <= max_total
       book[event].deadlines[from] = weight
     }
 
     for from, Edge { weight, .. } in node.edges {
+      invariant graph.is_written(book, index)
+      invariant every other: Event {
+        if graph.deadline(other, event) is not none { has_deadline(book, other, event) }
+      }
+
+      invariant every other: Event {
+        if graph.delay(other, event) is not none {
+          _rest.has(other) or has_delay(book, other, event)
+        }
+      }
+
       prove graph.bounds(plain(from, event), weight)
       if weight < 0 { book[from].delays[event] = -weight }
     }
 
     for from, Edge { weight, .. } in node.waits {
+      invariant graph.is_written(book, index)
+      invariant every other: Event {
+        if graph.deadline(other, event) is not none { has_deadline(book, other, event) }
+      }
+
+      invariant every other: Event {
+        if graph.delay(other, event) is not none { has_delay(book, other, event) }
+      }
+
+      invariant every other: Event {
+        if graph.wait(other, event) is not none { _rest.has(other) or has_wait(book, other, event) }
+      }
+
       prove graph.bounds(Ends { from, target: :latest_start(event) }, weight)
       if from != event { book[from].waits[event] = -weight }
     }

@@ -32,6 +32,7 @@ spec fn Graph.continues(self, ends: Ends, edge: Edge, length: Int, rest: Ends) -
   is_lead(rest, tail.weight)
     and 0 <= length <= edge.weight - tail.weight
     and ends.target == kept_target(@links, rest.target, edge.weight)
+    and @progress(owner(@links, rest.target)) is not :unstarted
     and @level(rest.from) > @level(owner(@links, rest.target))
     and (tail.weight < edge.weight or tail.depth.count < edge.depth.count)
 }

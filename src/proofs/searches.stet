@@ -52,7 +52,7 @@ spec fn is_in_range(links: Links, ends: Ends, weight: Int) -> Bool {
   }
 }
 
-// The node's lists only have edges that are there.
+// The node's lists only have edges that are there, and a finished one has all of its deadlines.
 spec fn Graph.has_listed(self, event: Event) -> Bool {
   node = @nodes.get(event) else return true
   (every deadline in node.deadlines {
@@ -61,6 +61,13 @@ spec fn Graph.has_listed(self, event: Event) -> Bool {
       and edge.weight == deadline.1
       and edge.weight >= 0
   })
+    and (every from: Event {
+      if node.progress is :finished
+          and @find(plain(from, event)) is some(edge)
+          and edge.weight >= 0 {
+        node.deadlines.has((from, edge.weight))
+      }
+    })
     and every end in node.link_ends {
       @find(longest(end)) is not none and owner(@links, :latest_start(end)) == event
     }
@@ -112,6 +119,21 @@ spec fn Graph.is_stack(self, stack: [Search]) -> Bool {
     }
 }
 
+// All that holds between two turns of the searches on this stack.
+spec fn Graph.is_consistent(self, stack: [Search]) -> Bool {
+  @is_intact()
+    and @is_stack(stack)
+    and @is_thorough(stack)
+    and @unfinished == @unstarted() + stack.size
+}
+
+// It's for the same plan, and no search that had finished has started again.
+spec fn Graph.follows(self, before: Graph) -> Bool {
+  identical(@links, before.links) and @gaps == before.gaps and every event: Event {
+    if before.progress(event) is :finished { @progress(event) is :finished }
+  }
+}
+
 // The event's node is as it was, apart from its edges and waits.
 spec fn Graph.keeps_node(self, before: Graph, event: Event) -> Bool {
   if @nodes.get(event) is some(node) and before.nodes.get(event) is some(was) {
@@ -136,6 +158,7 @@ spec fn Graph.only_changes(self, before: Graph, event: Event) -> Bool {
   identical(@links, before.links)
     and @gaps == before.gaps
     and @nodes.items.size == before.nodes.items.size
+    and @link_ends(event) == before.link_ends(event)
     and (every other: Event { other == event or @keeps_node(before, other) })
     and every ends: Ends {
       (owner(@links, ends.target) == event or @find(ends) == before.find(ends))
@@ -163,5 +186,68 @@ spec fn Graph.is_further(self, search: Search, before: Graph, was: Search) -> Bo
     and search.event == was.event
     and @keeps_nodes(before)
     and @only_changes(before, search.event)
+    and @keeps_leads(search.leads.items(), before, was.leads.items())
     and @slack() + search.leads.size <= before.slack() + was.leads.size
+}
+
+// The other searches aren't disturbed by this event's.
+proof fn others_are_kept(before: Graph, after: Graph, event: Event, others: [Search]) {
+  require before.is_intact(),
+    after.only_changes(before, event),
+    before.progress(event) is not :finished
+  require before.is_thorough(others)
+  require every search in others { search.event != event and before.is_under_way(search) }
+  claim every other: Event {
+    other == event or after.progress(other) == before.progress(other)
+  }
+
+  claim after.follows(before) and after.has_stated()
+  claim every search in others { after.is_under_way(search) }
+  claim every search in others { after.is_caught_up(search.event, search.leads.items()) } by {
+    work_is_kept(before, after, event, search.event, search.leads.items())
+  }
+
+  claim every other: Event {
+    if before.progress(other) is :finished { after.is_caught_up(other, []) }
+  } by {
+    work_is_kept(before, after, event, other, [])
+  }
+}
+
+proof fn search_has_begun(before: Graph, after: Graph, stack: [Search], search: Search) {
+  require before.is_consistent(stack), before.progress(search.event) is :unstarted
+  require if stack.last() is some(waiting) { waiting.is_waiting_for(search.event) }
+  require after.is_intact(), after.only_changes(before, search.event)
+  require after.is_under_way(search), after.is_caught_up(search.event, search.leads.items())
+  claim after.follows(before)
+  claim after.is_stack(stack + [search])
+  claim after.is_thorough(stack + [search])
+
+  others_are_kept(before, after, search.event, stack)
+}
+
+proof fn search_has_advanced(
+  before: Graph,
+  after: Graph,
+  stack: [Search],
+  was: Search,
+  search: Search,
+) {
+  spec is_finished = after.progress(search.event) is :finished
+  spec left = if is_finished { stack } else { stack + [search] }
+
+  require before.is_consistent(stack + [was]), search.event == was.event
+  require after.is_intact(), after.only_changes(before, search.event)
+  require after.is_caught_up(search.event, search.leads.items())
+  require if is_finished { search.leads.size == 0 } else { after.is_under_way(search) }
+
+  claim after.follows(before)
+  claim after.is_stack(left)
+  claim after.is_thorough(left)
+
+  prove every i, other in stack {
+    (stack + [was])[i].event != (stack + [was])[stack.size].event and other.event != was.event
+  }
+
+  others_are_kept(before, after, search.event, stack)
 }
