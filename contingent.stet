@@ -51,6 +51,10 @@ pub fn check(plan: Plan) -> Verdict {
 
   claim if result is :fixed(timetable, _) { timetables.always_works(plan, timetable) }
 
+  claim if result is :reactive(_) {
+    every timetable: Timetable { not timetables.always_works(plan, timetable) }
+  }
+
   // A rejection names the plan's own constraints, in order, and nothing can guarantee them.
   claim if result is :impossible(conflict) {
     is_conflict(plan.links, plan.gaps, conflict.constraints)

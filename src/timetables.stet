@@ -1,7 +1,10 @@
 // Finds times for the user's events that work without looking at what happens.
 
+part proofs/timetables
+
+import ./guarantees { Policy, Selection }
 import ./outcomes { Outcome }
-import ./plans { Event, Gap, Link, Links, Plan, Span }
+import ./plans { Event, Gap, Link, Links, Plan, Span, are_ordered }
 import ./propagation { derive }
 import ./rules { RuleBook }
 
@@ -11,10 +14,13 @@ pub type Timetable = SideTable<Event, Span?>
 // Each of the user's events has a time, and if they're on time, every gap is kept, however long the
 // links take within their bounds.
 pub spec fn always_works(plan: Plan, timetable: Timetable) -> Bool {
-  is_complete(plan.links, timetable) and every outcome: Outcome {
-    if follows(plan.links, timetable, outcome) and outcome.fits(plan.links) {
-      every gap in plan.gaps { outcome.keeps(gap) }
-    }
+  is_complete(plan.links, timetable)
+    and every gap in plan.gaps { always_keeps(plan.links, timetable, gap) }
+}
+
+spec fn always_keeps(links: Links, timetable: Timetable, gap: Gap) -> Bool {
+  every outcome: Outcome {
+    if follows(links, timetable, outcome) and outcome.fits(links) { outcome.keeps(gap) }
   }
 }
 
@@ -34,9 +40,22 @@ spec fn follows(links: Links, timetable: Timetable, outcome: Outcome) -> Bool {
 // Returns the timetable that has each event as early as it can be, or none if no timetable works.
 pub fn find_timetable(plan: Plan) -> Timetable? {
   claim if result is some(timetable) { always_works(plan, timetable) }
+  claim if result is none {
+    every timetable: Timetable { not always_works(plan, timetable) }
+  }
 
   gaps = plan.gaps.map(gap => without_links(plan.links, gap))
-  rules = derive(Links.with_size(plan.names.size, none), gaps) catch _ { return none }
+  no_links = Links.with_size(plan.names.size, none)
+  rules = derive(no_links, gaps) catch conflict {
+    proof nothing_works(plan, Selection {
+      links: no_links,
+      gaps,
+      constraints: conflict.constraints,
+    })
+
+    return none
+  }
+
   times = earliest_times(rules)
   if not gaps.all(gap => gap.allows(times[gap.to] - times[gap.from])) {
     panic("the earliest times keep the gaps that their rules came from")
@@ -58,10 +77,15 @@ pub fn find_timetable(plan: Plan) -> Timetable? {
 // Moves a gap's ends back along their links, and narrows it by all that those may vary. Links that
 // lead to both ends move them alike, so it stops if the ends meet.
 fn without_links(links: Links, take gap: Gap) -> Gap {
+  proved require are_ordered(links)
   claim result.from == result.to
     or (links.get(result.from) is some(none) and links.get(result.to) is some(none))
   claim every outcome: Outcome {
     if outcome.fits(links) and outcome.keeps(result) { outcome.keeps(old gap) }
+  }
+
+  claim every timetable: Timetable {
+    if always_keeps(links, timetable, old gap) { always_keeps(links, timetable, result) }
   }
 
   while gap.from != gap.to {
@@ -69,6 +93,13 @@ fn without_links(links: Links, take gap: Gap) -> Gap {
     invariant every outcome: Outcome {
       if outcome.fits(links) and outcome.keeps(gap) { outcome.keeps(old gap) }
     }
+
+    // And a timetable that always keeps the stated one always keeps the moved one.
+    invariant every timetable: Timetable {
+      if always_keeps(links, timetable, old gap) { always_keeps(links, timetable, gap) }
+    }
+
+    spec before = gap
 
     // A link's start was added before its end, so the ends can't pass each other.
     if links[gap.to] is some(link) and (links[gap.from] is none or gap.from < gap.to) {
@@ -88,6 +119,8 @@ fn without_links(links: Links, take gap: Gap) -> Gap {
     } else {
       break
     }
+
+    proof moving_asks_no_more(links, before, gap)
   }
 
   gap
