@@ -5,8 +5,10 @@ part proofs/timetables
 import ./guarantees { Policy, Selection }
 import ./outcomes { Outcome }
 import ./plans { Event, Gap, Link, Links, Plan, Span, are_ordered }
+import ./proofs/eager { are_checked, is_eager }
 import ./propagation { derive }
-import ./rules { RuleBook }
+import ./rules { RuleBook, Rules }
+import ./strategies { is_ranked }
 
 // A time for each event that the user decides, and none for each uncertain one. The first is at 0.
 pub type Timetable = SideTable<Event, Span?>
@@ -56,7 +58,10 @@ pub fn find_timetable(plan: Plan) -> Timetable? {
     return none
   }
 
-  times = earliest_times(rules)
+  prove are_checked(no_links, rules)
+  times = earliest_times(proof_only(no_links), rules)
+  proof eager.keeps_gaps(no_links, gaps, rules, outcome_of(times))
+  prove every gap in gaps { gap.allows(times[gap.to] - times[gap.from]) }
   if not gaps.all(gap => gap.allows(times[gap.to] - times[gap.from])) {
     panic("the earliest times keep the gaps that their rules came from")
   }
@@ -128,14 +133,50 @@ fn without_links(links: Links, take gap: Gap) -> Gap {
 
 fn plus(bound: Span?, change: Span) -> Span? { (try bound) + change }
 
-fn earliest_times(rules: RuleBook) -> SideTable<Event, Span> {
+fn earliest_times(no_links: ProofOnly<Links>, rules: RuleBook) -> SideTable<Event, Span> {
+  proved require are_checked(no_links, rules),
+    are_ordered(no_links),
+    every link in no_links.items { link is none }
+  claim result.items.size == rules.items.size and is_eager(no_links, rules, outcome_of(result))
+
   var times = SideTable<Event, Span>.filled(rules.items, 0)
-  events = List.filled_by(rules.items.size, index => Event(index))
-  for event in events.sorted_by(event => rules[event].rank) {
-    for other, delay in rules[event].delays {
-      times[event] = max(times[event], times[other] + delay)
+  events = by_rank(rules)
+  for done, event in events {
+    invariant times.items.size == rules.items.size, every time in times.items { time >= 0 }
+    invariant every index in 0..done {
+      is_earliest(rules[events[index]], times, times[events[index]])
+    }
+
+    prove is_ranked(no_links, rules, event)
+    prove every index in 0..=done {
+      is_ranked(no_links, rules, events[index]) and not rules[events[index]].delays.has(event)
+    }
+
+    times[event] = earliest_time(rules[event], times)
+  }
+
+  prove every event: Event {
+    if Int(event) < rules.items.size {
+      is_ranked(no_links, rules, event) and is_earliest(rules[event], times, times[event])
     }
   }
 
   times
+}
+
+fn by_rank(rules: RuleBook) -> List<Event> {
+  claim every event: Event { result.has(event) == (Int(event) < rules.items.size) }
+  claim every j in 0..result.size {
+    every i in 0..j { rules[result[i]].rank <= rules[result[j]].rank }
+  }
+
+  List.filled_by(rules.items.size, index => Event(index)).sorted_by(event => rules[event].rank)
+}
+
+fn earliest_time(own: Rules, times: SideTable<Event, Span>) -> Int {
+  claim is_earliest(own, times, result)
+
+  var earliest = 0
+  for other, delay in own.delays { earliest = max(earliest, times[other] + delay) }
+  earliest
 }

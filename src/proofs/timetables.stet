@@ -116,3 +116,13 @@ proof fn nothing_works(plan: Plan, moved: Selection) {
     prove moved.is_guaranteed_by(policy) by { unfold moved.leaves_nature_free(policy, outcome) }
   }
 }
+
+spec fn outcome_of(times: SideTable<Event, Span>) -> Outcome { Outcome { times: times.items } }
+
+// It's the first time from 0 on at which all of these delays are over.
+spec fn is_earliest(own: Rules, times: SideTable<Event, Span>, time: Int) -> Bool {
+  time >= 0
+    and (every other, delay in own.delays { outcome_of(times).time(other) + delay <= time })
+    and (time == 0
+      or any other, delay in own.delays { outcome_of(times).time(other) + delay == time })
+}
