@@ -44,6 +44,9 @@ pub type Verdict =
   | impossible(Conflict)
 
 pub fn check(plan: Plan) -> Verdict {
+  claim never panics
+  claim terminates
+
   // The claims on a Run are about its strategy's gaps and links, which are the plan's own.
   claim if result is :fixed(_, strategy) | :reactive(strategy) {
     strategy.links == plan.links and strategy.gaps == plan.gaps

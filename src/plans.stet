@@ -44,6 +44,15 @@ pub type Plan {
 }
   claim @links.items.size == @names.size
   claim is_well_formed(@links, @gaps)
+  claim @total
+    == @links.items.sum(link => link_total(link))
+      + @gaps.sum(gap => size_of(gap.min) + size_of(gap.max))
+
+pub spec fn link_total(link: Link?) -> Int {
+  if link is some(Link { min, max, .. }) { min + max } else { 0 }
+}
+
+pub spec fn size_of(bound: Int?) -> Int { max(bound else 0, -(bound else 0)) }
 
 // Each constraint has an id, and only names events that exist.
 pub spec fn is_well_formed(links: Links, gaps: [Gap]) -> Bool {

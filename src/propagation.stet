@@ -61,6 +61,7 @@ pub fn derive(links: Links, gaps: [Gap]) -> RuleBook fails Conflict {
   claim never panics
   claim terminates
   claim if succeeds { is_sound(links, gaps, result) }
+  claim if succeeds { are_delays_asked(gaps, result) }
   claim if fails conflict { is_conflict(links, gaps, conflict.constraints) }
 
   var graph = Graph.new(links, gaps)
@@ -76,7 +77,24 @@ pub fn derive(links: Links, gaps: [Gap]) -> RuleBook fails Conflict {
   spec searched = graph
   book = graph.into_rules()
   proof rules_pass(searched, gaps, book)
+  proof delays_are_asked(searched, book)
   book
+}
+
+// No event is put off after another for longer than some gap puts an event off after that one.
+pub spec fn are_delays_asked(gaps: [Gap], rules: RuleBook) -> Bool {
+  every event: Event {
+    every other: Event {
+      if rules.get(event) is some(own) and own.delays.get(other) is some(delay) {
+        any gap in gaps { asks_delay(gap, other, delay) }
+      }
+    }
+  }
+}
+
+pub spec fn asks_delay(gap: Gap, after: Event, delay: Int) -> Bool {
+  (gap.from == after and gap.min is some(min) and min >= delay)
+    or (gap.to == after and gap.max is some(max) and -max >= delay)
 }
 
 fn Graph.new(links: Links, gaps: [Gap]) -> Graph {

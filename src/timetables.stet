@@ -1,14 +1,14 @@
 // Finds times for the user's events that work without looking at what happens.
 
-part proofs/timetables
+part proofs/timetables, proofs/totals
 
 import ./guarantees { Policy, Selection }
 import ./outcomes { Outcome }
-import ./plans { Event, Gap, Link, Links, Plan, Span, are_ordered }
+import ./plans { Event, Gap, Link, Links, Plan, Span, are_ordered, link_total, max_total, size_of }
 import ./proofs/eager { are_checked, is_eager }
-import ./propagation { derive }
+import ./propagation { are_delays_asked, asks_delay, derive }
 import ./rules { RuleBook, Rules }
-import ./strategies { is_ranked }
+import ./strategies { covers, is_ranked }
 
 // A time for each event that the user decides, and none for each uncertain one. The first is at 0.
 pub type Timetable = SideTable<Event, Span?>
@@ -41,12 +41,19 @@ spec fn follows(links: Links, timetable: Timetable, outcome: Outcome) -> Bool {
 
 // Returns the timetable that has each event as early as it can be, or none if no timetable works.
 pub fn find_timetable(plan: Plan) -> Timetable? {
+  claim never panics
+  claim terminates
   claim if result is some(timetable) { always_works(plan, timetable) }
   claim if result is none {
     every timetable: Timetable { not always_works(plan, timetable) }
   }
 
+  proof gaps_have_room(plan)
   gaps = plan.gaps.map(gap => without_links(plan.links, gap))
+  prove every index, moved in gaps {
+    comes_from(plan.links, moved, plan.gaps[index]) and is_from_plan(plan, moved)
+  }
+
   no_links = Links.with_size(plan.names.size, none)
   rules = derive(no_links, gaps) catch conflict {
     proof nothing_works(plan, Selection {
@@ -59,7 +66,8 @@ pub fn find_timetable(plan: Plan) -> Timetable? {
   }
 
   prove are_checked(no_links, rules)
-  times = earliest_times(proof_only(no_links), rules)
+  proof total_is_enough(plan, no_links, gaps, rules)
+  times = earliest_times(rules, proof_only(no_links), proof_only(ceiling_of(plan, rules)))
   proof eager.keeps_gaps(no_links, gaps, rules, outcome_of(times))
   prove every gap in gaps { gap.allows(times[gap.to] - times[gap.from]) }
   if not gaps.all(gap => gap.allows(times[gap.to] - times[gap.from])) {
@@ -82,9 +90,12 @@ pub fn find_timetable(plan: Plan) -> Timetable? {
 // Moves a gap's ends back along their links, and narrows it by all that those may vary. Links that
 // lead to both ends move them alike, so it stops if the ends meet.
 fn without_links(links: Links, take gap: Gap) -> Gap {
-  proved require are_ordered(links)
-  claim result.from == result.to
-    or (links.get(result.from) is some(none) and links.get(result.to) is some(none))
+  proved require are_ordered(links) and has_room(links, gap)
+  claim never panics
+  claim terminates
+  claim has_no_links(links, result)
+    and has_room(links, result)
+    and comes_from(links, result, old gap)
   claim every outcome: Outcome {
     if outcome.fits(links) and outcome.keeps(result) { outcome.keeps(old gap) }
   }
@@ -104,7 +115,17 @@ fn without_links(links: Links, take gap: Gap) -> Gap {
       if always_keeps(links, timetable, old gap) { always_keeps(links, timetable, gap) }
     }
 
+    invariant has_room(links, gap) and comes_from(links, gap, old gap)
+    decreases links_left(links, gap)
+
     spec before = gap
+    prove every fewer in 0..links_left(links, gap) {
+      links.items[..fewer].sum(link => link_total(link))
+          + link_total(links.items[links_left(links, gap) - 1])
+        <= links.items[..links_left(links, gap)].sum(link => link_total(link))
+    } by {
+      sums_grow(links, fewer, links_left(links, gap))
+    }
 
     // A link's start was added before its end, so the ends can't pass each other.
     if links[gap.to] is some(link) and (links[gap.from] is none or gap.from < gap.to) {
@@ -131,18 +152,32 @@ fn without_links(links: Links, take gap: Gap) -> Gap {
   gap
 }
 
+spec fn has_no_links(links: Links, gap: Gap) -> Bool {
+  gap.from == gap.to or (links.get(gap.from) is some(none) and links.get(gap.to) is some(none))
+}
+
 fn plus(bound: Span?, change: Span) -> Span? { (try bound) + change }
 
-fn earliest_times(no_links: ProofOnly<Links>, rules: RuleBook) -> SideTable<Event, Span> {
+fn earliest_times(
+  rules: RuleBook,
+  no_links: ProofOnly<Links>,
+  ceiling: ProofOnly<Outcome>,
+) -> SideTable<Event, Span> {
   proved require are_checked(no_links, rules),
     are_ordered(no_links),
     every link in no_links.items { link is none }
+  proved require is_ceiling(rules, ceiling)
+  claim never panics
   claim result.items.size == rules.items.size and is_eager(no_links, rules, outcome_of(result))
 
   var times = SideTable<Event, Span>.filled(rules.items, 0)
   events = by_rank(rules)
   for done, event in events {
     invariant times.items.size == rules.items.size, every time in times.items { time >= 0 }
+    invariant every other: Event {
+      if times.get(other) is some(time) { time <= ceiling.time(other) }
+    }
+
     invariant every index in 0..done {
       is_earliest(rules[events[index]], times, times[events[index]])
     }
@@ -165,6 +200,8 @@ fn earliest_times(no_links: ProofOnly<Links>, rules: RuleBook) -> SideTable<Even
 }
 
 fn by_rank(rules: RuleBook) -> List<Event> {
+  proved require rules.items.size <= 1 << 32
+  claim never panics
   claim every event: Event { result.has(event) == (Int(event) < rules.items.size) }
   claim every j in 0..result.size {
     every i in 0..j { rules[result[i]].rank <= rules[result[j]].rank }
@@ -174,6 +211,8 @@ fn by_rank(rules: RuleBook) -> List<Event> {
 }
 
 fn earliest_time(own: Rules, times: SideTable<Event, Span>) -> Int {
+  proved require every other, _ in own.delays { Int(other) < times.items.size }
+  claim never panics
   claim is_earliest(own, times, result)
 
   var earliest = 0

@@ -257,3 +257,38 @@ proof fn rules_pass(graph: Graph, gaps: [Gap], book: RuleBook) {
     if gap.min is some(min) { rule_is_written(graph, book, gap.to, :event(gap.from), -min) }
   }
 }
+
+// Extending an edge only makes it heavier, so the gap that it began as was at least as light.
+proof fn delay_is_asked(graph: Graph, event: Event, other: Event) {
+  require graph.is_intact()
+  claim if graph.delay(event, other) is some(delay) {
+    any gap in graph.gaps { asks_delay(gap, other, delay) }
+  }
+
+  decreases (
+    max_total + (graph.find(plain(event, other))?.weight else 0),
+    graph.depth_after(plain(event, other)).count,
+  )
+
+  if graph.find(plain(event, other)) is some(edge) and edge.weight < 0 {
+    prove graph.explains(plain(event, other), edge)
+    if edge.reason is :deadline_then(rest) | :link_then(rest) {
+      delay_is_asked(graph, rest.from, other)
+    }
+  }
+}
+
+proof fn delays_are_asked(graph: Graph, book: RuleBook) {
+  require graph.is_intact(), graph.is_source_of(book)
+  claim are_delays_asked(graph.gaps, book)
+
+  prove every event: Event {
+    every other: Event {
+      if graph.delay(event, other) is some(delay) {
+        any gap in graph.gaps { asks_delay(gap, other, delay) }
+      }
+    }
+  } by {
+    delay_is_asked(graph, event, other)
+  }
+}

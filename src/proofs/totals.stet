@@ -1,0 +1,191 @@
+// Why a timetable's arithmetic stays within a Span. No bound of the plan is counted twice, either
+// in moving a gap or in putting off an event, so nothing exceeds the plan's total.
+part of timetables
+
+// How many of the first links it takes to include this event's.
+spec fn links_up_to(links: Links, event: Event) -> Int {
+  if links.get(event) is some(some(_)) { Int(event) + 1 } else { 0 }
+}
+
+// The gap can only be moved along the first so many links.
+spec fn links_left(links: Links, gap: Gap) -> Int {
+  max(links_up_to(links, gap.from), links_up_to(links, gap.to))
+}
+
+// The gap could be moved along all of the links that are left.
+spec fn has_room(links: Links, gap: Gap) -> Bool {
+  left = links.items[..links_left(links, gap)].sum(link => link_total(link))
+  Int(gap.from) < links.items.size
+    and Int(gap.to) < links.items.size
+    and max(size_of(gap.min), size_of(gap.max)) + left <= max_total
+}
+
+proof fn sums_grow(links: Links, fewer: Int, count: Int) {
+  require 0 <= fewer < count <= links.items.size
+  claim links.items[..fewer].sum(link => link_total(link)) + link_total(links.items[count - 1])
+    <= links.items[..count].sum(link => link_total(link))
+}
+
+proof fn gaps_have_room(plan: Plan) {
+  claim every gap in plan.gaps { has_room(plan.links, gap) }
+}
+
+// The user's event that this one's links lead back to.
+spec fn root(links: Links, event: Event) -> Event {
+  decreases Int(event)
+
+  if links.get(event) is some(some(link)) and link.start < event {
+    root(links, link.start)
+  } else {
+    event
+  }
+}
+
+// The longest that the event can come after its root.
+spec fn reach(links: Links, event: Event) -> Int {
+  claim result >= 0
+  decreases Int(event)
+
+  if links.get(event) is some(some(link)) and link.start < event {
+    reach(links, link.start) + link.max
+  } else {
+    0
+  }
+}
+
+// Moving the gap has only made it ask for longer delays by the reach of its ends.
+spec fn comes_from(links: Links, moved: Gap, gap: Gap) -> Bool {
+  root(links, moved.from) == root(links, gap.from)
+    and root(links, moved.to) == root(links, gap.to)
+    and (if moved.min is some(min) {
+      min + reach(links, moved.from) <= size_of(gap.min) + reach(links, gap.from)
+    })
+    and if moved.max is some(max) {
+      -max + reach(links, moved.to) <= size_of(gap.max) + reach(links, gap.to)
+    }
+}
+
+// Each bound belongs to one root, and this counts it if that has a rank from `low` up to `high`.
+spec fn share(links: Links, rules: RuleBook, low: Int, high: Int, event: Event, bound: Int) -> Int {
+  if rules.get(root(links, event)) is some(own) and low <= own.rank < high { bound } else { 0 }
+}
+
+spec fn share_of_links(links: Links, rules: RuleBook, low: Int, high: Int, count: Int) -> Int {
+  require 0 <= count <= links.items.size <= 1 << 32
+  claim 0 <= result <= links.items[..count].sum(link => link_total(link))
+
+  if count == 0 { return 0 }
+  share_of_links(links, rules, low, high, count - 1)
+    + share(links, rules, low, high, Event(count - 1), link_total(links.items[count - 1]))
+}
+
+spec fn share_of_gap(links: Links, rules: RuleBook, low: Int, high: Int, gap: Gap) -> Int {
+  share(links, rules, low, high, gap.from, size_of(gap.min))
+    + share(links, rules, low, high, gap.to, size_of(gap.max))
+}
+
+spec fn share_of_plan(plan: Plan, rules: RuleBook, low: Int, high: Int) -> Int {
+  claim 0 <= result <= max_total
+
+  share_of_links(plan.links, rules, low, high, plan.links.items.size)
+    + plan.gaps.sum(gap => share_of_gap(plan.links, rules, low, high, gap))
+}
+
+proof fn link_shares_add_up(links: Links, rules: RuleBook, low: Int, high: Int, count: Int) {
+  require 0 <= count <= links.items.size <= 1 << 32, 0 <= low <= high
+  claim share_of_links(links, rules, 0, low, count) + share_of_links(links, rules, low, high, count)
+    == share_of_links(links, rules, 0, high, count)
+}
+
+proof fn shares_add_up(plan: Plan, rules: RuleBook, low: Int, high: Int) {
+  require 0 <= low <= high
+  claim share_of_plan(plan, rules, 0, low) + share_of_plan(plan, rules, low, high)
+    == share_of_plan(plan, rules, 0, high)
+
+  link_shares_add_up(plan.links, rules, low, high, plan.links.items.size)
+}
+
+proof fn reach_is_shared(
+  links: Links,
+  rules: RuleBook,
+  low: Int,
+  high: Int,
+  count: Int,
+  event: Event,
+) {
+  require Int(event) < count <= links.items.size <= 1 << 32
+  claim share(links, rules, low, high, event, reach(links, event))
+    <= share_of_links(links, rules, low, high, count)
+  decreases count
+
+  if Int(event) < count - 1 {
+    reach_is_shared(links, rules, low, high, count - 1, event)
+  } else if links[event] is some(link) and link.start < event {
+    reach_is_shared(links, rules, low, high, count - 1, link.start)
+  }
+}
+
+// Times that are all Spans, and by which each event's delays are over.
+spec fn is_ceiling(rules: RuleBook, ceiling: Outcome) -> Bool {
+  every event: Event {
+    if rules.get(event) is some(own) {
+      0 <= ceiling.time(event) <= max_total
+        and every other, delay in own.delays { ceiling.between(other, event) >= delay }
+    }
+  }
+}
+
+// Each event comes after all the bounds that belong to events of a lower rank.
+spec fn ceiling_of(plan: Plan, rules: RuleBook) -> Outcome {
+  Outcome { times: rules.items.map(own => share_of_plan(plan, rules, 0, own.rank)) }
+}
+
+proof fn delay_is_shared(
+  plan: Plan,
+  rules: RuleBook,
+  moved: Gap,
+  other: Event,
+  delay: Int,
+  high: Int,
+) {
+  require is_from_plan(plan, moved),
+    asks_delay(moved, other, delay),
+    plan.links.get(other) is some(none)
+  require rules.get(other) is some(own) and own.rank < high
+  claim delay <= share_of_plan(plan, rules, rules[other].rank, high)
+
+  if plan.gaps.first_where(gap => comes_from(plan.links, moved, gap)) is some(gap) {
+    low = rules[other].rank
+    reach_is_shared(plan.links, rules, low, high, plan.links.items.size, gap.from)
+    reach_is_shared(plan.links, rules, low, high, plan.links.items.size, gap.to)
+    prove share_of_gap(plan.links, rules, low, high, gap)
+      <= plan.gaps.sum(each => share_of_gap(plan.links, rules, low, high, each))
+  }
+}
+
+spec fn is_from_plan(plan: Plan, moved: Gap) -> Bool {
+  has_no_links(plan.links, moved) and any gap in plan.gaps { comes_from(plan.links, moved, gap) }
+}
+
+proof fn total_is_enough(plan: Plan, no_links: Links, gaps: [Gap], rules: RuleBook) {
+  require every moved in gaps { is_from_plan(plan, moved) and covers(rules, moved) }
+  require are_checked(no_links, rules), are_delays_asked(gaps, rules)
+  claim is_ceiling(rules, ceiling_of(plan, rules))
+
+  prove every event: Event {
+    if rules.get(event) is some(own) {
+      every other, delay in own.delays { ceiling_of(plan, rules).between(other, event) >= delay }
+    }
+  } by {
+    prove is_ranked(no_links, rules, event)
+    prove every earlier, length in rules[event].delays {
+      ceiling_of(plan, rules).between(earlier, event) >= length
+    } by {
+      prove is_ranked(no_links, rules, earlier)
+      shares_add_up(plan, rules, rules[earlier].rank, rules[event].rank)
+      if gaps.first_where(gap => asks_delay(gap, earlier, length)) is some(moved) {
+        delay_is_shared(plan, rules, moved, earlier, length, rules[event].rank)
+      }
+    }
+  }
+}
