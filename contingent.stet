@@ -3,7 +3,7 @@
 
 pub module
 
-import ./src/guarantees { is_conflict }
+import ./src/guarantees { is_conflict, is_minimal_conflict, is_possible }
 import ./src/narrowing
 import ./src/plans
 import ./src/propagation
@@ -58,6 +58,9 @@ pub fn check(plan: Plan) -> Verdict {
     every timetable: Timetable { not timetables.always_works(plan, timetable) }
   }
 
+  // A plan is rejected exactly when nothing can guarantee it.
+  claim (result is :impossible(_)) == not is_possible(plan.links, plan.gaps)
+
   // A rejection names the plan's own constraints, in order, and nothing can guarantee them.
   claim if result is :impossible(conflict) {
     is_conflict(plan.links, plan.gaps, conflict.constraints)
@@ -80,7 +83,10 @@ pub fn check(plan: Plan) -> Verdict {
 pub fn minimal_conflict(plan: Plan) -> Conflict? {
   claim never panics
   claim terminates
-  claim if result is some(conflict) { is_conflict(plan.links, plan.gaps, conflict.constraints) }
+  claim (result is none) == is_possible(plan.links, plan.gaps)
+  claim if result is some(conflict) {
+    is_minimal_conflict(plan.links, plan.gaps, conflict.constraints)
+  }
 
   narrowing.minimal_conflict(plan)
 }

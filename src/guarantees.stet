@@ -87,11 +87,46 @@ pub spec fn Selection.is_variation(
     }
 }
 
+// The plan's constraints can be guaranteed together, whether they're all selected or only some.
+pub spec fn is_possible(links: Links, gaps: [Gap]) -> Bool {
+  every named: Selection {
+    if named.is_part_of(links, gaps) { named.can_be_guaranteed() }
+  }
+}
+
+pub spec fn Selection.is_part_of(self, links: Links, gaps: [Gap]) -> Bool {
+  @has_links_of(links) and every constraint in @constraints {
+    if @gap(constraint) is some(gap) { gaps.has(gap) }
+  }
+}
+
+pub spec fn Selection.has_links_of(self, links: Links) -> Bool {
+  every end: Event {
+    if @link(end) is some(link) { links.get(end) is some(some(stated)) and stated == link }
+  }
+}
+
 // The constraints are the plan's own, are in order, and can't be guaranteed together.
 pub spec fn is_conflict(links: Links, gaps: [Gap], constraints: [Constraint]) -> Bool {
   (every constraint in constraints { is_stated(links, gaps, constraint) })
     and is_in_order(constraints)
     and not Selection { links, gaps, constraints }.can_be_guaranteed()
+}
+
+// Without this one, the rest can be guaranteed.
+pub spec fn is_needed(
+  links: Links,
+  gaps: [Gap],
+  constraints: [Constraint],
+  needed: Constraint,
+) -> Bool {
+  rest = constraints.filter(constraint => constraint != needed)
+  Selection { links, gaps, constraints: rest }.can_be_guaranteed()
+}
+
+pub spec fn is_minimal_conflict(links: Links, gaps: [Gap], constraints: [Constraint]) -> Bool {
+  is_conflict(links, gaps, constraints)
+    and every constraint in constraints { is_needed(links, gaps, constraints, constraint) }
 }
 
 pub spec fn is_stated(links: Links, gaps: [Gap], constraint: Constraint) -> Bool {
@@ -141,5 +176,17 @@ pub proof fn fewer_are_easier(whole: Selection, part: Selection) {
       unfold whole.leaves_nature_free(policy, outcome)
       unfold part.leaves_nature_free(policy, outcome)
     }
+  }
+}
+
+pub proof fn stays_needed(links: Links, gaps: [Gap], more: [Constraint], fewer: [Constraint]) {
+  require every constraint in fewer { more.has(constraint) }
+  claim every needed in fewer {
+    if is_needed(links, gaps, more, needed) { is_needed(links, gaps, fewer, needed) }
+  } by {
+    fewer_are_easier(
+      Selection { links, gaps, constraints: more.filter(constraint => constraint != needed) },
+      Selection { links, gaps, constraints: fewer.filter(constraint => constraint != needed) },
+    )
   }
 }

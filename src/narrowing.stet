@@ -1,6 +1,9 @@
 // Cuts a conflict down to constraints that are all needed for it.
 
-import ./guarantees { Selection, fewer_are_easier, is_conflict, is_in_order, is_stated }
+import ./guarantees {
+  Selection, fewer_are_easier, is_conflict, is_in_order, is_minimal_conflict, is_needed,
+  is_possible, is_stated,
+}
 import ./plans { Constraint, Event, Gap, Links, Plan, is_well_formed }
 import ./propagation { Conflict, derive }
 
@@ -9,7 +12,10 @@ import ./propagation { Conflict, derive }
 pub fn minimal_conflict(plan: Plan) -> Conflict? {
   claim never panics
   claim terminates
-  claim if result is some(conflict) { is_conflict(plan.links, plan.gaps, conflict.constraints) }
+  claim (result is none) == is_possible(plan.links, plan.gaps)
+  claim if result is some(conflict) {
+    is_minimal_conflict(plan.links, plan.gaps, conflict.constraints)
+  }
 
   _ = derive(plan.links, plan.gaps) catch conflict { return narrow(plan, conflict) }
   none
@@ -20,13 +26,18 @@ fn narrow(plan: Plan, conflict: Conflict) -> Conflict {
   proved require is_conflict(plan.links, plan.gaps, conflict.constraints)
   claim never panics
   claim terminates
-  claim is_conflict(plan.links, plan.gaps, result.constraints)
+  claim is_minimal_conflict(plan.links, plan.gaps, result.constraints)
 
   var kept = conflict.constraints
-  for candidate in conflict.constraints {
+  for tried, candidate in conflict.constraints {
     invariant is_conflict(plan.links, plan.gaps, kept)
+    invariant every constraint in kept {
+      conflict.constraints[tried..].has(constraint)
+        or is_needed(plan.links, plan.gaps, kept, constraint)
+    }
 
     rest = kept.filter(constraint => constraint != candidate)
+    proof guarantees.stays_needed(plan.links, plan.gaps, kept, rest)
     if not can_guarantee(plan, rest) { kept = rest }
   }
 
@@ -41,7 +52,7 @@ fn can_guarantee(plan: Plan, constraints: [Constraint]) -> Bool {
   proved require is_in_order(constraints)
   claim never panics
   claim terminates
-  claim result or not named.can_be_guaranteed()
+  claim result == named.can_be_guaranteed()
 
   var links = Links.with_size(plan.names.size, none), gaps = List<Gap>()
   for index, constraint in constraints {
@@ -55,6 +66,13 @@ fn can_guarantee(plan: Plan, constraints: [Constraint]) -> Bool {
       if links.get(end) is some(some(link)) { named.link(end) == link }
     }
 
+    invariant every earlier in constraints[..index] {
+      match earlier {
+        :gap(id) => gaps.has(plan.gaps[id])
+        :link(end) => links[end] == plan.links[end]
+      }
+    }
+
     match constraint {
       :gap(id) => gaps.push(plan.gaps[id])
       :link(event) => links[event] = plan.links[event]
@@ -66,5 +84,6 @@ fn can_guarantee(plan: Plan, constraints: [Constraint]) -> Bool {
     return false
   }
 
+  prove named.is_part_of(links, gaps)
   true
 }

@@ -9,9 +9,10 @@
 
 part proofs/closure, proofs/conflicts, proofs/searches
 
-import ./guarantees { Policy, Selection, is_conflict, is_in_order, is_stated }
+import ./guarantees { Policy, Selection, is_conflict, is_in_order, is_possible, is_stated }
 import ./outcomes { Outcome }
 import ./plans { Constraint, Event, Gap, GapId, Links, are_ordered, is_well_formed, max_total }
+import ./proofs/policies { rules_guarantee }
 import ./rules { RuleBook, Rules }
 import ./strategies { covers, ensures, ensures_wait, is_below, is_closed, is_ranked, is_sound }
 
@@ -61,6 +62,7 @@ pub fn derive(links: Links, gaps: [Gap]) -> RuleBook fails Conflict {
   claim never panics
   claim terminates
   claim if succeeds { is_sound(links, gaps, result) }
+  claim if succeeds { is_possible(links, gaps) }
   claim if succeeds { are_delays_asked(gaps, result) }
   claim if fails conflict { is_conflict(links, gaps, conflict.constraints) }
 
@@ -78,6 +80,12 @@ pub fn derive(links: Links, gaps: [Gap]) -> RuleBook fails Conflict {
   book = graph.into_rules()
   proof rules_pass(searched, gaps, book)
   proof delays_are_asked(searched, book)
+  prove every named: Selection {
+    if named.is_part_of(links, gaps) { named.can_be_guaranteed() }
+  } by {
+    rules_guarantee(named, links, gaps, book)
+  }
+
   book
 }
 
