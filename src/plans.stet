@@ -70,6 +70,8 @@ pub spec fn are_ordered(links: Links) -> Bool {
 }
 
 pub fn Plan.new() -> Plan {
+  claim result.names.size == 0 and result.gaps.size == 0
+
   Plan { names: [], links: SideTable.new(), gaps: [], total: 0 }
 }
 
@@ -87,6 +89,8 @@ pub fn Plan.add_event(edit self, name: Str) -> Event {
 // too.
 pub fn Plan.add_uncertain(edit self, name: Str, start: Event, min: Int, max: Int) -> Event
     fails PlanError {
+  claim succeeds
+    == (Int(start) < old @names.size and 0 <= min <= max and old @total + min + max <= 1 << 61)
   claim if fails { identical(self, old self) }
   claim if succeeds {
     Int(result) == old @names.size
@@ -111,6 +115,10 @@ pub fn Plan.add_gap(
   min: Int? = none,
   max: Int? = none,
 ) -> ignorable GapId fails PlanError {
+  claim succeeds
+    == (Int(from) < old @names.size
+      and Int(to) < old @names.size
+      and old @total + size_of(min) + size_of(max) <= 1 << 61)
   claim if fails { identical(self, old self) }
   claim if succeeds {
     Int(result) == old @gaps.size

@@ -72,7 +72,11 @@ pub fn Run.new(take strategy: Strategy) -> Run {
   Run { strategy, times, now: 0 }
 }
 
-pub fn Run.is_finished(self) -> Bool { @times.items.all(time => time is not none) }
+pub fn Run.is_finished(self) -> Bool {
+  claim result == every time in @times.items { time is not none }
+
+  @times.items.all(time => time is not none)
+}
 
 // Ask again after each event that's recorded, since that may open, move or narrow any window.
 pub fn Run.next(self) -> Next {
@@ -87,6 +91,9 @@ pub fn Run.next(self) -> Next {
   claim every window in result.actions + result.awaited {
     @now <= window.earliest <= (window.latest else window.earliest)
   }
+
+  // Nothing is asked for twice, so each step brings the run nearer to its end.
+  claim every window in result.actions + result.awaited { @times.get(window.event) is some(none) }
 
   // The user is never told to make an uncertain event happen, and each link that's under way is
   // awaited for all that's left of its stated bounds.
