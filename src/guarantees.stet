@@ -168,15 +168,6 @@ pub spec fn Selection.has_gap(self, gap: Gap) -> Bool {
 pub proof fn fewer_are_easier(whole: Selection, part: Selection) {
   require whole.includes(part)
   claim if whole.can_be_guaranteed() { part.can_be_guaranteed() }
-
-  prove every policy: Policy {
-    if whole.is_guaranteed_by(policy) { part.is_guaranteed_by(policy) }
-  } by {
-    prove every outcome in policy.outcomes { part.leaves_nature_free(policy, outcome) } by {
-      unfold whole.leaves_nature_free(policy, outcome)
-      unfold part.leaves_nature_free(policy, outcome)
-    }
-  }
 }
 
 pub proof fn stays_needed(links: Links, gaps: [Gap], more: [Constraint], fewer: [Constraint]) {

@@ -68,6 +68,7 @@ pub fn derive(links: Links, gaps: [Gap]) -> RuleBook fails Conflict {
 
   var graph = Graph.new(links, gaps)
   for index in 0..links.items.size {
+    // No search is left under way.
     invariant graph.is_consistent([]) and identical(graph.links, links) and graph.gaps == gaps
     invariant every event: Event {
       if Int(event) < index { graph.progress(event) is :finished }
@@ -206,7 +207,6 @@ fn Graph.search_from(edit self, root: Event) {
     spec (before, was) = (self, search)
     awaited = @advance(edit search)
     proof search_has_advanced(before, self, stack, was, search)
-    prove @progress(root) is not :unstarted
     needed = awaited else continue
     stack.push(search)
     prove @is_consistent(stack)
@@ -242,7 +242,6 @@ fn Graph.begin(edit self, event: Event) -> Search {
       }
     }
 
-    prove @bounds(plain(from, event), weight)
     if weight < 0 {
       leads.push(Lead { ends: Ends { from, target: :event(event) }, weight })
     }
@@ -320,10 +319,6 @@ fn Graph.finish(edit self, event: Event) {
   @unfinished -= 1
   edit node = @nodes[event]
   for from, Edge { weight, .. } in node.edges {
-    invariant every deadline in node.deadlines {
-      node.edges.get(deadline.0) is some(edge) and edge.weight == deadline.1 and edge.weight >= 0
-    }
-
     if weight >= 0 { node.deadlines.push((from, weight)) }
   }
 

@@ -252,8 +252,9 @@ proof fn rules_pass(graph: Graph, gaps: [Gap], book: RuleBook) {
   }
 
   prove every gap in gaps { covers(book, gap) } by {
-    prove graph.has_gap(gap)
     if gap.max is some(max) { rule_is_written(graph, book, gap.from, :event(gap.to), max) }
+
+    // A minimum is an edge the other way.
     if gap.min is some(min) { rule_is_written(graph, book, gap.to, :event(gap.from), -min) }
   }
 }
@@ -271,7 +272,6 @@ proof fn delay_is_asked(graph: Graph, event: Event, other: Event) {
   )
 
   if graph.find(plain(event, other)) is some(edge) and edge.weight < 0 {
-    prove graph.explains(plain(event, other), edge)
     if edge.reason is :deadline_then(rest) | :link_then(rest) {
       delay_is_asked(graph, rest.from, other)
     }

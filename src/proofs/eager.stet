@@ -96,8 +96,6 @@ proof fn waits_long_enough(links: Links, rules: RuleBook, outcome: Outcome, even
   claim has_waited(links, rules, outcome, event)
   decreases rules[event].rank
 
-  prove is_ranked(links, rules, event) and is_closed(links, rules, event)
-
   own = rules[event]
   if links[event] is some(link) {
     waits_long_enough(links, rules, outcome, link.start)
@@ -108,7 +106,6 @@ proof fn waits_long_enough(links: Links, rules: RuleBook, outcome: Outcome, even
     prove every end, wait in own.waits {
       outcome.time(event) >= release(links, outcome, end, wait)
     } by {
-      prove ensures_wait(links, rules, link.start, end, wait - link.min)
       if links[end] is some(awaited)
           and ensures(rules, link.start, awaited.start, link.min - wait) {
         meets_deadline(links, rules, outcome, link.start, awaited.start, link.min - wait)
@@ -120,11 +117,12 @@ proof fn waits_long_enough(links: Links, rules: RuleBook, outcome: Outcome, even
 pub proof fn keeps_gaps(links: Links, gaps: [Gap], rules: RuleBook, outcome: Outcome) {
   require is_sound(links, gaps, rules), is_eager(links, rules, outcome)
   claim every gap in gaps { outcome.keeps(gap) } by {
-    prove are_checked(links, rules)
     prove covers(rules, gap)
     waits_long_enough(links, rules, outcome, gap.from)
-    waits_long_enough(links, rules, outcome, gap.to)
     if gap.max is some(max) { meets_deadline(links, rules, outcome, gap.from, gap.to, max) }
+
+    // A minimum is a deadline the other way.
+    waits_long_enough(links, rules, outcome, gap.to)
     if gap.min is some(min) {
       meets_deadline(links, rules, outcome, gap.to, gap.from, -min)
     }

@@ -44,7 +44,6 @@ proof fn none_are_left_out(links: [Link?], durations: Durations) {
     none_are_left_out(links[..links.size - 1], shorter)
     prove extensions(shorter, last)[durations.lengths[links.size - 1] - (last?.min else 0)]
       == durations
-    prove extensions(shorter, last).has(durations)
   }
 }
 
@@ -136,7 +135,6 @@ proof fn one_more_rank(scenario: Scenario, outcome: Outcome, rank: Int) {
       next.time(event) >= 0 and scenario.is_due(next, event, next.time(event))
     }
   } by {
-    prove is_ranked(scenario.links, scenario.rules, event)
     prove scenario.is_due(outcome, event, next.time(event))
   }
 }
@@ -202,7 +200,6 @@ proof fn has_no_foresight(
   prove is_ranked(first.links, first.rules, event)
   prove first.is_due(outcome, event, outcome.time(event)),
     second.is_due(other, event, other.time(event))
-  prove first.is_due(outcome, end, outcome.time(end)), second.is_due(other, end, other.time(end))
   if first.links[event] is some(link) {
     has_no_foresight(first, second, end, start, link.start)
   } else {
@@ -228,6 +225,8 @@ proof fn is_a_variation(named: Selection, first: Scenario, second: Scenario, end
 
   (outcome, other) = (first.outcome(), second.outcome())
   fork = min(outcome.time(end), other.time(end))
+
+  // Each outcome has its scenario's durations.
   outcome_is_eager(first)
   outcome_is_eager(second)
   if named.link(end) is some(link) {
@@ -273,17 +272,12 @@ proof fn nature_is_free(named: Selection, scenario: Scenario) {
     other = Scenario { ..scenario, durations }
     none_are_left_out(scenario.links.items, durations)
     is_a_variation(named, scenario, other, end)
-    prove policy.outcomes.has(other.outcome())
   }
-
-  unfold named.leaves_nature_free(policy, scenario.outcome())
 }
 
 pub proof fn rules_guarantee(named: Selection, links: Links, gaps: [Gap], rules: RuleBook) {
   require are_ordered(links), is_sound(links, gaps, rules), named.is_part_of(links, gaps)
   claim named.can_be_guaranteed()
-
-  prove are_checked(links, rules)
 
   policy = eager_policy(links, rules)
   prove every index, outcome in policy.outcomes {
@@ -294,6 +288,4 @@ pub proof fn rules_guarantee(named: Selection, links: Links, gaps: [Gap], rules:
     keeps_gaps(links, gaps, rules, outcome)
     nature_is_free(named, scenario)
   }
-
-  prove named.is_guaranteed_by(policy)
 }

@@ -305,7 +305,6 @@ proof fn window_is_not_empty(strategy: Strategy, times: Times, now: Time, window
   event = window.event
   was_checked(strategy, event)
   own = strategy.rules[event]
-  prove is_late_enough(strategy, times, now, event, window.earliest)
   if strategy.links[event] is some(link) {
     prove is_late_enough(strategy, times, now, event, reached(times, now, link.start) + link.max)
   } else {

@@ -209,8 +209,6 @@ proof fn others_are_kept(before: Graph, after: Graph, event: Event, others: [Sea
 
   claim every other: Event {
     if before.progress(other) is :finished { after.is_caught_up(other, []) }
-  } by {
-    work_is_kept(before, after, event, other, [])
   }
 }
 
@@ -244,10 +242,6 @@ proof fn search_has_advanced(
   claim after.follows(before)
   claim after.is_stack(left)
   claim after.is_thorough(left)
-
-  prove every i, other in stack {
-    (stack + [was])[i].event != (stack + [was])[stack.size].event and other.event != was.event
-  }
 
   others_are_kept(before, after, search.event, stack)
 }

@@ -158,8 +158,6 @@ proof fn delay_is_shared(
     low = rules[other].rank
     reach_is_shared(plan.links, rules, low, high, plan.links.items.size, gap.from)
     reach_is_shared(plan.links, rules, low, high, plan.links.items.size, gap.to)
-    prove share_of_gap(plan.links, rules, low, high, gap)
-      <= plan.gaps.sum(each => share_of_gap(plan.links, rules, low, high, each))
   }
 }
 
