@@ -18,6 +18,7 @@
 5. My plan is only rejected if nothing could guarantee it, and the constraints that the rejection
    names are my own, and can't be guaranteed together.
 6. A call that's refused changes nothing.
+7. Any plan that I can state gets a verdict, without a crash or a hang.
 
 ## Other rules
 - A link needs `0 <= min <= max`, or it's refused when it's added. A gap whose minimum is above its

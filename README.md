@@ -73,29 +73,55 @@ knows only the times that you've recorded, so its instructions can't depend on a
 
 ## What's proved
 
+All of this holds for every plan that can be stated, as long as memory doesn't run out.
+
+**Stating a plan**
+
+- A plan holds just what you added. `add_gap` and `add_uncertain` only refuse an unknown event, a link
+  without `0 <= min <= max`, or bounds that would add up to more than 2^61.
+- A refused `record`, `add_gap` or `add_uncertain` changes nothing.
+
+**Checking it**
+
+- `check` and `minimal_conflict` always end, and never panic.
+- A plan is rejected exactly when nothing could guarantee it.
+- A conflict's constraints are your own, and nothing could guarantee even just those. It lists each
+  once: links and then gaps, in the order added.
+- `minimal_conflict` returns such a conflict exactly when `check` rejects the plan. Without any one of
+  its constraints, the rest of them can be guaranteed.
+- A timetable has a time for each event that you decide and for no other, and keeps every gap for all
+  durations.
+- A plan is only called reactive if no timetable works.
+
+To *guarantee* constraints is to have some way of acting that keeps the gaps for all durations, in
+which a link's duration changes neither its start nor anything that happens before it could be known.
+[src/guarantees.stet](src/guarantees.stet) has the exact definition.
+
+**Running it**
+
 - However a run goes, every gap of your plan between two recorded events is kept.
-- Until a run is finished, `next` allows some step, and none of its windows is empty.
+- Until every event has happened, `next` allows some step. None of its windows is empty, or is for an
+  event that has happened.
 - `next` never tells you to make an uncertain event happen. It awaits each link that's under way for
   all that's left of its stated bounds.
 - `record` accepts exactly the steps that `next` allows, up to time 2^62. Neither can panic or hang.
-- A refused `record`, `add_gap` or `add_uncertain` changes nothing.
 
 Together these say that following the instructions meets every constraint, for any durations within
 the bounds, in a run that ends by time 2^62.
 
-**Checked on every call.** `check` tests the rules that it derives before it returns a strategy, and
-tests a timetable before it returns that. It's proved that rules which pass give the guarantees above,
-and that a timetable which passes keeps every gap for all durations. That they always pass is only
-tested, and `check` would panic if they didn't.
+**Also checked on every call.** `check` tests the rules that it derives before it returns a strategy,
+and tests a timetable before it returns that. It's proved that both tests always pass.
 
-**Only tested,** against a search of every move that you and nature could make in small random plans:
+**Where the proofs stop.** They take Stet's standard library at its word, and say nothing of how much
+time or memory a call needs. These are only tested:
 
-- A plan is only rejected if nothing could guarantee it, and the same is true of just the constraints
-  that its conflict names. A minimal conflict needs all of them.
-- A run only refuses a step that's impossible or could lead to a broken gap.
+- A run only refuses a step that's impossible or could lead to a broken gap. That's compared with a
+  search of every move that you and nature could make, in random plans of up to 6 events.
+- A timetable has each event as early as it can be, in random plans of up to 40 events.
+- Which reason a refusal gives, and the wording of messages and of `describe`.
 
-Also only tested, against every combination of durations: a plan is only called reactive if no
-timetable works, and a timetable has each event as early as it can be.
+In case the definitions are wrong, verdicts and conflicts are also compared with that search, and with
+a second algorithm on plans of up to 40 events that only just pass or only just fail.
 
 ## Size
 
