@@ -123,6 +123,8 @@ time or memory a call needs. These are only tested:
 In case the definitions are wrong, verdicts and conflicts are also compared with that search, and with
 a second algorithm on plans of up to 40 events that only just pass or only just fail.
 
+After changing a proof, run `slow/import.sh`, which checks that an importing program can prove it too.
+
 ## Size
 
 At worst, `check` takes time that's cubic in the number of events, and memory that's quadratic. It

@@ -120,6 +120,7 @@ fn Graph.new(links: Links, gaps: [Gap]) -> Graph {
   }
 
   for index, gap in gaps {
+    invariant graph.is_fresh(links, gaps)
     invariant every earlier in gaps[..index] { graph.has_gap(earlier) }
 
     reason = Reason.stated(:gap(GapId(index)))
@@ -133,6 +134,7 @@ fn Graph.new(links: Links, gaps: [Gap]) -> Graph {
   }
 
   for index, found in links.items {
+    invariant graph.is_fresh(links, gaps)
     invariant every gap in gaps { graph.has_gap(gap) }
     invariant every earlier: Event {
       if Int(earlier) < index { graph.has_link(earlier) }
@@ -141,7 +143,11 @@ fn Graph.new(links: Links, gaps: [Gap]) -> Graph {
     link = found else continue
     end = Event(index)
     graph.tighten(end, :latest_start(end), Edge { weight: -link.max, reason: :stated(:link(end)) })
+    spec before = graph
     graph.nodes[link.start].link_ends.push(end)
+
+    // An importer doesn't get proofs/found/, so this has to be proved without `--thorough`.
+    proof link_is_listed(before, graph, end, link.start)
   }
 
   graph
@@ -319,6 +325,11 @@ fn Graph.finish(edit self, event: Event) {
   @unfinished -= 1
   edit node = @nodes[event]
   for from, Edge { weight, .. } in node.edges {
+    // Stating this spares the prover a long search.
+    invariant every deadline in node.deadlines {
+      node.edges.get(deadline.0) is some(edge) and edge.weight == deadline.1 and edge.weight >= 0
+    }
+
     if weight >= 0 { node.deadlines.push((from, weight)) }
   }
 

@@ -127,6 +127,15 @@ spec fn Graph.is_consistent(self, stack: [Search]) -> Bool {
     and @unfinished == @unstarted() + stack.size
 }
 
+// It's for this plan, and no search has begun.
+spec fn Graph.is_fresh(self, links: Links, gaps: [Gap]) -> Bool {
+  @is_intact()
+    and identical(@links, links)
+    and @gaps == gaps
+    and @unfinished == @unstarted()
+    and every event: Event { @progress(event) is :unstarted }
+}
+
 // It's for the same plan, and no search that had finished has started again.
 spec fn Graph.follows(self, before: Graph) -> Bool {
   identical(@links, before.links) and @gaps == before.gaps and every event: Event {
@@ -188,6 +197,24 @@ spec fn Graph.is_further(self, search: Search, before: Graph, was: Search) -> Bo
     and @only_changes(before, search.event)
     and @keeps_leads(search.leads.items(), before, was.leads.items())
     and @slack() + search.leads.size <= before.slack() + was.leads.size
+}
+
+proof fn link_is_listed(before: Graph, after: Graph, end: Event, start: Event) {
+  require before.is_fresh(after.links, after.gaps), after.unfinished == before.unfinished
+  require before.find(longest(end)) is not none, owner(before.links, :latest_start(end)) == start
+  require before.nodes.get(start) is some(was)
+    and after.nodes.get(start) is some(node)
+    and identical(after.nodes.items, before.nodes.items.with_item_at(Int(start), node))
+    and identical(node, Node { ..was, link_ends: node.link_ends })
+    and node.link_ends == was.link_ends + [end]
+  claim every ends: Ends { after.find(ends) == before.find(ends) }
+  claim every event: Event { after.progress(event) is :unstarted }
+  claim every event: Event { after.has_listed(event) } by { prove before.has_listed(event) }
+  claim every other: Event {
+    if before.has_link(other) { after.has_link(other) }
+  }
+
+  claim after.is_fresh(before.links, before.gaps)
 }
 
 // The other searches aren't disturbed by this event's.
