@@ -204,7 +204,6 @@ fn Graph.search_from(edit self, root: Event) {
 
   if @nodes[root].progress is :finished { return }
   var stack: List<Search> = [@begin(root)]
-  proof search_has_begun(old self, self, [], stack[0])
   while stack.pop() is some(popped) {
     invariant @is_consistent(stack) and @follows(old self) and @progress(root) is not :unstarted
     decreases @unfinished + @unstarted()
@@ -240,8 +239,6 @@ fn Graph.begin(edit self, event: Event) -> Search {
   var leads = List<Lead>()
   node = @nodes[event]
   for from, Edge { weight, .. } in node.edges {
-    invariant every lead in leads { @leads_to(lead, event) }
-
     invariant every other: Event {
       if not _rest.has(other) and @find(plain(other, event)) is some(edge) and edge.weight < 0 {
         leads.has(Lead { ends: plain(other, event), weight: edge.weight })

@@ -252,6 +252,7 @@ proof fn rules_pass(graph: Graph, gaps: [Gap], book: RuleBook) {
   }
 
   prove every gap in gaps { covers(book, gap) } by {
+    // A maximum is an edge from the start of the gap to its end.
     if gap.max is some(max) { rule_is_written(graph, book, gap.from, :event(gap.to), max) }
 
     // A minimum is an edge the other way.

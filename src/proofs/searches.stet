@@ -209,7 +209,7 @@ proof fn link_is_listed(before: Graph, after: Graph, end: Event, start: Event) {
     and node.link_ends == was.link_ends + [end]
   claim every ends: Ends { after.find(ends) == before.find(ends) }
   claim every event: Event { after.progress(event) is :unstarted }
-  claim every event: Event { after.has_listed(event) } by { prove before.has_listed(event) }
+  claim every event: Event { after.has_listed(event) }
   claim every other: Event {
     if before.has_link(other) { after.has_link(other) }
   }
