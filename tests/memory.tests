@@ -1,5 +1,6 @@
 // The memory that `check` needs is at most quadratic in the number of events.
 import contingent { Event, Plan, check }
+import random
 import tasks
 
 // Enough for the edges and rules of these plans, in which up to half of all pairs of events get
@@ -45,5 +46,41 @@ test "events that follow one another fit in quadratic memory" {
   }
 
   add_detours(edit plan, hub, 100)
+  expect is_fixed_within_memory(plan)
+}
+
+// Adds events that are all tied to those before them. A long gap is looser than two short ones, so
+// a search that goes back from an early one improves most of its edges at every step.
+fn add_web(edit plan: Plan, edit rng: random.Rng, count: Size) -> List<Event> {
+  web = List.filled_by(count, _ => plan.add_event("web"))
+  for later in 0..count {
+    for earlier in 0..later {
+      plan.add_gap(web[later], web[earlier], max: (later - earlier).pow(2) + rng.below(2))
+    }
+  }
+
+  web
+}
+
+test "memory stays quadratic, however many searches keep improving their edges" {
+  var rng = random.new(each(0..12)), plan = Plan.new(), start = plan.add_event("start")
+  web = add_web(edit plan, edit rng, rng.between(80, 160))
+  (share_of_links, share_of_starts) = (rng.float(), rng.float())
+  for _ in 0..rng.between(80, 160) {
+    entry = web[rng.below(5)]
+    if rng.chance(share_of_links) {
+      plan.add_gap(plan.add_uncertain("end", start, rng.below(1000), 100_000), entry, min: 0)
+    } else {
+      plan.add_gap(start, entry, min: 100_000)
+    }
+
+    // This start's search is put aside for the next one's, at any stage of its work.
+    if rng.chance(share_of_starts) {
+      next = plan.add_event("start")
+      plan.add_gap(start, next, min: 100_000 - rng.below(4 * web.size))
+      start = next
+    }
+  }
+
   expect is_fixed_within_memory(plan)
 }
