@@ -30,10 +30,11 @@ type Reason = stated(Constraint) | deadline_then(Ends) | link_then(Ends)
 
 data Edge { weight: Int, reason: Reason, depth: ProofOnly<Depth> = proof_only(Depth { count: 0 }) }
 
-// An edge that a search has yet to extend.
+// An edge that a search has yet to extend. It's stale if the edge has got lighter since.
 data Lead { ends: Ends, weight: Int }
 
-data Search { event: Event, leads: Heap<Lead> }
+// `swept_size` is how many leads it had when it was last known to have no stale ones.
+data Search { event: Event, leads: Heap<Lead>, swept_size: Size }
 
 type Progress = unstarted | searching | finished
 
@@ -266,7 +267,7 @@ fn Graph.begin(edit self, event: Event) -> Search {
     leads.push(Lead { ends, weight: @edge(ends).weight })
   }
 
-  Search { event, leads: Heap.of(leads, is_lighter) }
+  Search { event, swept_size: leads.size, leads: Heap.of(leads, is_lighter) }
 }
 
 fn is_lighter(a: Lead, b: Lead) -> Bool { a.weight < b.weight }
@@ -300,12 +301,30 @@ fn Graph.advance(edit self, edit search: Search) -> Event? {
     if @nodes[lead.ends.from].progress is not :finished { return lead.ends.from }
     prove @leads_to(lead, search.event)
     search.leads.pop(is_lighter)
-    is_current = @edge(lead.ends).weight == lead.weight
-    if is_current { @extend(edit search, lead) }
+    if @is_current(lead) { @extend(edit search, lead) }
+    @sweep(edit search)
   }
 
   @finish(search.event)
   none
+}
+
+fn Graph.is_current(self, lead: Lead) -> Bool {
+  @edges_to(lead.ends.target)[lead.ends.from].weight == lead.weight
+}
+
+// Drops a search's stale leads if its leads have doubled, which keeps them in proportion to its
+// edges. An edge can get lighter once for each event, so they could otherwise fill cubic memory.
+fn Graph.sweep(self, edit search: Search) {
+  proved require @is_under_way(search) and @is_caught_up(search.event, search.leads.items())
+  claim never panics
+  claim search.event == old search.event and search.leads.size <= old search.leads.size
+  claim @is_under_way(search) and @is_caught_up(search.event, search.leads.items())
+
+  if search.leads.size <= 2 * search.swept_size { return }
+  current = search.leads.unordered().filter(lead => @is_current(lead))
+  search.swept_size = current.size
+  search.leads = Heap.of(current, is_lighter)
 }
 
 fn Graph.finish(edit self, event: Event) {
