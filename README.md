@@ -79,6 +79,7 @@ All of this holds for every plan that can be stated, as long as memory doesn't r
 
 - A plan holds just what you added. `add_gap` and `add_uncertain` only refuse an unknown event, a link
   without `0 <= min <= max`, or bounds that would add up to more than 2^61.
+- Adding to a plan can only panic in making a new id, of which there are 2^32.
 - A refused `record`, `add_gap` or `add_uncertain` changes nothing.
 
 **Checking it**

@@ -77,33 +77,42 @@ pub fn Plan.new() -> Plan {
 
 // Adds an event whose time the user decides. Its name is only used in descriptions.
 pub fn Plan.add_event(edit self, name: Str) -> Event {
-  claim Int(result) == old @names.size
+  claim never panics except [Plan.next_event]
+  claim Int(result) == old @names.size and @has_added_name(old self, name)
   claim @links.items == old @links.items + [none] and @gaps == old @gaps
 
+  event = @next_event()
   @names.push(name)
   @links.push(none)
-  Event(@names.size - 1)
+  event
 }
 
 // Adds an event that happens by itself, from `min` to `max` after `start`, which may be uncertain
 // too.
 pub fn Plan.add_uncertain(edit self, name: Str, start: Event, min: Int, max: Int) -> Event
     fails PlanError {
+  claim never panics except [Plan.next_event]
   claim succeeds
     == (Int(start) < old @names.size and 0 <= min <= max and old @total + min + max <= 1 << 61)
   claim if fails { identical(self, old self) }
   claim if succeeds {
     Int(result) == old @names.size
+      and @has_added_name(old self, name)
       and @links.items == old @links.items + [some(Link { start, min, max })]
       and @gaps == old @gaps
   }
 
   if not @has(start) { fail :unknown_event }
   if not 0 <= min <= max { fail :invalid_duration }
+  event = @next_event()
   @total = total_with(@total, min, max)
   @names.push(name)
   @links.push(Link { start, min, max })
-  Event(@names.size - 1)
+  event
+}
+
+pub spec fn Plan.has_added_name(self, before: Plan, name: Str) -> Bool {
+  @names.last() is some(last) and last == name and @names[..@names.size - 1] == before.names
 }
 
 // Requires `to` to happen from `min` to `max` after `from`. Either bound may be negative or left
@@ -115,6 +124,7 @@ pub fn Plan.add_gap(
   min: Int? = none,
   max: Int? = none,
 ) -> ignorable GapId fails PlanError {
+  claim never panics except [Plan.next_gap]
   claim succeeds
     == (Int(from) < old @names.size
       and Int(to) < old @names.size
@@ -124,13 +134,19 @@ pub fn Plan.add_gap(
     Int(result) == old @gaps.size
       and @gaps == old @gaps + [Gap { from, to, min, max }]
       and @links == old @links
+      and @names == old @names
   }
 
   if not @has(from) or not @has(to) { fail :unknown_event }
+  id = @next_gap()
   @total = total_with(@total, min else 0, max else 0)
   @gaps.push(Gap { from, to, min, max })
-  GapId(@gaps.size - 1)
+  id
 }
+
+// These two panic if all 2^32 ids are taken.
+fn Plan.next_event(self) -> Event { Event(@names.size) }
+fn Plan.next_gap(self) -> GapId { GapId(@gaps.size) }
 
 fn total_with(total: Span, min: Int, max: Int) -> Span {
   Span.of(i128(total) + magnitude(min) + magnitude(max)) else fail PlanError.too_long
