@@ -29,6 +29,8 @@
 - Events are recorded in order of time. One that's reported after a later one is refused.
 - An observation outside its link's bounds is refused, and so is any step after a window has closed.
   The guarantee no longer holds then, so the user makes a new plan for what's left.
+- If a step could be refused for several reasons, only one is given. If several windows have closed,
+  it names that of the event which was added first.
 - A conflict lists links and then gaps, each in the order added. An uncertain event whose link isn't
   listed counts as one that the user decides. If a plan has several conflicts, only one is named.
 - Names are only labels, and needn't differ. An event is its position in its plan, so one from

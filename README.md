@@ -106,6 +106,7 @@ which a link's duration changes neither its start nor anything that happens befo
 - `next` never tells you to make an uncertain event happen. It awaits each link that's under way for
   all that's left of its stated bounds.
 - `record` accepts exactly the steps that `next` allows, up to time 2^62. Neither can panic or hang.
+- The reason that `record` gives for a refusal is true, and any window in it is one that `next` gives.
 
 Together these say that following the instructions meets every constraint, for any durations within
 the bounds, in a run that ends by time 2^62.
@@ -119,7 +120,8 @@ time or memory a call needs. These are only tested:
 - A run only refuses a step that's impossible or could lead to a broken gap. That's compared with a
   search of every move that you and nature could make, in random plans of up to 6 events.
 - A timetable has each event as early as it can be, in random plans of up to 40 events.
-- Which reason a refusal gives, and the wording of messages and of `describe`.
+- The reason that `add_gap` or `add_uncertain` gives for a refusal, and the wording of messages and of
+  `describe`.
 
 In case the definitions are wrong, verdicts and conflicts are also compared with that search, and with
 a second algorithm on plans of up to 40 events that only just pass or only just fail.

@@ -146,12 +146,17 @@ pub fn Run.record(edit self, event: Event, at: Int) fails Refusal {
   // It accepts just what the instructions allow.
   claim succeeds == ((old self).next().allows(event, at) and at <= max_time)
   claim if fails { identical(self, old self) }
+  claim if fails refusal {
+    (old self).is_true_reason(refusal, (old self).next(), event, at)
+  }
+
   claim if succeeds {
     identical(@strategy, old @strategy)
       and @now == at
       and @times.items == (old @times.items).with_item_at(Int(event), some(@now))
   }
 
+  proof exact_windows_are_listed(@strategy, @times, @now, @next())
   proof if Time.of(at) is some(valid) {
     allowed_means(@strategy, @times, @now, @next(), event, valid)
   }
@@ -170,8 +175,28 @@ pub fn Run.record(edit self, event: Event, at: Int) fails Refusal {
   proof gaps_are_kept(@strategy, @times, time)
 }
 
+// The refusal says something true of this step, and any window in it is one that `next` gives.
+pub spec fn Run.is_true_reason(self, refusal: Refusal, next: Next, event: Event, at: Int) -> Bool {
+  windows = next.actions + next.awaited
+  match refusal {
+    :unknown_event => @times.get(event) is none
+    :invalid_time => not 0 <= at <= max_time
+    :already_happened => @times.get(event) is some(some(_))
+    :not_ready => @times.get(event) is some(none)
+      and every window in windows { window.event != event }
+    :too_early(window) => windows.has(window) and window.event == event and at < window.earliest
+    :overdue(window) => windows.has(window) and window.latest is some(latest) and latest < at
+  }
+}
+
 fn Run.closed_before(self, time: Time) -> Window? {
   claim (result is none) == no_window_closes(@strategy, @times, time)
+  claim if result is some(window) {
+    is_ready(@strategy, @times, window.event)
+      and is_exact(@strategy, @times, @now, window)
+      and window.latest is some(latest)
+      and latest < time
+  }
 
   for index in 0..@times.items.size {
     window = @window(Event(index)) else continue
@@ -225,6 +250,7 @@ fn Run.earliest(self, event: Event) -> Int? {
 fn Run.latest(self, event: Event) -> Int? {
   proved require Int(event) < @times.items.size and not is_done(@times, event)
   proved require @strategy.links.get(event) is some(none)
+  claim (result else 0) <= max_time + max_total
   claim every time: Int {
     (time <= (result else time)) == is_soon_enough(@strategy, @times, event, time)
   }

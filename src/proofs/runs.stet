@@ -90,6 +90,7 @@ spec fn is_exact(strategy: Strategy, times: Times, now: Int, window: Window) -> 
   (every time: Int {
     (window.earliest <= time) == is_late_enough(strategy, times, now, window.event, time)
   })
+    and (window.latest else 0) <= max_time + max_total
     and every time: Int {
       (time <= (window.latest else time)) == is_soon_enough(strategy, times, window.event, time)
     }
@@ -269,6 +270,38 @@ proof fn allowed_means(
     == (is_ready(strategy, times, event)
       and is_late_enough(strategy, times, now, event, time)
       and no_window_closes(strategy, times, time))
+}
+
+proof fn window_is_unique(strategy: Strategy, times: Times, now: Int, one: Window, other: Window) {
+  require is_exact(strategy, times, now, one), is_exact(strategy, times, now, other)
+  require one.event == other.event
+  claim one == other
+
+  prove is_late_enough(strategy, times, now, one.event, min(one.earliest, other.earliest))
+
+  if one.latest is some(latest) {
+    prove not is_soon_enough(strategy, times, one.event, latest + 1)
+  }
+
+  if other.latest is some(latest) {
+    prove not is_soon_enough(strategy, times, one.event, latest + 1)
+  }
+}
+
+proof fn exact_windows_are_listed(strategy: Strategy, times: Times, now: Int, next: Next) {
+  spec windows = next.actions + next.awaited
+
+  require lists_windows(strategy, times, now, next, strategy.rules.items.size)
+
+  claim every window: Window {
+    if is_ready(strategy, times, window.event) and is_exact(strategy, times, now, window) {
+      windows.has(window)
+    }
+  } by {
+    if windows.first_where(listed => listed.event == window.event) is some(found) {
+      window_is_unique(strategy, times, now, window, found)
+    }
+  }
 }
 
 // Following what an event waits for leads down the ranks to one that's ready.
