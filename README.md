@@ -91,7 +91,7 @@ All of this holds for every plan that can be stated, as long as memory doesn't r
 - `minimal_conflict` returns such a conflict exactly when `check` rejects the plan. Without any one of
   its constraints, the rest of them can be guaranteed.
 - A timetable has a time for each event that you decide and for no other, and keeps every gap for all
-  durations.
+  durations. None of its times is before 0, and no other such timetable has any event sooner.
 - A plan is only called reactive if no timetable works.
 
 To *guarantee* constraints is to have some way of acting that keeps the gaps for all durations, in
@@ -119,7 +119,6 @@ time or memory a call needs. These are only tested:
 
 - A run only refuses a step that's impossible or could lead to a broken gap. That's compared with a
   search of every move that you and nature could make, in random plans of up to 6 events.
-- A timetable has each event as early as it can be, in random plans of up to 40 events.
 - The reason that `add_gap` or `add_uncertain` gives for a refusal, and the wording of messages and of
   `describe`.
 

@@ -53,6 +53,7 @@ pub fn check(plan: Plan) -> Verdict {
   }
 
   claim if result is :fixed(timetable, _) { timetables.always_works(plan, timetable) }
+  claim if result is :fixed(timetable, _) { timetables.is_soonest(plan, timetable) }
 
   claim if result is :reactive(_) {
     every timetable: Timetable { not timetables.always_works(plan, timetable) }

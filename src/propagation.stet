@@ -65,6 +65,7 @@ pub fn derive(links: Links, gaps: [Gap]) -> RuleBook fails Conflict {
   claim if succeeds { is_sound(links, gaps, result) }
   claim if succeeds { is_possible(links, gaps) }
   claim if succeeds { are_delays_asked(gaps, result) }
+  claim if succeeds and links.items.all(link => link is none) { are_delays_implied(gaps, result) }
   claim if fails conflict { is_conflict(links, gaps, conflict.constraints) }
 
   var graph = Graph.new(links, gaps)
@@ -82,6 +83,7 @@ pub fn derive(links: Links, gaps: [Gap]) -> RuleBook fails Conflict {
   book = graph.into_rules()
   proof rules_pass(searched, gaps, book)
   proof delays_are_asked(searched, book)
+  proof if links.items.all(link => link is none) { delays_are_implied(searched, book) }
   prove every named: Selection {
     if named.is_part_of(links, gaps) { named.can_be_guaranteed() }
   } by {
@@ -105,6 +107,21 @@ pub spec fn are_delays_asked(gaps: [Gap], rules: RuleBook) -> Bool {
 pub spec fn asks_delay(gap: Gap, after: Event, delay: Int) -> Bool {
   (gap.from == after and gap.min is some(min) and min >= delay)
     or (gap.to == after and gap.max is some(max) and -max >= delay)
+}
+
+// Whatever keeps the gaps keeps every delay too.
+pub spec fn are_delays_implied(gaps: [Gap], rules: RuleBook) -> Bool {
+  every outcome: Outcome {
+    if gaps.all(gap => outcome.keeps(gap)) { keeps_delays(rules, outcome) }
+  }
+}
+
+pub spec fn keeps_delays(rules: RuleBook, outcome: Outcome) -> Bool {
+  every event: Event {
+    if rules.get(event) is some(own) {
+      every other, delay in own.delays { outcome.between(other, event) >= delay }
+    }
+  }
 }
 
 fn Graph.new(links: Links, gaps: [Gap]) -> Graph {

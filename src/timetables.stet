@@ -6,7 +6,7 @@ import ./guarantees { Policy, Selection }
 import ./outcomes { Outcome }
 import ./plans { Event, Gap, Link, Links, Plan, Span, are_ordered, link_total, max_total, size_of }
 import ./proofs/eager { are_checked, is_eager }
-import ./propagation { are_delays_asked, asks_delay, derive }
+import ./propagation { are_delays_asked, are_delays_implied, asks_delay, derive, keeps_delays }
 import ./rules { RuleBook, Rules }
 import ./strategies { covers, is_ranked }
 
@@ -18,6 +18,23 @@ pub type Timetable = SideTable<Event, Span?>
 pub spec fn always_works(plan: Plan, timetable: Timetable) -> Bool {
   is_complete(plan.links, timetable)
     and every gap in plan.gaps { always_keeps(plan.links, timetable, gap) }
+}
+
+// No time is before 0, and no other such timetable that works has any event sooner.
+pub spec fn is_soonest(plan: Plan, timetable: Timetable) -> Bool {
+  is_from_zero(timetable) and every other: Timetable {
+    if is_from_zero(other) and always_works(plan, other) {
+      every event: Event { time_in(timetable, event) <= time_in(other, event) }
+    }
+  }
+}
+
+spec fn is_from_zero(timetable: Timetable) -> Bool {
+  every event: Event { time_in(timetable, event) >= 0 }
+}
+
+spec fn time_in(timetable: Timetable, event: Event) -> Int {
+  if timetable.get(event) is some(some(time)) { time } else { 0 }
 }
 
 spec fn always_keeps(links: Links, timetable: Timetable, gap: Gap) -> Bool {
@@ -44,6 +61,7 @@ pub fn find_timetable(plan: Plan) -> Timetable? {
   claim never panics
   claim terminates
   claim if result is some(timetable) { always_works(plan, timetable) }
+  claim if result is some(timetable) { is_soonest(plan, timetable) }
   claim if result is none {
     every timetable: Timetable { not always_works(plan, timetable) }
   }
@@ -74,6 +92,7 @@ pub fn find_timetable(plan: Plan) -> Timetable? {
     panic("the earliest times keep the gaps that their rules came from")
   }
 
+  proof nothing_is_sooner(plan, no_links, gaps, rules, outcome_of(times))
   var timetable = Timetable.new()
   for index, link in plan.links.items {
     invariant timetable.items.size == index

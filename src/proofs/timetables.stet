@@ -126,3 +126,60 @@ spec fn is_earliest(own: Rules, times: SideTable<Event, Span>, time: Int) -> Boo
     and (time == 0
       or any other, delay in own.delays { outcome_of(times).time(other) + delay == time })
 }
+
+// An event that's put off is put off by a delay, which the other outcome keeps too.
+proof fn eager_is_soonest(
+  no_links: Links,
+  rules: RuleBook,
+  prompt: Outcome,
+  other: Outcome,
+  event: Event,
+) {
+  require no_links.items.all(link => link is none), are_checked(no_links, rules)
+  require is_eager(no_links, rules, prompt), Int(event) < rules.items.size
+  require keeps_delays(rules, other), every any_event: Event { other.time(any_event) >= 0 }
+  claim prompt.time(event) <= other.time(event)
+  decreases rules[event].rank
+
+  prove is_ranked(no_links, rules, event)
+  prove every earlier, _ in rules[event].delays { prompt.time(earlier) <= other.time(earlier) } by {
+    eager_is_soonest(no_links, rules, prompt, other, earlier)
+  }
+}
+
+// A timetable that works keeps the moved gaps, and so the delays that were derived from them.
+proof fn nothing_is_sooner(
+  plan: Plan,
+  no_links: Links,
+  moved: [Gap],
+  rules: RuleBook,
+  prompt: Outcome,
+) {
+  require no_links.items.all(link => link is none), are_checked(no_links, rules)
+  require is_eager(no_links, rules, prompt), are_delays_implied(moved, rules)
+  require every gap in moved { has_no_links(plan.links, gap) }
+  require every timetable: Timetable {
+    if always_works(plan, timetable) {
+      every gap in moved { always_keeps(plan.links, timetable, gap) }
+    }
+  }
+
+  claim every timetable: Timetable {
+    if is_from_zero(timetable) and always_works(plan, timetable) {
+      every event: Event {
+        if Int(event) < rules.items.size { prompt.time(event) <= time_in(timetable, event) }
+      }
+    }
+  } by {
+    on_time = Outcome { times: timetable.items.map(time => time else 0) }
+    outcome = with_duration(plan.links, on_time, -1, 0)
+    prove follows(plan.links, timetable, outcome) and outcome.fits(plan.links)
+    prove every gap in moved { outcome.keeps(gap) and on_time.keeps(gap) }
+    prove every any_event: Event { on_time.time(any_event) == time_in(timetable, any_event) }
+    prove every event: Event {
+      if Int(event) < rules.items.size { prompt.time(event) <= on_time.time(event) }
+    } by {
+      eager_is_soonest(no_links, rules, prompt, on_time, event)
+    }
+  }
+}
