@@ -118,7 +118,8 @@ and tests a timetable before it returns that. It's proved that both tests always
 time or memory a call needs. These are only tested:
 
 - A run only refuses a step that's impossible or could lead to a broken gap. That's compared with a
-  search of every move that you and nature could make, in random plans of up to 6 events.
+  search of every move that you and nature could make, in random plans of up to 6 events, and with a
+  second algorithm at the edges of windows, in plans of up to 40.
 - The reason that `add_gap` or `add_uncertain` gives for a refusal, and the wording of messages and of
   `describe`.
 

@@ -1,7 +1,9 @@
 import random
-import ../tests/game { game_of, keeps_gaps }
-import ../tests/samples { random_plan, small_plan }
-import ./plans { Plan }
+import ../contingent { check }
+import ../tests/closure { is_controllable }
+import ../tests/game { Game, game_of, keeps_gaps }
+import ../tests/samples { borderline_plans, random_plan, small_plan }
+import ./plans { Link, Plan }
 import ./propagation { derive }
 
 fn start(plan: Plan) -> Run {
@@ -123,4 +125,48 @@ test "a step is allowed exactly when the game can still be won after it" (seed: 
 fn accepts(take run: Run, event: Event, at: Int) -> Bool {
   run.record(event, at) catch _ { return false }
   true
+}
+
+// What's left of a plan at `now`, with one more event that stands for time 0.
+fn rest_of(plan: Plan, times: [Int?], now: Int) -> Game {
+  var game = game_of(plan)
+  zero = Event(times.size)
+  game.links.push(none)
+  for index, time in times {
+    game.gaps.push(Gap { from: zero, to: Event(index), min: time else now, max: time })
+    if time is not none {
+      game.links[index] = none
+    } else if game.links[index] is some(link) and times[Int(link.start)] is some(begun) {
+      game.links[index] = Link { ..link, min: max(link.min, now - begun) }
+    }
+  }
+
+  game
+}
+
+test "in a larger plan, a step at a window's edge is allowed exactly when the rest can be met" {
+  var rng = random.new(each(0..20))
+  (plan, _) = borderline_plans(edit rng, tried => check(tried) is not :impossible(_))
+  var run = start(plan)
+  while not run.is_finished() {
+    times = run.times.items.map(time => time.map(at => Int(at)))
+    next = run.next()
+    windows = next.actions + next.awaited
+    window = rng.choice(windows) else panic("the run is stuck")
+    last = windows.filter_map(open => open.latest).min() else window.earliest
+
+    // The other event may have no window at all.
+    for event in [window.event, Event(rng.below(times.size))] {
+      for at in [window.earliest - 1, window.earliest, last, last + 1] {
+        if at < run.now or run.times[event] is not none { continue }
+        var after = copy times
+        after[Int(event)] = at
+        is_safe =
+          nature_allows(plan, times, event, at) and is_controllable(rest_of(plan, after, at))
+        expect accepts(run, event, at) == is_safe
+      }
+    }
+
+    take_any_step(edit run, edit rng)
+  }
 }
