@@ -6,12 +6,15 @@
   says so with a gap whose minimum is above 0.
 - **Does a plan have a starting point?** The spec names none, so there's none, and no constraint is
   hidden. An event only comes first if the gaps say that it does.
+- **Should every window have an end?** Times stop at 2^62, but an action with no deadline has a window
+  with no end. So a user may start baking at 2^62, and then can't record that it's baked. Ending every
+  window in time would prevent that, but `latest` would no longer be none for "no deadline".
 
 ## Rules that must always hold
 1. If my plan is accepted and I follow the instructions, every gap is kept, however long each link
    takes within its bounds.
 2. I'm never left stuck: until every event has happened, there's something to do or to wait for, and
-   time in which it can happen.
+   time in which it can happen, as long as I put no action off after time 2^61.
 3. No instruction depends on an event that I haven't reported yet.
 4. If I'm given a fixed timetable, it works for all durations. If I'm told that I have to react, no
    fixed timetable would have worked.

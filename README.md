@@ -120,6 +120,8 @@ time or memory a call needs. These are only tested:
 - A run only refuses a step that's impossible or could lead to a broken gap. That's compared with a
   search of every move that you and nature could make, in random plans of up to 6 events, and with a
   second algorithm at the edges of windows, in plans of up to 40.
+- A run ends by time 2^62 if, from 2^61 on, you do each action as soon as you may. One that dawdles
+  beyond that can be left with steps that `record` refuses.
 - The reason that `add_gap` or `add_uncertain` gives for a refusal, and the wording of messages and of
   `describe`.
 

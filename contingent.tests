@@ -101,9 +101,8 @@ test "borderline plans often have long conflicts with several links" {
   expect long >= 8
 }
 
-test "bounds of any size get the verdict that small ones do" (seed: u32) {
-  var rng = random.new(seed)
-  small = small_plan(edit rng)
+// The same plan in the smallest unit of time that its bounds have room for.
+fn scaled_up(small: Plan) -> Plan {
   factor = plans.max_total / max(1, total_of(small))
   var large = Plan.new()
   for index, name in small.names {
@@ -117,9 +116,30 @@ test "bounds of any size get the verdict that small ones do" (seed: u32) {
     large.add_gap(gap.from, gap.to, gap.min.map(it => it * factor), gap.max.map(it => it * factor))
   }
 
+  large
+}
+
+test "bounds of any size get the verdict that small ones do" (seed: u32) {
+  var rng = random.new(seed)
+  small = small_plan(edit rng)
+  large = scaled_up(small)
   (expected, found) = (check(small), check(large))
   expect (found is :fixed(_, _)) == (expected is :fixed(_, _))
   expect minimal_conflict(large) == minimal_conflict(small)
+}
+
+test "a run can finish if no action is put off after time 2^61" (seed: u32) {
+  var rng = random.new(seed)
+  if check(scaled_up(small_plan(edit rng))) is :fixed(_, strategy) | :reactive(strategy) {
+    var run = Run.new(strategy)
+    while not run.is_finished() {
+      next = run.next()
+      actions = next.actions.map(window => (window.event, max(window.earliest, 1 << 61)))
+      slowest = next.awaited.map(window => (window.event, window.latest else panic("links end")))
+      (event, time) = (actions + slowest).min_by(step => step.1) else panic("the run is stuck")
+      run.record(event, time)
+    }
+  }
 }
 
 fn total_of(plan: Plan) -> Int {
