@@ -51,7 +51,7 @@ Build it with `stet build demo/main.stet -o tmp/demo`.
 | `plan.add_uncertain(name, start, min, max)` | Adds an event that happens by itself, `min` to `max` after `start`. That's its *link*. |
 | `plan.add_gap(from, to, min, max)` | Requires `to` to be `min` to `max` after `from`. Either bound may be negative or left out. |
 | `check(plan)` | Returns `:fixed(timetable, strategy)`, `:reactive(strategy)` or `:impossible(conflict)`. |
-| `minimal_conflict(plan)` | Returns a conflict that dropping any one constraint would resolve. It's slower than `check`. |
+| `minimal_conflict(plan)` | Returns a conflict that dropping any one constraint would resolve. It can be [much slower](#size) than `check`. |
 | `plan.describe(constraint)` | Puts one of a conflict's constraints into words. |
 | `strategy.rules[event]` | Has the event's implied edges (`deadlines` and `delays`) and its conditional `waits`. |
 
@@ -132,10 +132,10 @@ After changing a proof, run `slow/import.sh`, which checks that an importing pro
 
 ## Size
 
-At worst, `check` takes time that's cubic in the number of events, and memory that's quadratic. It
-depends on how many pairs of events get an implied edge. Deadlines that are all counted from one event
-are cheap. Upper limits between tasks are slow, since they add up to a limit between most pairs. On
-one core:
+For n events, `check` takes n³ log n time and n² memory at worst. That isn't proved, though memory is
+tested. The cost depends on how many pairs of events get an implied edge or a wait. Deadlines that are
+all counted from the kickoff add few. Upper limits between tasks add up to a limit between most pairs,
+and where many events follow many uncertain ones, each has to wait for each. On one core:
 
 | Plan | Events | Gaps | `check` |
 |-|-:|-:|-:|
@@ -143,9 +143,15 @@ one core:
 | Ten crews with one deadline | 10,000 | 9,500 | 0.01 s |
 | Ten crews, with a deadline from the kickoff on every task | 10,000 | 14,500 | 0.01 s |
 | Ten crews, with a limit from each task to the third after it | 2,000 | 2,900 | 1 s |
-| The same limits between tasks, in a longer plan | 10,000 | 14,500 | 4 to 6 minutes, 2 GB |
+| The same limits between tasks, in a longer plan | 10,000 | 14,500 | 4 to 8 minutes, 2 GB |
+| 5,000 tasks, then a meeting, then 5,000 more events | 10,000 | 10,000 | 8 s, 2 GB |
+| 5,000 tasks that each start shortly before one event, and end by it | 10,000 | 10,000 | 5 s, 3.5 GB |
+| Links that each start as the last ends, with a deadline on each | 40,000 | 40,000 | 3 s |
 | A gap between every two events | 1,000 | 500,000 | 9 s |
 
-Each step of a run looks at every event, which took 0.05 to 2 ms in the plans of 10,000. So that
-everything fits in 64 bits, the sizes of a plan's bounds may add up to 2^61, and times go from 0 to
-2^62.
+`minimal_conflict` goes over every event once for each constraint in `check`'s conflict. That took 25 s
+for a conflict of 10,000 constraints in 10,000 events, and 18 s for one of 400 in 200,000 events.
+
+Each step of a run looks at every event and its rules, which took 0.05 to 100 ms in the plans of
+10,000. So that everything fits in 64 bits, the sizes of a plan's bounds may add up to 2^61, and times
+go from 0 to 2^62.

@@ -80,7 +80,8 @@ pub fn check(plan: Plan) -> Verdict {
 }
 
 // Returns a conflict that dropping any one of its constraints would resolve, or none if the plan
-// can be guaranteed. It's slower than `check`, whose conflict may have a few more than it needs.
+// can be guaranteed. The conflict from `check` may have more than it needs, but this searches again
+// for each of its constraints, so it can be much slower.
 pub fn minimal_conflict(plan: Plan) -> Conflict? {
   claim never panics
   claim terminates

@@ -158,7 +158,8 @@ fn magnitude(bound: Int) -> i128 {
 
 fn Plan.has(self, event: Event) -> Bool { Int(event) < @names.size }
 
-// Puts one of this plan's constraints into words, as in "serve must be 0 to 5 after baked".
+// Puts one of this plan's constraints into words, as in "serve must be 0 to 5 after baked". It
+// panics if the plan has no such constraint.
 pub fn Plan.describe(self, constraint: Constraint) -> Text {
   match constraint {
     :gap(id) => {

@@ -57,7 +57,7 @@ type Graph {
   unfinished: Size,
 }
 
-// This takes time cubic in the number of events at worst.
+// For n events, this takes n^3 log n time and n^2 memory at worst.
 pub fn derive(links: Links, gaps: [Gap]) -> RuleBook fails Conflict {
   proved require is_well_formed(links, gaps)
   claim never panics
