@@ -307,9 +307,7 @@ proof fn edge_is_implied(graph: Graph, outcome: Outcome, from: Event, to: Event)
   )
 
   if graph.find(plain(from, to)) is some(edge) {
-    prove graph.explains(plain(from, to), edge)
     if edge.reason is :deadline_then(rest) {
-      prove rest == plain(rest.from, to)
       edge_is_implied(graph, outcome, from, rest.from)
       edge_is_implied(graph, outcome, rest.from, to)
     }

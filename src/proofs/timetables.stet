@@ -141,7 +141,6 @@ proof fn eager_is_soonest(
   claim prompt.time(event) <= other.time(event)
   decreases rules[event].rank
 
-  prove is_ranked(no_links, rules, event)
   prove every earlier, _ in rules[event].delays { prompt.time(earlier) <= other.time(earlier) } by {
     eager_is_soonest(no_links, rules, prompt, other, earlier)
   }
@@ -175,7 +174,6 @@ proof fn nothing_is_sooner(
     outcome = with_duration(plan.links, on_time, -1, 0)
     prove follows(plan.links, timetable, outcome) and outcome.fits(plan.links)
     prove every gap in moved { outcome.keeps(gap) and on_time.keeps(gap) }
-    prove every any_event: Event { on_time.time(any_event) == time_in(timetable, any_event) }
     prove every event: Event {
       if Int(event) < rules.items.size { prompt.time(event) <= on_time.time(event) }
     } by {
