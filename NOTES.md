@@ -1,19 +1,7 @@
 # Notes
 
 ## Open questions about the spec
-- **How fast can the user react?** The spec doesn't say. We take it that they can act at the very
-  time at which they observe an event, as is usual for these networks. A minimum above 0 on a gap from
-  that event leaves time to react, but also forbids acting before it. So with "sauce from 5 before
-  baked to 0 after", a pie that's baked at 22 leaves the window 22 to 22. The alternative is a reaction
-  time that's stated with the plan, which would reject more plans.
-- **Does a plan have a starting point?** The spec names none, so there's none, and no constraint is
-  hidden. An event only comes first if the gaps say that it does.
-- **Should every window have an end?** Times stop at 2^62, but an action with no deadline has a window
-  with no end. So a user may start baking at 2^62, and then can't record that it's baked. Ending every
-  window in time would prevent that, but `latest` would no longer be none for "no deadline".
-- **How large are plans?** The spec gives no size, and README.md lists some of 10,000 events that take
-  minutes or gigabytes. Three quarters of the slowest one's time goes on testing the derived rules,
-  which is proved to pass. It's kept as a defense that doesn't rest on the search's proofs.
+None.
 
 ## Rules that must always hold
 1. If my plan is accepted and I follow the instructions, every gap is kept, however long each link
@@ -27,17 +15,32 @@
    names are my own, and can't be guaranteed together.
 6. A call that's refused changes nothing.
 7. Any plan that I can state gets a verdict, without a crash or a hang.
+8. If carrying on is accepted and I follow the instructions, I'm never stuck (as in rule 2), and every
+   gap that wasn't listed as broken is kept, for any remaining durations within their bounds.
+9. What's left is only called impossible if nothing could guarantee it.
+10. Carrying on from a run that kept to its instructions, with the same plan, at its last recorded
+    time up to 2^61, finds nothing broken and allows exactly the steps that the run allows.
 
 ## Other rules
+- The user can react at the instant of an observation. So with "sauce from 5 before baked to 0 after",
+  a pie that's baked at 22 leaves the window 22 to 22.
+- A window with no deadline has no end, though times stop at 2^62.
 - A link needs `0 <= min <= max`, or it's refused when it's added. A gap whose minimum is above its
   maximum is accepted, and makes the plan impossible.
 - A link may start at an uncertain event, and several may start at the same event.
 - Events at the same time have no order. With a gap of at least 0 from A to B, B may be recorded first
   if A is then sure to happen at that same time. But a link's start has to be recorded before its end,
   even if it took no time.
-- Events are recorded in order of time. One that's reported after a later one is refused.
-- An observation outside its link's bounds is refused, and so is any step after a window has closed.
-  The guarantee no longer holds then, so the user makes a new plan for what's left.
+- A run records events in order of time, and refuses one that's reported after a later one. It also
+  refuses an observation outside its link's bounds, and any step after a window has closed. The user
+  then carries on from what really happened.
+- If carrying on could be refused for several reasons, only the first is given: the present time,
+  then the history's entries as listed, then a link's end that lacks or precedes its start, then an
+  overdue link. A link is named by its end, and of several, the one that was added first.
+- New bounds replace both of the old ones, so a gap's bound that's left out no longer applies. A link
+  needs both, or it's refused as an invalid duration.
+- What's broken is judged by the plan's present bounds, so new bounds can mend or break a constraint
+  whose events have both happened.
 - If a step could be refused for several reasons, only one is given. If several windows have closed,
   it names that of the event which was added first.
 - A conflict lists links and then gaps, each in the order added. An uncertain event whose link isn't
