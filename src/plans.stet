@@ -24,7 +24,7 @@ pub type Links = SideTable<Event, Link?>
 // One thing that the user stated. A link is known by the uncertain event that it leads to.
 pub type Constraint = gap(GapId) | link(Event)
 
-pub type PlanError = unknown_event | invalid_duration | too_long
+pub type PlanError = unknown_event | invalid_duration | too_long | unknown_constraint
 
 PlanError is Shown {
   fn text(self) -> Text {
@@ -32,6 +32,7 @@ PlanError is Shown {
       :unknown_event => "the event isn't in this plan"
       :invalid_duration => "an uncertain duration needs 0 <= min <= max"
       :too_long => "the plan's bounds add up to more than 2^61"
+      :unknown_constraint => "the constraint isn't in this plan"
     }
   }
 }
@@ -142,6 +143,71 @@ pub fn Plan.add_gap(
   @total = total_with(@total, min else 0, max else 0)
   @gaps.push(Gap { from, to, min, max })
   id
+}
+
+// Replaces both bounds of a link or a gap. A link needs both, and a gap with neither is waived.
+pub fn Plan.set_bounds(edit self, constraint: Constraint, min: Int? = none, max: Int? = none)
+    fails PlanError {
+  claim never panics
+  claim succeeds == (old self).can_take(constraint, min, max)
+  claim if fails { identical(self, old self) }
+  claim if succeeds { @has_new_bounds(old self, constraint, min, max) }
+
+  match constraint {
+    :link(end) => {
+      some(some(link)) = @links.get(end) else fail :unknown_constraint
+      (some(shortest), some(longest)) = (min, max) else fail :invalid_duration
+      if not 0 <= shortest <= longest { fail :invalid_duration }
+      @total = total_with(@total - link.min - link.max, shortest, longest)
+      @links[end] = Link { start: link.start, min: shortest, max: longest }
+    }
+    :gap(id) => {
+      gap = @gaps.get(Int(id)) else fail :unknown_constraint
+      others = @total - (gap.min else 0).abs() - (gap.max else 0).abs()
+      @total = total_with(others, min else 0, max else 0)
+      @gaps[id] = Gap { ..gap, min, max }
+    }
+  }
+}
+
+// The plan has the constraint, and could add these bounds if it didn't have the old ones.
+pub spec fn Plan.can_take(self, constraint: Constraint, min: Int?, max: Int?) -> Bool {
+  excess = @total + size_of(min) + size_of(max) - (1 << 61)
+  match constraint {
+    :link(end) => @links.get(end) is some(some(link))
+      and min is some(shortest)
+      and max is some(longest)
+      and 0 <= shortest <= longest
+      and excess <= link.min + link.max
+    :gap(id) => @gaps.get(Int(id)) is some(gap) and excess <= size_of(gap.min) + size_of(gap.max)
+  }
+}
+
+// The constraint has these bounds, and nothing else has changed.
+pub spec fn Plan.has_new_bounds(
+  self,
+  before: Plan,
+  constraint: Constraint,
+  min: Int?,
+  max: Int?,
+) -> Bool {
+  @names == before.names and match constraint {
+    :link(end) => @links.get(end) is some(some(link))
+      and before.links.get(end) is some(some(was))
+      and link.start == was.start
+      and min == link.min
+      and max == link.max
+      and @links.items == before.links.items.with_item_at(Int(end), some(link))
+      and @gaps == before.gaps
+    :gap(id) => @gaps.get(Int(id)) is some(gap)
+      and before.gaps.get(Int(id)) is some(was)
+      and gap.from == was.from
+      and gap.to == was.to
+      and gap.min == min
+      and gap.max == max
+      and @gaps == before.gaps.with_item_at(Int(id), gap)
+      and @links == before.links
+  }
 }
 
 // These two panic if all 2^32 ids are taken.
