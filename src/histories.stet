@@ -32,14 +32,31 @@ HistoryError is Shown {
 }
 
 // Each event that has no time yet happens at `now` or later.
-pub type History { pub readonly times: Times, pub readonly now: Present }
+pub type History {
+  pub readonly times: Times,
+  pub readonly now: Present,
+  // The event that happened first and its time, or else none and `now`.
+  pub readonly first: Event?,
+  pub readonly origin: Present,
+}
 
 pub fn History.of(plan: Plan, now: Int, entries: [(Event, Int)]) -> History fails HistoryError {
   present = Present.of(now) else fail :invalid_present
   times = times_of(plan, present, entries)
   check_ended_links(plan, times)
   check_links_under_way(plan, times, present)
-  History { times, now: present }
+  History.new(times, present)
+}
+
+fn History.new(take times: Times, now: Present) -> History {
+  var first: Event? = none, origin: Present = now
+  for index, found in times.items {
+    if found is some(time) and (first is none or time < origin) {
+      (first, origin) = (Event(index), time)
+    }
+  }
+
+  History { times, now, first, origin }
 }
 
 fn times_of(plan: Plan, now: Present, entries: [(Event, Int)]) -> Times fails HistoryError {
@@ -92,4 +109,6 @@ pub fn History.broken(self, plan: Plan) -> List<Broken> {
 }
 
 // Returns none unless both have happened.
-fn History.between(self, from: Event, to: Event) -> Int? { (try @times[to]) - (try @times[from]) }
+pub fn History.between(self, from: Event, to: Event) -> Int? {
+  (try @times[to]) - (try @times[from])
+}

@@ -3,6 +3,7 @@ import ../contingent { check }
 import ../tests/closure { is_controllable }
 import ../tests/game { Game, game_of, keeps_gaps }
 import ../tests/samples { borderline_plans, random_plan, small_plan }
+import ../tests/steps { accepts, take_any_step }
 import ./plans { Link, Plan }
 import ./propagation { derive }
 
@@ -62,18 +63,6 @@ test "a refusal says why, and changes nothing" {
   expect run == before
 }
 
-// Takes one of the steps that the instructions allow, often at the very edge of its window.
-fn take_any_step(edit run: Run, edit rng: random.Rng) {
-  next = run.next()
-  windows = next.actions + next.awaited
-  deadline = windows.filter_map(window => window.latest).min()
-  open = windows.filter(window => window.earliest <= (deadline else window.earliest))
-  window = rng.choice(open) else panic("the run is stuck")
-  last = deadline else (window.earliest + 3)
-  times = [window.earliest, last, rng.between(window.earliest, last)]
-  run.record(window.event, times[rng.below(3)])
-}
-
 test "any way of following the instructions keeps every gap" (seed: u32) {
   scale = each(3, 100)
   var rng = random.new(seed)
@@ -120,11 +109,6 @@ test "a step is allowed exactly when the game can still be won after it" (seed: 
       take_any_step(edit run, edit rng)
     }
   }
-}
-
-fn accepts(take run: Run, event: Event, at: Int) -> Bool {
-  run.record(event, at) catch _ { return false }
-  true
 }
 
 // What's left of a plan at `now`, with one more event that stands for time 0.

@@ -33,6 +33,16 @@ pub fn Game.can_win_from(edit self, times: [Int?], now: Int) -> Bool {
   keeps_gaps(@gaps, times) and @wins(Position { ages: times.map(time => time.map(at => now - at)) })
 }
 
+// The same, but it's too late to care about a gap between two events that have happened.
+pub fn Game.can_win_rest(take self, times: [Int?], now: Int) -> Bool {
+  @gaps.retain(gap => still_binds(gap, times))
+  @can_win_from(times, now)
+}
+
+pub fn still_binds(gap: Gap, times: [Int?]) -> Bool {
+  times[Int(gap.from)] is none or times[Int(gap.to)] is none
+}
+
 // Whether each gap between two events that have happened was kept.
 pub fn keeps_gaps(gaps: [Gap], times: [Int?]) -> Bool {
   gaps.all(gap => {
