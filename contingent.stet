@@ -7,6 +7,7 @@ import ./src/guarantees { is_conflict, is_minimal_conflict, is_possible }
 import ./src/narrowing
 import ./src/plans
 import ./src/propagation
+import ./src/remainders { Remainder }
 import ./src/rules
 import ./src/runs
 import ./src/strategies
@@ -44,6 +45,8 @@ pub type Verdict =
   | impossible(Conflict)
 
 pub fn check(plan: Plan) -> Verdict {
+  spec whole = Remainder.whole(plan)
+
   claim never panics
   claim terminates
 
@@ -52,11 +55,11 @@ pub fn check(plan: Plan) -> Verdict {
     strategy.links == plan.links and strategy.gaps == plan.gaps
   }
 
-  claim if result is :fixed(timetable, _) { timetables.always_works(plan, timetable) }
-  claim if result is :fixed(timetable, _) { timetables.is_soonest(plan, timetable) }
+  claim if result is :fixed(timetable, _) { timetables.always_works(whole, timetable) }
+  claim if result is :fixed(timetable, _) { timetables.is_soonest(whole, timetable) }
 
   claim if result is :reactive(_) {
-    every timetable: Timetable { not timetables.always_works(plan, timetable) }
+    every timetable: Timetable { not timetables.always_works(whole, timetable) }
   }
 
   // A plan is rejected exactly when nothing can guarantee it.
@@ -72,7 +75,7 @@ pub fn check(plan: Plan) -> Verdict {
   }
 
   strategy = Strategy.of(plan.links, plan.gaps, derived) else panic("derived rules are sound")
-  if timetables.find_timetable(plan) is some(timetable) {
+  if timetables.find_timetable(Remainder.whole(plan)) is some(timetable) {
     :fixed(timetable, strategy)
   } else {
     :reactive(strategy)

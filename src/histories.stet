@@ -1,7 +1,7 @@
 // What has really happened by the present time, and which constraints that broke.
 
 import ./plans { Constraint, Event, GapId, Plan, max_total }
-import ./runs { Times }
+import ./runs { Time, Times }
 
 // This leaves time for all of a plan's bounds before the last time that a run can record.
 pub type Present = Int where 0 <= it <= max_total
@@ -46,6 +46,11 @@ pub fn History.of(plan: Plan, now: Int, entries: [(Event, Int)]) -> History fail
   check_ended_links(plan, times)
   check_links_under_way(plan, times, present)
   History.new(times, present)
+}
+
+// It says nothing of any event, as suits a plan that hasn't begun.
+pub fn History.blank() -> History {
+  History { times: Times.new(), now: 0, first: none, origin: 0 }
 }
 
 fn History.new(take times: Times, now: Present) -> History {
@@ -108,7 +113,7 @@ pub fn History.broken(self, plan: Plan) -> List<Broken> {
   broken
 }
 
+pub fn History.time(self, event: Event) -> Time? { try @times.get(event) }
+
 // Returns none unless both have happened.
-pub fn History.between(self, from: Event, to: Event) -> Int? {
-  (try @times[to]) - (try @times[from])
-}
+pub fn History.between(self, from: Event, to: Event) -> Int? { (try @time(to)) - (try @time(from)) }

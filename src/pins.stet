@@ -13,7 +13,7 @@ pub fn pins_of(history: History) -> List<Gap> {
 }
 
 fn pin(history: History, first: Event, event: Event) -> Gap {
-  match history.times[event] {
+  match history.time(event) {
     some(time) => Gap {
       from: first,
       to: event,
@@ -26,6 +26,9 @@ fn pin(history: History, first: Event, event: Event) -> Gap {
 
 // Derives rules for the gaps and the pins. A conflict leaves the pins out, as they're given.
 pub fn derive_after(history: History, links: Links, gaps: [Gap]) -> RuleBook fails Conflict {
+  // With no pins to add, this saves copying the gaps.
+  if history.first is none { return derive(links, gaps) }
+
   derive(links, gaps + pins_of(history)) catch conflict {
     fail Conflict {
       constraints: conflict.constraints.filter(constraint => not is_pin(constraint, gaps)),

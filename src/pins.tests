@@ -7,7 +7,7 @@ import ./remainders { Remainder }
 
 test "a deadline that has passed is a conflict by itself" {
   rest = Remainder.of(dinner(), 125, [(bake, 100), (baked, 122)])
-  expect derive_after(rest.history, rest.links, rest.gaps) fails Conflict { constraints: [gap_a] }
+  expect derive_after(rest.history, rest.links, rest.gaps()) fails Conflict { constraints: [gap_a] }
 }
 
 test "what's left has rules if the game can still be won, and else a conflict that can't be" (
@@ -19,7 +19,7 @@ test "what's left has rules if the game can still be won, and else a conflict th
     past = random_past(edit rng, plan, 3)
     rest = Remainder.of(plan, past.now, past.entries())
     can_win = game_of(plan).can_win_rest(past.times, past.now)
-    _ = derive_after(rest.history, rest.links, rest.gaps) catch conflict {
+    _ = derive_after(rest.history, rest.links, rest.gaps()) catch conflict {
       expect not can_win
       expect not game_of_only(plan, conflict.constraints).can_win_rest(past.times, past.now)
       continue

@@ -4,77 +4,85 @@ part proofs/timetables, proofs/totals
 
 import ./guarantees { Policy, Selection }
 import ./outcomes { Outcome }
-import ./plans { Event, Gap, Link, Links, Plan, Span, are_ordered, link_total, max_total, size_of }
+import ./plans { Event, Gap, Link, Links, Span, are_ordered, link_total, max_total, size_of }
+import ./pins { derive_after }
+import ./remainders { Remainder }
+import ./runs { Time }
 import ./proofs/eager { are_checked, is_eager }
-import ./propagation { are_delays_asked, are_delays_implied, asks_delay, derive, keeps_delays }
+import ./propagation { are_delays_asked, are_delays_implied, asks_delay, keeps_delays }
 import ./rules { RuleBook, Rules }
 import ./strategies { covers, is_ranked }
 
-// A time for each event that the user decides, and none for each uncertain one. The first is at 0.
-pub type Timetable = SideTable<Event, Span?>
+// A time for each event that the user has yet to decide, and none for any other.
+pub type Timetable = SideTable<Event, Time?>
 
-// Each of the user's events has a time, and if they're on time, every gap is kept, however long the
-// links take within their bounds.
-pub spec fn always_works(plan: Plan, timetable: Timetable) -> Bool {
-  is_complete(plan.links, timetable)
-    and every gap in plan.gaps { always_keeps(plan.links, timetable, gap) }
+// Each action that's left has a time from the present on, and if they're on time, every gap is
+// kept, however long the links take within their bounds.
+pub spec fn always_works(rest: Remainder, timetable: Timetable) -> Bool {
+  is_complete(rest, timetable) and every gap in rest.gaps() { always_keeps(rest, timetable, gap) }
 }
 
-// No time is before 0, and no other such timetable that works has any event sooner.
-pub spec fn is_soonest(plan: Plan, timetable: Timetable) -> Bool {
-  is_from_zero(timetable) and every other: Timetable {
-    if is_from_zero(other) and always_works(plan, other) {
-      every event: Event { time_in(timetable, event) <= time_in(other, event) }
+// No other timetable that works has any event sooner.
+pub spec fn is_soonest(rest: Remainder, timetable: Timetable) -> Bool {
+  every other: Timetable {
+    if always_works(rest, other) {
+      every event: Event {
+        time_in(rest, timetable, event) <= time_in(rest, other, event)
+      }
     }
   }
 }
 
-spec fn is_from_zero(timetable: Timetable) -> Bool {
-  every event: Event { time_in(timetable, event) >= 0 }
+// When the event is to happen, or when it did, or else the present.
+spec fn time_in(rest: Remainder, timetable: Timetable, event: Event) -> Int {
+  if timetable.get(event) is some(some(time)) { return time }
+  rest.history.time(event) else rest.history.now
 }
 
-spec fn time_in(timetable: Timetable, event: Event) -> Int {
-  if timetable.get(event) is some(some(time)) { time } else { 0 }
-}
-
-spec fn always_keeps(links: Links, timetable: Timetable, gap: Gap) -> Bool {
+spec fn always_keeps(rest: Remainder, timetable: Timetable, gap: Gap) -> Bool {
   every outcome: Outcome {
-    if follows(links, timetable, outcome) and outcome.fits(links) { outcome.keeps(gap) }
+    if follows(rest, timetable, outcome) and outcome.fits(rest.links) { outcome.keeps(gap) }
   }
 }
 
-spec fn is_complete(links: Links, timetable: Timetable) -> Bool {
-  timetable.items.size == links.items.size
-    and every index, link in links.items { (link is none) == (timetable.items[index] is not none) }
+spec fn is_complete(rest: Remainder, timetable: Timetable) -> Bool {
+  timetable.items.size == rest.links.items.size and every event: Event {
+    is_left = rest.links.get(event) is some(none) and rest.history.time(event) is none
+    if timetable.get(event) is some(some(time)) {
+      is_left and time >= rest.history.now
+    } else {
+      not is_left
+    }
+  }
 }
 
-spec fn follows(links: Links, timetable: Timetable, outcome: Outcome) -> Bool {
+spec fn follows(rest: Remainder, timetable: Timetable, outcome: Outcome) -> Bool {
   every event: Event {
-    if links.get(event) is some(none) {
-      timetable.get(event) is some(some(time)) and outcome.time(event) == time
+    if rest.links.get(event) is some(none) {
+      outcome.time(event) == time_in(rest, timetable, event)
     }
   }
 }
 
 // Returns the timetable that has each event as early as it can be, or none if no timetable works.
-pub fn find_timetable(plan: Plan) -> Timetable? {
+pub fn find_timetable(rest: Remainder) -> Timetable? {
   claim never panics
   claim terminates
-  claim if result is some(timetable) { always_works(plan, timetable) }
-  claim if result is some(timetable) { is_soonest(plan, timetable) }
+  claim if result is some(timetable) { always_works(rest, timetable) }
+  claim if result is some(timetable) { is_soonest(rest, timetable) }
   claim if result is none {
-    every timetable: Timetable { not always_works(plan, timetable) }
+    every timetable: Timetable { not always_works(rest, timetable) }
   }
 
-  proof gaps_have_room(plan)
-  gaps = plan.gaps.map(gap => without_links(plan.links, gap))
+  proof gaps_have_room(rest)
+  gaps = rest.stated_gaps.map(gap => without_links(rest, rest.gap_left(gap)))
   prove every index, moved in gaps {
-    comes_from(plan.links, moved, plan.gaps[index]) and is_from_plan(plan, moved)
+    comes_from(rest.links, moved, rest.gaps()[index]) and is_from_plan(rest, moved)
   }
 
-  no_links = Links.with_size(plan.names.size, none)
-  rules = derive(no_links, gaps) catch conflict {
-    proof nothing_works(plan, Selection {
+  no_links = Links.with_size(rest.links.items.size, none)
+  rules = derive_after(rest.history, no_links, gaps) catch conflict {
+    proof nothing_works(rest, Selection {
       links: no_links,
       gaps,
       constraints: conflict.constraints,
@@ -84,45 +92,42 @@ pub fn find_timetable(plan: Plan) -> Timetable? {
   }
 
   prove are_checked(no_links, rules)
-  proof total_is_enough(plan, no_links, gaps, rules)
-  times = earliest_times(rules, proof_only(no_links), proof_only(ceiling_of(plan, rules)))
+  proof total_is_enough(rest, no_links, gaps, rules)
+  times = earliest_times(rules, proof_only(no_links), proof_only(ceiling_of(rest, rules)))
   proof eager.keeps_gaps(no_links, gaps, rules, outcome_of(times))
   prove every gap in gaps { gap.allows(times[gap.to] - times[gap.from]) }
   if not gaps.all(gap => gap.allows(times[gap.to] - times[gap.from])) {
     panic("the earliest times keep the gaps that their rules came from")
   }
 
-  proof nothing_is_sooner(plan, no_links, gaps, rules, outcome_of(times))
-  var timetable = Timetable.new()
-  for index, link in plan.links.items {
-    invariant timetable.items.size == index
-    invariant every i in 0..index {
-      timetable.items[i] == if plan.links.items[i] is none { times.items.get(i) } else { none }
-    }
+  proof nothing_is_sooner(rest, no_links, gaps, rules, outcome_of(times))
+  Timetable { items: List.filled_by(times.items.size, index => entry(rest, times, Event(index))) }
+}
 
-    timetable.push(if link is none { times.items[index] } else { none })
-  }
-
-  timetable
+// Puts an action that's left on the user's clock. The times are counted from the history's origin.
+fn entry(rest: Remainder, times: SideTable<Event, Time>, event: Event) -> Time? {
+  if rest.links[event] is not none or rest.history.time(event) is not none { return none }
+  rest.history.origin + times[event]
 }
 
 // Moves a gap's ends back along their links, and narrows it by all that those may vary. Links that
 // lead to both ends move them alike, so it stops if the ends meet.
-fn without_links(links: Links, take gap: Gap) -> Gap {
-  proved require are_ordered(links) and has_room(links, gap)
+fn without_links(rest: Remainder, take gap: Gap) -> Gap {
+  proved require has_room(rest.links, gap)
   claim never panics
   claim terminates
-  claim has_no_links(links, result)
-    and has_room(links, result)
-    and comes_from(links, result, old gap)
+  claim has_no_links(rest.links, result)
+    and has_room(rest.links, result)
+    and comes_from(rest.links, result, old gap)
   claim every outcome: Outcome {
-    if outcome.fits(links) and outcome.keeps(result) { outcome.keeps(old gap) }
+    if outcome.fits(rest.links) and outcome.keeps(result) { outcome.keeps(old gap) }
   }
 
   claim every timetable: Timetable {
-    if always_keeps(links, timetable, old gap) { always_keeps(links, timetable, result) }
+    if always_keeps(rest, timetable, old gap) { always_keeps(rest, timetable, result) }
   }
 
+  links = rest.links
   while gap.from != gap.to {
     // Keeping the gap that has been moved so far keeps the one that was stated.
     invariant every outcome: Outcome {
@@ -131,7 +136,7 @@ fn without_links(links: Links, take gap: Gap) -> Gap {
 
     // And a timetable that always keeps the stated one always keeps the moved one.
     invariant every timetable: Timetable {
-      if always_keeps(links, timetable, old gap) { always_keeps(links, timetable, gap) }
+      if always_keeps(rest, timetable, old gap) { always_keeps(rest, timetable, gap) }
     }
 
     invariant has_room(links, gap) and comes_from(links, gap, old gap)
@@ -165,7 +170,7 @@ fn without_links(links: Links, take gap: Gap) -> Gap {
       break
     }
 
-    proof moving_asks_no_more(links, before, gap)
+    proof moving_asks_no_more(rest, before, gap)
   }
 
   gap
@@ -181,7 +186,7 @@ fn earliest_times(
   rules: RuleBook,
   no_links: ProofOnly<Links>,
   ceiling: ProofOnly<Outcome>,
-) -> SideTable<Event, Span> {
+) -> SideTable<Event, Time> {
   proved require are_checked(no_links, rules),
     are_ordered(no_links),
     every link in no_links.items { link is none }
@@ -189,7 +194,7 @@ fn earliest_times(
   claim never panics
   claim result.items.size == rules.items.size and is_eager(no_links, rules, outcome_of(result))
 
-  var times = SideTable<Event, Span>.filled(rules.items, 0)
+  var times = SideTable<Event, Time>.filled(rules.items, 0)
   events = by_rank(rules)
   for done, event in events {
     invariant times.items.size == rules.items.size, every time in times.items { time >= 0 }
@@ -229,7 +234,7 @@ fn by_rank(rules: RuleBook) -> List<Event> {
   List.filled_by(rules.items.size, index => Event(index)).sorted_by(event => rules[event].rank)
 }
 
-fn earliest_time(own: Rules, times: SideTable<Event, Span>) -> Int {
+fn earliest_time(own: Rules, times: SideTable<Event, Time>) -> Int {
   proved require every other, _ in own.delays { Int(other) < times.items.size }
   claim never panics
   claim is_earliest(own, times, result)

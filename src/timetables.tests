@@ -1,5 +1,7 @@
 import random
 import ../contingent { check }
+import ../tests/dinner
+import ./plans { Plan }
 import ../tests/game { keeps_gaps }
 import ../tests/samples { borderline_plans, small_plan }
 
@@ -9,10 +11,10 @@ test "a timetable leaves room for the longest duration and the shortest" {
   baked = plan.add_uncertain("baked", bake, 20, 30)
   serve = plan.add_event("serve")
   plan.add_gap(baked, serve, 0, 10)
-  expect find_timetable(plan)?.items == [some(0), none, some(30)]
+  expect find_timetable(Remainder.whole(plan))?.items == [some(0), none, some(30)]
 
   plan.add_gap(baked, serve, max: 9)
-  expect find_timetable(plan) is none
+  expect find_timetable(Remainder.whole(plan)) is none
 }
 
 test "a link that leads to both ends of a gap doesn't count against it" {
@@ -21,7 +23,14 @@ test "a link that leads to both ends of a gap doesn't count against it" {
   parked = plan.add_uncertain("parked", arrived, 1, 2)
   seated = plan.add_uncertain("seated", arrived, 5, 6)
   plan.add_gap(parked, seated, 3, 5)
-  expect find_timetable(plan)?.items == [some(0), none, none, none]
+  expect find_timetable(Remainder.whole(plan))?.items == [some(0), none, none, none]
+}
+
+test "after a history, a timetable has just the actions that are left, on the user's clock" {
+  (plan, entries) = (dinner.dinner(), [(dinner.bake, 100)])
+  expect find_timetable(Remainder.of(plan, 122, entries)) is none
+  expect find_timetable(Remainder.of(plan, 123, entries))?.items
+    == [none, none, some(125), some(128)]
 }
 
 // When an event happens in one scenario: this long after one of the user's events.
@@ -100,7 +109,7 @@ test "there's a timetable exactly when one works in every scenario, and it's the
   var rng = random.new(seed)
   for _ in 0..30 {
     plan = small_plan(edit rng)
-    timetable = find_timetable(plan) else {
+    timetable = find_timetable(Remainder.whole(plan)) else {
       expect plain_timetable(plan, scenarios(plan)) is none
       continue
     }

@@ -34,18 +34,19 @@ spec fn with_duration(links: Links, outcome: Outcome, changed: Int, duration: In
 
 // One link can take any of its durations, and leave earlier events and the user's where they are.
 proof fn link_may_vary(
-  links: Links,
+  rest: Remainder,
   timetable: Timetable,
   outcome: Outcome,
   end: Event,
   duration: Int,
 ) {
+  spec links = rest.links
   spec varied = with_duration(links, outcome, Int(end), duration)
 
-  require are_ordered(links), follows(links, timetable, outcome), outcome.fits(links)
+  require follows(rest, timetable, outcome), outcome.fits(links)
   require links.get(end) is some(some(link)) and link.min <= duration <= link.max
 
-  claim follows(links, timetable, varied) and varied.fits(links)
+  claim follows(rest, timetable, varied) and varied.fits(links)
   claim links.get(end) is some(some(link))
     and varied.time(end) == outcome.time(link.start) + duration
   claim every other: Event {
@@ -81,18 +82,18 @@ spec fn is_shifted(bound: Int?, shifted: Int?, change: Int) -> Bool {
   if bound is some(was) { shifted == was + change } else { shifted is none }
 }
 
-proof fn moving_asks_no_more(links: Links, gap: Gap, moved: Gap) {
-  require are_ordered(links), is_moved(links, gap, moved)
+proof fn moving_asks_no_more(rest: Remainder, gap: Gap, moved: Gap) {
+  require is_moved(rest.links, gap, moved)
   claim every timetable: Timetable {
-    if always_keeps(links, timetable, gap) { always_keeps(links, timetable, moved) }
+    if always_keeps(rest, timetable, gap) { always_keeps(rest, timetable, moved) }
   } by {
     end = if moved.from == gap.from { gap.to } else { gap.from }
     prove every outcome: Outcome {
-      if follows(links, timetable, outcome) and outcome.fits(links) { outcome.keeps(moved) }
+      if follows(rest, timetable, outcome) and outcome.fits(rest.links) { outcome.keeps(moved) }
     } by {
-      if links[end] is some(link) {
-        link_may_vary(links, timetable, outcome, end, link.min)
-        link_may_vary(links, timetable, outcome, end, link.max)
+      if rest.links[end] is some(link) {
+        link_may_vary(rest, timetable, outcome, end, link.min)
+        link_may_vary(rest, timetable, outcome, end, link.max)
       }
     }
   }
@@ -100,27 +101,27 @@ proof fn moving_asks_no_more(links: Links, gap: Gap, moved: Gap) {
 
 // A timetable that worked would have an outcome that keeps the moved gaps, and as they have no
 // links, that one outcome would guarantee them.
-proof fn nothing_works(plan: Plan, moved: Selection) {
+proof fn nothing_works(rest: Remainder, moved: Selection) {
   require not moved.can_be_guaranteed(), every link in moved.links.items { link is none }
   require every timetable: Timetable {
-    if always_works(plan, timetable) {
-      every gap in moved.gaps { always_keeps(plan.links, timetable, gap) }
+    if always_works(rest, timetable) {
+      every gap in moved.gaps { always_keeps(rest, timetable, gap) }
     }
   }
 
-  claim every timetable: Timetable { not always_works(plan, timetable) } by {
+  claim every timetable: Timetable { not always_works(rest, timetable) } by {
     on_time = Outcome { times: timetable.items.map(time => time else 0) }
-    outcome = with_duration(plan.links, on_time, -1, 0)
-    prove follows(plan.links, timetable, outcome) and outcome.fits(plan.links)
+    outcome = with_duration(rest.links, on_time, -1, 0)
+    prove follows(rest, timetable, outcome) and outcome.fits(rest.links)
     policy = Policy { outcomes: [outcome] }
     prove moved.is_guaranteed_by(policy) by { unfold moved.leaves_nature_free(policy, outcome) }
   }
 }
 
-spec fn outcome_of(times: SideTable<Event, Span>) -> Outcome { Outcome { times: times.items } }
+spec fn outcome_of(times: SideTable<Event, Time>) -> Outcome { Outcome { times: times.items } }
 
 // It's the first time from 0 on at which all of these delays are over.
-spec fn is_earliest(own: Rules, times: SideTable<Event, Span>, time: Int) -> Bool {
+spec fn is_earliest(own: Rules, times: SideTable<Event, Time>, time: Int) -> Bool {
   time >= 0
     and (every other, delay in own.delays { outcome_of(times).time(other) + delay <= time })
     and (time == 0
@@ -148,7 +149,7 @@ proof fn eager_is_soonest(
 
 // A timetable that works keeps the moved gaps, and so the delays that were derived from them.
 proof fn nothing_is_sooner(
-  plan: Plan,
+  rest: Remainder,
   no_links: Links,
   moved: [Gap],
   rules: RuleBook,
@@ -156,23 +157,25 @@ proof fn nothing_is_sooner(
 ) {
   require no_links.items.all(link => link is none), are_checked(no_links, rules)
   require is_eager(no_links, rules, prompt), are_delays_implied(moved, rules)
-  require every gap in moved { has_no_links(plan.links, gap) }
+  require every gap in moved { has_no_links(rest.links, gap) }
   require every timetable: Timetable {
-    if always_works(plan, timetable) {
-      every gap in moved { always_keeps(plan.links, timetable, gap) }
+    if always_works(rest, timetable) {
+      every gap in moved { always_keeps(rest, timetable, gap) }
     }
   }
 
   claim every timetable: Timetable {
-    if is_from_zero(timetable) and always_works(plan, timetable) {
+    if always_works(rest, timetable) {
       every event: Event {
-        if Int(event) < rules.items.size { prompt.time(event) <= time_in(timetable, event) }
+        if Int(event) < rules.items.size {
+          rest.history.origin + prompt.time(event) <= time_in(rest, timetable, event)
+        }
       }
     }
   } by {
     on_time = Outcome { times: timetable.items.map(time => time else 0) }
-    outcome = with_duration(plan.links, on_time, -1, 0)
-    prove follows(plan.links, timetable, outcome) and outcome.fits(plan.links)
+    outcome = with_duration(rest.links, on_time, -1, 0)
+    prove follows(rest, timetable, outcome) and outcome.fits(rest.links)
     prove every gap in moved { outcome.keeps(gap) and on_time.keeps(gap) }
     prove every event: Event {
       if Int(event) < rules.items.size { prompt.time(event) <= on_time.time(event) }

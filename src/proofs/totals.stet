@@ -26,8 +26,8 @@ proof fn sums_grow(links: Links, fewer: Int, count: Int) {
     <= links.items[..count].sum(link => link_total(link))
 }
 
-proof fn gaps_have_room(plan: Plan) {
-  claim every gap in plan.gaps { has_room(plan.links, gap) }
+proof fn gaps_have_room(rest: Remainder) {
+  claim every gap in rest.gaps() { has_room(rest.links, gap) }
 }
 
 // The user's event that this one's links lead back to.
@@ -84,11 +84,11 @@ spec fn share_of_gap(links: Links, rules: RuleBook, low: Int, high: Int, gap: Ga
     + share(links, rules, low, high, gap.to, size_of(gap.max))
 }
 
-spec fn share_of_plan(plan: Plan, rules: RuleBook, low: Int, high: Int) -> Int {
+spec fn share_of_plan(rest: Remainder, rules: RuleBook, low: Int, high: Int) -> Int {
   claim 0 <= result <= max_total
 
-  share_of_links(plan.links, rules, low, high, plan.links.items.size)
-    + plan.gaps.sum(gap => share_of_gap(plan.links, rules, low, high, gap))
+  share_of_links(rest.links, rules, low, high, rest.links.items.size)
+    + rest.gaps().sum(gap => share_of_gap(rest.links, rules, low, high, gap))
 }
 
 proof fn link_shares_add_up(links: Links, rules: RuleBook, low: Int, high: Int, count: Int) {
@@ -97,12 +97,12 @@ proof fn link_shares_add_up(links: Links, rules: RuleBook, low: Int, high: Int, 
     == share_of_links(links, rules, 0, high, count)
 }
 
-proof fn shares_add_up(plan: Plan, rules: RuleBook, low: Int, high: Int) {
+proof fn shares_add_up(rest: Remainder, rules: RuleBook, low: Int, high: Int) {
   require 0 <= low <= high
-  claim share_of_plan(plan, rules, 0, low) + share_of_plan(plan, rules, low, high)
-    == share_of_plan(plan, rules, 0, high)
+  claim share_of_plan(rest, rules, 0, low) + share_of_plan(rest, rules, low, high)
+    == share_of_plan(rest, rules, 0, high)
 
-  link_shares_add_up(plan.links, rules, low, high, plan.links.items.size)
+  link_shares_add_up(rest.links, rules, low, high, rest.links.items.size)
 }
 
 proof fn reach_is_shared(
@@ -136,53 +136,53 @@ spec fn is_ceiling(rules: RuleBook, ceiling: Outcome) -> Bool {
 }
 
 // Each event comes after all the bounds that belong to events of a lower rank.
-spec fn ceiling_of(plan: Plan, rules: RuleBook) -> Outcome {
-  Outcome { times: rules.items.map(own => share_of_plan(plan, rules, 0, own.rank)) }
+spec fn ceiling_of(rest: Remainder, rules: RuleBook) -> Outcome {
+  Outcome { times: rules.items.map(own => share_of_plan(rest, rules, 0, own.rank)) }
 }
 
 proof fn delay_is_shared(
-  plan: Plan,
+  rest: Remainder,
   rules: RuleBook,
   moved: Gap,
   other: Event,
   delay: Int,
   high: Int,
 ) {
-  require is_from_plan(plan, moved),
+  require is_from_plan(rest, moved),
     asks_delay(moved, other, delay),
-    plan.links.get(other) is some(none)
+    rest.links.get(other) is some(none)
   require rules.get(other) is some(own) and own.rank < high
-  claim delay <= share_of_plan(plan, rules, rules[other].rank, high)
+  claim delay <= share_of_plan(rest, rules, rules[other].rank, high)
 
-  if plan.gaps.first_where(gap => comes_from(plan.links, moved, gap)) is some(gap) {
+  if rest.gaps().first_where(gap => comes_from(rest.links, moved, gap)) is some(gap) {
     low = rules[other].rank
-    reach_is_shared(plan.links, rules, low, high, plan.links.items.size, gap.from)
-    reach_is_shared(plan.links, rules, low, high, plan.links.items.size, gap.to)
+    reach_is_shared(rest.links, rules, low, high, rest.links.items.size, gap.from)
+    reach_is_shared(rest.links, rules, low, high, rest.links.items.size, gap.to)
   }
 }
 
-spec fn is_from_plan(plan: Plan, moved: Gap) -> Bool {
-  has_no_links(plan.links, moved) and any gap in plan.gaps { comes_from(plan.links, moved, gap) }
+spec fn is_from_plan(rest: Remainder, moved: Gap) -> Bool {
+  has_no_links(rest.links, moved) and any gap in rest.gaps() { comes_from(rest.links, moved, gap) }
 }
 
-proof fn total_is_enough(plan: Plan, no_links: Links, gaps: [Gap], rules: RuleBook) {
-  require every moved in gaps { is_from_plan(plan, moved) and covers(rules, moved) }
+proof fn total_is_enough(rest: Remainder, no_links: Links, gaps: [Gap], rules: RuleBook) {
+  require every moved in gaps { is_from_plan(rest, moved) and covers(rules, moved) }
   require are_checked(no_links, rules), are_delays_asked(gaps, rules)
-  claim is_ceiling(rules, ceiling_of(plan, rules))
+  claim is_ceiling(rules, ceiling_of(rest, rules))
 
   prove every event: Event {
     if rules.get(event) is some(own) {
-      every other, delay in own.delays { ceiling_of(plan, rules).between(other, event) >= delay }
+      every other, delay in own.delays { ceiling_of(rest, rules).between(other, event) >= delay }
     }
   } by {
     prove is_ranked(no_links, rules, event)
     prove every earlier, length in rules[event].delays {
-      ceiling_of(plan, rules).between(earlier, event) >= length
+      ceiling_of(rest, rules).between(earlier, event) >= length
     } by {
       prove is_ranked(no_links, rules, earlier)
-      shares_add_up(plan, rules, rules[earlier].rank, rules[event].rank)
+      shares_add_up(rest, rules, rules[earlier].rank, rules[event].rank)
       if gaps.first_where(gap => asks_delay(gap, earlier, length)) is some(moved) {
-        delay_is_shared(plan, rules, moved, earlier, length, rules[event].rank)
+        delay_is_shared(rest, rules, moved, earlier, length, rules[event].rank)
       }
     }
   }
