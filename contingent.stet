@@ -4,7 +4,9 @@
 pub module
 
 import ./src/guarantees { is_conflict, is_minimal_conflict, is_possible }
+import ./src/histories
 import ./src/narrowing
+import ./src/pins
 import ./src/plans
 import ./src/propagation
 import ./src/remainders { Remainder }
@@ -35,6 +37,10 @@ pub type Next = runs.Next
 pub type Window = runs.Window
 pub type Time = runs.Time
 pub type Refusal = runs.Refusal
+
+// Carrying on when reality leaves the plan.
+pub type Broken = histories.Broken
+pub type HistoryError = histories.HistoryError
 
 pub type Verdict =
   // The timetable works for all durations. The strategy does too, and leaves more choice.
@@ -94,4 +100,32 @@ pub fn minimal_conflict(plan: Plan) -> Conflict? {
   }
 
   narrowing.minimal_conflict(plan)
+}
+
+// `broken` lists links and then gaps, as they were added. They don't count against the verdict.
+pub data Recovery { broken: List<Broken>, verdict: Outlook }
+
+// A Verdict on what's left of a plan. Its run stands at the present, with the history recorded.
+pub type Outlook = fixed(Timetable, Run) | reactive(Run) | impossible(Conflict)
+
+// Checks what's left of a plan, given the time of each event that has happened by `now`, in any
+// order. The history is taken as true, even where a run would have refused it.
+pub fn carry_on(plan: Plan, now: Int, history: [(Event, Int)]) -> Recovery fails HistoryError {
+  rest = Remainder.of(plan, now, history)
+  Recovery { broken: rest.history.broken(plan), verdict: check_rest(rest) }
+}
+
+fn check_rest(rest: Remainder) -> Outlook {
+  derived = pins.derive_after(rest.history, rest.links, rest.gaps()) catch conflict {
+    return :impossible(conflict)
+  }
+
+  gaps = rest.gaps() + pins.pins_of(rest.history)
+  strategy = Strategy.of(rest.links, gaps, derived) else panic("derived rules are sound")
+  run = runs.resume(strategy, rest.history)
+  if timetables.find_timetable(rest) is some(timetable) {
+    :fixed(timetable, run)
+  } else {
+    :reactive(run)
+  }
 }

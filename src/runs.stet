@@ -3,6 +3,7 @@
 
 part proofs/runs
 
+import ./histories { History }
 import ./plans { Event, Gap, Links, max_total }
 import ./strategies { Strategy, ensures, ensures_wait, is_closed, is_ranked }
 
@@ -70,6 +71,21 @@ pub fn Run.new(take strategy: Strategy) -> Run {
 
   times = Times.with_size(strategy.rules.items.size, none)
   Run { strategy, times, now: 0 }
+}
+
+// Starts a run at the present. It isn't a method, so that users of the package can't call it.
+pub fn resume(take strategy: Strategy, history: History) -> Run {
+  Run { strategy, times: history.times, now: history.now }
+}
+
+// The events that have happened and their times, as `carry_on` takes them.
+pub fn Run.history(self) -> List<(Event, Int)> {
+  var entries = List<(Event, Int)>()
+  for index, found in @times.items {
+    if found is some(time) { entries.push((Event(index), time)) }
+  }
+
+  entries
 }
 
 pub fn Run.is_finished(self) -> Bool {
