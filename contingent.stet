@@ -99,7 +99,7 @@ pub fn minimal_conflict(plan: Plan) -> Conflict? {
     is_minimal_conflict(plan.links, plan.gaps, conflict.constraints)
   }
 
-  narrowing.minimal_conflict(plan)
+  narrowing.minimal_conflict(Remainder.whole(plan))
 }
 
 // `broken` lists links and then gaps, as they were added. They don't count against the verdict.
@@ -128,4 +128,10 @@ fn check_rest(rest: Remainder) -> Outlook {
   } else {
     :reactive(run)
   }
+}
+
+// This is to `carry_on` what `minimal_conflict` is to `check`.
+pub fn minimal_conflict_after(plan: Plan, now: Int, history: [(Event, Int)]) -> Conflict?
+    fails HistoryError {
+  narrowing.minimal_conflict(Remainder.of(plan, now, history))
 }

@@ -1,6 +1,7 @@
 // What it means that constraints can or can't be guaranteed together. This is what the claims about
 // a rejection say, and it knows nothing of edges, waits or searches.
 
+import ./histories { History }
 import ./outcomes { Outcome }
 import ./plans { Constraint, Event, Gap, Link, Links }
 
@@ -129,6 +130,52 @@ pub spec fn is_minimal_conflict(links: Links, gaps: [Gap], constraints: [Constra
     and every constraint in constraints { is_needed(links, gaps, constraints, constraint) }
 }
 
+// The next five say the same given a history, which every outcome then has to agree with.
+pub spec fn Selection.can_be_guaranteed_after(self, history: History) -> Bool {
+  any policy: Policy {
+    @is_guaranteed_by(policy) and every outcome in policy.outcomes { outcome.agrees_with(history) }
+  }
+}
+
+pub spec fn is_possible_after(history: History, links: Links, gaps: [Gap]) -> Bool {
+  every named: Selection {
+    if named.is_part_of(links, gaps) { named.can_be_guaranteed_after(history) }
+  }
+}
+
+pub spec fn is_conflict_after(
+  history: History,
+  links: Links,
+  gaps: [Gap],
+  constraints: [Constraint],
+) -> Bool {
+  (every constraint in constraints { is_stated(links, gaps, constraint) })
+    and is_in_order(constraints)
+    and not Selection { links, gaps, constraints }.can_be_guaranteed_after(history)
+}
+
+pub spec fn is_needed_after(
+  history: History,
+  links: Links,
+  gaps: [Gap],
+  constraints: [Constraint],
+  needed: Constraint,
+) -> Bool {
+  others = constraints.filter(constraint => constraint != needed)
+  Selection { links, gaps, constraints: others }.can_be_guaranteed_after(history)
+}
+
+pub spec fn is_minimal_conflict_after(
+  history: History,
+  links: Links,
+  gaps: [Gap],
+  constraints: [Constraint],
+) -> Bool {
+  is_conflict_after(history, links, gaps, constraints) and every constraint in constraints {
+    is_needed_after(history, links, gaps, constraints, constraint)
+  }
+}
+
 pub spec fn is_stated(links: Links, gaps: [Gap], constraint: Constraint) -> Bool {
   match constraint {
     :link(end) => links.get(end) is some(some(_))
@@ -165,17 +212,26 @@ pub spec fn Selection.has_gap(self, gap: Gap) -> Bool {
 }
 
 // Dropping constraints never makes a plan harder.
-pub proof fn fewer_are_easier(whole: Selection, part: Selection) {
+pub proof fn fewer_are_easier(history: History, whole: Selection, part: Selection) {
   require whole.includes(part)
-  claim if whole.can_be_guaranteed() { part.can_be_guaranteed() }
+  claim if whole.can_be_guaranteed_after(history) { part.can_be_guaranteed_after(history) }
 }
 
-pub proof fn stays_needed(links: Links, gaps: [Gap], more: [Constraint], fewer: [Constraint]) {
+pub proof fn stays_needed(
+  history: History,
+  links: Links,
+  gaps: [Gap],
+  more: [Constraint],
+  fewer: [Constraint],
+) {
   require every constraint in fewer { more.has(constraint) }
   claim every needed in fewer {
-    if is_needed(links, gaps, more, needed) { is_needed(links, gaps, fewer, needed) }
+    if is_needed_after(history, links, gaps, more, needed) {
+      is_needed_after(history, links, gaps, fewer, needed)
+    }
   } by {
     fewer_are_easier(
+      history,
       Selection { links, gaps, constraints: more.filter(constraint => constraint != needed) },
       Selection { links, gaps, constraints: fewer.filter(constraint => constraint != needed) },
     )

@@ -1,12 +1,14 @@
 import random
 import ../tests/game { game_of, game_of_only }
 import ../tests/samples { small_plan }
+import ../tests/steps { random_past }
+import ./propagation { derive }
 
 test "a minimal conflict can't be won, and can without any one of its constraints" (seed: u32) {
   var rng = random.new(seed)
   for _ in 0..10 {
     plan = small_plan(edit rng)
-    conflict = minimal_conflict(plan) else {
+    conflict = minimal_conflict(Remainder.whole(plan)) else {
       var game = game_of(plan)
       expect game.can_win()
       continue
@@ -21,12 +23,30 @@ test "a minimal conflict can't be won, and can without any one of its constraint
   }
 }
 
+test "the same holds of what's left after a history" (seed: u32) {
+  var rng = random.new(seed)
+  for _ in 0..10 {
+    plan = small_plan(edit rng)
+    past = random_past(edit rng, plan, 3)
+    conflict = minimal_conflict(Remainder.of(plan, past.now, past.entries())) else {
+      expect game_of(plan).can_win_rest(past.times, past.now)
+      continue
+    }
+
+    expect not game_of_only(plan, conflict.constraints).can_win_rest(past.times, past.now)
+    for dropped in conflict.constraints {
+      others = conflict.constraints.filter(kept => kept != dropped)
+      expect game_of_only(plan, others).can_win_rest(past.times, past.now)
+    }
+  }
+}
+
 test "some conflicts do get smaller" {
   var rng = random.new(1), narrowed = 0
   for _ in 0..2000 {
     plan = small_plan(edit rng)
     _ = derive(plan.links, plan.gaps) catch first {
-      narrowed += Int(minimal_conflict(plan) != first)
+      narrowed += Int(minimal_conflict(Remainder.whole(plan)) != first)
     }
   }
 

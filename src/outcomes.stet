@@ -1,5 +1,6 @@
 // The ways that things could go, in terms of what the user stated. Only claims use these.
 
+import ./histories { History }
 import ./plans { Event, Gap, Links }
 
 // One way that things could go: the time of every event.
@@ -17,5 +18,16 @@ pub spec fn Outcome.keeps(self, gap: Gap) -> Bool {
 pub spec fn Outcome.fits(self, links: Links) -> Bool {
   every end: Event {
     if links.get(end) is some(some(link)) { link.min <= @between(link.start, end) <= link.max }
+  }
+}
+
+// What has happened has its time, and every other event happens at the present or later.
+pub spec fn Outcome.agrees_with(self, history: History) -> Bool {
+  every event: Event {
+    match history.times.get(event) {
+      some(some(time)) => @time(event) == time
+      some(none) => @time(event) >= history.now
+      none => true
+    }
   }
 }

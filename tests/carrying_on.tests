@@ -1,5 +1,7 @@
 // Examples of carrying on, as a user of the package would.
-import contingent { Broken, Event, Next, Outlook, Plan, Run, Window, carry_on, check }
+import contingent {
+  Broken, Event, Next, Outlook, Plan, Run, Window, carry_on, minimal_conflict_after,
+}
 import ./dinner { bake, baked, baking, dinner, gap_a, gap_b, gap_c, sauce, serve }
 import ./steps { accepts }
 
@@ -62,6 +64,7 @@ test "a link that's overdue needs new bounds" {
   var plan = dinner()
   history = [(bake, 100)]
   expect carry_on(plan, 131, history) fails :overdue(baked)
+  expect minimal_conflict_after(plan, 131, history) fails :overdue(baked)
 
   plan.set_bounds(baking, 20, 42)
   found = carry_on(plan, 131, history)
@@ -70,6 +73,7 @@ test "a link that's overdue needs new bounds" {
   plan.set_bounds(baking, 20, 43)
   late = carry_on(plan, 131, history)
   expect late.verdict is :impossible(_) and late.broken.is_empty()
+  expect minimal_conflict_after(plan, 131, history)?.constraints == [baking, gap_a, gap_b, gap_c]
 
   // The earlier run still has the bounds that it was made with.
   expect found.broken.is_empty() and awaits_baked(run, 131, 142)
@@ -81,10 +85,12 @@ test "a deadline that has passed still binds, unless it's waived" {
   history = [(bake, 100), (baked, 122)]
   missed = carry_on(plan, 130, history)
   expect missed.verdict is :impossible(_) and missed.broken.is_empty()
+  expect minimal_conflict_after(plan, 130, history)?.constraints == [gap_a]
 
   plan.set_bounds(gap_a)
   waived = carry_on(plan, 130, history)
   expect fixed_at(waived.verdict, 130, 133).now == 130 and waived.broken.is_empty()
+  expect minimal_conflict_after(plan, 130, history) is none
 }
 
 test "a run that was carried on can be carried on again" {
@@ -99,6 +105,7 @@ test "a run that was carried on can be carried on again" {
   history = fixed_at(first.verdict, none, 128).history()
   second = carry_on(plan, 141, history)
   expect second.broken == broken and second.verdict is :impossible(_)
+  expect minimal_conflict_after(plan, 141, history)?.constraints == [gap_c]
 
   third = carry_on(plan, 141, history + [(serve, 141)])
   expect third.broken == broken + [Broken { constraint: gap_c, length: 41 }]
