@@ -2,6 +2,7 @@ import random
 import ./tests/closure { is_controllable }
 import ./tests/game { game_of, game_of_only }
 import ./tests/samples { borderline_plans, small_plan }
+import ./tests/steps { random_past }
 
 // Serving has to come from `min` to `max` after a dish that takes 20 to 30 is baked.
 fn verdict_on_serving(min: Int, max: Int) -> Verdict {
@@ -102,8 +103,9 @@ test "borderline plans often have long conflicts with several links" {
 }
 
 // The same plan in the smallest unit of time that its bounds have room for.
-fn scaled_up(small: Plan) -> Plan {
-  factor = plans.max_total / max(1, total_of(small))
+fn scaled_up(small: Plan) -> Plan { scaled_by(small, plans.max_total / max(1, total_of(small))) }
+
+fn scaled_by(small: Plan, factor: Int) -> Plan {
   var large = Plan.new()
   for index, name in small.names {
     _ = match small.links.items[index] {
@@ -131,13 +133,40 @@ test "bounds of any size get the verdict that small ones do" (seed: u32) {
 test "a run can finish if no action is put off after time 2^61" (seed: u32) {
   var rng = random.new(seed)
   if check(scaled_up(small_plan(edit rng))) is :fixed(_, strategy) | :reactive(strategy) {
-    var run = Run.new(strategy)
-    while not run.is_finished() {
-      next = run.next()
-      actions = next.actions.map(window => (window.event, max(window.earliest, 1 << 61)))
-      slowest = next.awaited.map(window => (window.event, window.latest else panic("links end")))
-      (event, time) = (actions + slowest).min_by(step => step.1) else panic("the run is stuck")
-      run.record(event, time)
+    finish_late(Run.new(strategy))
+  }
+}
+
+fn finish_late(take run: Run) {
+  while not run.is_finished() {
+    next = run.next()
+    actions = next.actions.map(window => (window.event, max(window.earliest, 1 << 61)))
+    slowest = next.awaited.map(window => (window.event, window.latest else panic("links end")))
+    (event, time) = (actions + slowest).min_by(step => step.1) else panic("the run is stuck")
+    run.record(event, time)
+  }
+}
+
+test "the largest bounds can be carried on at time 2^61 as small ones are, and then finish" (
+  seed: u32,
+) {
+  var rng = random.new(seed)
+  for _ in 0..10 {
+    small = small_plan(edit rng)
+    past = random_past(edit rng, small, 3)
+    factor = plans.max_total / max(1, max(total_of(small), past.now))
+    history = past.entries().map(((event, time)) => (event, (1 << 61) - (past.now - time) * factor))
+    expected = carry_on(small, past.now, past.entries()).verdict
+    match carry_on(scaled_by(small, factor), 1 << 61, history).verdict {
+      :fixed(_, run) => {
+        expect expected is :fixed(_, _)
+        finish_late(run)
+      }
+      :reactive(run) => {
+        expect expected is :reactive(_)
+        finish_late(run)
+      }
+      :impossible(_) => expect expected is :impossible(_)
     }
   }
 }

@@ -1,10 +1,10 @@
 import random
 import ../contingent { check }
 import ../tests/closure { is_controllable }
-import ../tests/game { Game, game_of, keeps_gaps }
+import ../tests/game { game_of, keeps_gaps, nature_allows, rest_of }
 import ../tests/samples { borderline_plans, random_plan, small_plan }
-import ../tests/steps { accepts, take_any_step }
-import ./plans { Link, Plan }
+import ../tests/steps { accepts, expect_safe_steps, take_any_step }
+import ./plans { Plan }
 import ./propagation { derive }
 
 fn start(plan: Plan) -> Run {
@@ -74,58 +74,16 @@ test "any way of following the instructions keeps every gap" (seed: u32) {
   }
 }
 
-// Whether nature could have let the run get to this time, with this event happening then.
-fn nature_allows(plan: Plan, times: [Int?], event: Event, at: Int) -> Bool {
-  if plan.links[event] is some(link)
-      and not (times[Int(link.start)] is some(begun) and begun + link.min <= at) {
-    return false
-  }
-
-  every index, found in plan.links.items {
-    not (found is some(link)
-      and times[index] is none
-      and times[Int(link.start)] is some(begun)
-      and begun + link.max < at)
-  }
-}
-
 test "a step is allowed exactly when the game can still be won after it" (seed: u32) {
   var rng = random.new(seed)
   for _ in 0..4 {
     plan = small_plan(edit rng)
     var game = game_of(plan), run = start(plan) catch _ { continue }
     while not run.is_finished() {
-      times = run.times.items.map(time => time.map(at => Int(at)))
-      for index, time in times {
-        if time is not none { continue }
-        for at in run.now..run.now + 7 {
-          var after = copy times
-          after[index] = at
-          is_safe = nature_allows(plan, times, Event(index), at) and game.can_win_from(after, at)
-          expect accepts(run, Event(index), at) == is_safe
-        }
-      }
-
+      expect_safe_steps(plan, run, edit game)
       take_any_step(edit run, edit rng)
     }
   }
-}
-
-// What's left of a plan at `now`, with one more event that stands for time 0.
-fn rest_of(plan: Plan, times: [Int?], now: Int) -> Game {
-  var game = game_of(plan)
-  zero = Event(times.size)
-  game.links.push(none)
-  for index, time in times {
-    game.gaps.push(Gap { from: zero, to: Event(index), min: time else now, max: time })
-    if time is not none {
-      game.links[index] = none
-    } else if game.links[index] is some(link) and times[Int(link.start)] is some(begun) {
-      game.links[index] = Link { ..link, min: max(link.min, now - begun) }
-    }
-  }
-
-  game
 }
 
 test "in a larger plan, a step at a window's edge is allowed exactly when the rest can be met" {

@@ -2,8 +2,9 @@ import random
 import ../contingent { check }
 import ../tests/dinner
 import ./plans { Plan }
-import ../tests/game { keeps_gaps }
+import ../tests/game { keeps_gaps, still_binds }
 import ../tests/samples { borderline_plans, small_plan }
+import ../tests/steps { Past, random_past }
 
 test "a timetable leaves room for the longest duration and the shortest" {
   var plan = Plan.new()
@@ -36,10 +37,11 @@ test "after a history, a timetable has just the actions that are left, on the us
 // When an event happens in one scenario: this long after one of the user's events.
 data Offset { root: Int, length: Int }
 
-// Every combination of durations.
-fn scenarios(plan: Plan) -> List<List<Offset>> {
+// Every combination of the durations that are still possible.
+fn scenarios(plan: Plan, past: Past = Past {}) -> List<List<Offset>> {
   var all: List<List<Offset>> = [[]]
-  for index, found in plan.links.items {
+  for index, stated in plan.links.items {
+    found = if past.time(index) is none { stated } else { none }
     var longer = List<List<Offset>>()
     for scenario in all {
       link = found else {
@@ -49,6 +51,7 @@ fn scenarios(plan: Plan) -> List<List<Offset>> {
 
       start = scenario[Int(link.start)]
       for duration in link.min..=link.max {
+        if past.time(Int(link.start)) is some(begun) and begun + duration < past.now { continue }
         longer.push(scenario + [Offset { ..start, length: start.length + duration }])
       }
     }
@@ -85,11 +88,14 @@ fn extreme_scenarios(plan: Plan) -> List<List<Offset>> {
 // Puts the user's events off until no gap is broken in any scenario, or it's clear that one always
 // is.
 fn plain_timetable(plan: Plan, all: [List<Offset>]) -> List<Int>? {
-  var times = List.filled(plan.names.size, 0)
-  for _ in 0..=plan.names.size {
+  put_off(List.filled(plan.names.size, 0), plan.gaps, all)
+}
+
+fn put_off(take times: List<Int>, gaps: [Gap], all: [List<Offset>]) -> List<Int>? {
+  for _ in 0..=times.size {
     before = copy times
     for scenario in all {
-      for gap in plan.gaps {
+      for gap in gaps {
         (from, to) = (scenario[Int(gap.from)], scenario[Int(gap.to)])
         length = times[to.root] + to.length - times[from.root] - from.length
         if gap.min is some(min) and length < min { times[to.root] += min - length }
@@ -122,6 +128,30 @@ test "there's a timetable exactly when one works in every scenario, and it's the
       expect keeps_gaps(plan.gaps, scenario.map(offset => some(times[offset.root] + offset.length)))
     }
   }
+}
+
+test "the same holds after a history, which can't be put off" (seed: u32) {
+  var rng = random.new(seed)
+  for _ in 0..30 {
+    plan = small_plan(edit rng)
+    past = random_past(edit rng, plan, 3)
+    timetable = find_timetable(Remainder.of(plan, past.now, past.entries()))
+    expect timetable.map(found => found.items.map(time => time.map(at => Int(at))))
+      == plain_timetable_after(plan, past)
+  }
+}
+
+fn plain_timetable_after(plan: Plan, past: Past) -> List<Int?>? {
+  gaps = plan.gaps.filter(gap => still_binds(gap, past.times))
+  times = try put_off(past.times.map(time => time else past.now), gaps, scenarios(plan, past))
+  var timetable = List<Int?>()
+  for index, time in times {
+    if past.time(index) is some(happened) and happened != time { return none }
+    is_left = past.time(index) is none and plan.links.items[index] is none
+    timetable.push(if is_left { time } else { none })
+  }
+
+  timetable
 }
 
 test "a larger plan stops being fixed just when no timetable works" (seed: u32) {

@@ -26,6 +26,38 @@ pub fn game_of_only(plan: Plan, constraints: [Constraint]) -> Game {
   game
 }
 
+// What's left of a plan at `now`, with one more event that stands for time 0.
+pub fn rest_of(plan: Plan, times: [Int?], now: Int) -> Game {
+  var game = game_of(plan)
+  zero = Event(times.size)
+  game.links.push(none)
+  for index, time in times {
+    game.gaps.push(Gap { from: zero, to: Event(index), min: time else now, max: time })
+    if time is not none {
+      game.links[index] = none
+    } else if game.links[index] is some(link) and times[Int(link.start)] is some(begun) {
+      game.links[index] = Link { ..link, min: max(link.min, now - begun) }
+    }
+  }
+
+  game
+}
+
+// Whether nature could have let the run get to this time, with this event happening then.
+pub fn nature_allows(plan: Plan, times: [Int?], event: Event, at: Int) -> Bool {
+  if plan.links[event] is some(link)
+      and not (times[Int(link.start)] is some(begun) and begun + link.min <= at) {
+    return false
+  }
+
+  every index, found in plan.links.items {
+    not (found is some(link)
+      and times[index] is none
+      and times[Int(link.start)] is some(begun)
+      and begun + link.max < at)
+  }
+}
+
 pub fn Game.can_win(edit self) -> Bool { @wins(Position { ages: @links.map(_ => none) }) }
 
 // Whether the user can still be sure to win at `now`, when events have happened at these times.

@@ -3,6 +3,7 @@ import random
 import ../contingent { check }
 import ../src/plans { Event, Plan }
 import ../src/runs { Run }
+import ./game { Game, nature_allows }
 
 // Takes one of the steps that the instructions allow, often at the very edge of its window.
 pub fn take_any_step(edit run: Run, edit rng: random.Rng) {
@@ -21,8 +22,24 @@ pub fn accepts(take run: Run, event: Event, at: Int) -> Bool {
   true
 }
 
+// The run accepts a step that's due soon exactly when the game can still be won after it.
+pub fn expect_safe_steps(plan: Plan, run: Run, edit game: Game) {
+  times = run.times.items.map(time => time.map(at => Int(at)))
+  for index, time in times {
+    if time is not none { continue }
+    for at in run.now..run.now + 7 {
+      var after = copy times
+      after[index] = at
+      is_safe = nature_allows(plan, times, Event(index), at) and game.can_win_from(after, at)
+      expect accepts(run, Event(index), at) == is_safe
+    }
+  }
+}
+
 // When each event happened, if it has by `now`.
-pub data Past { times: List<Int?>, now: Int }
+pub data Past { times: List<Int?> = [], now: Int = 0 }
+
+pub fn Past.time(self, index: Int) -> Int? { try @times.get(index) }
 
 pub fn Past.entries(self) -> List<(Event, Int)> {
   var entries = List<(Event, Int)>()
