@@ -1,6 +1,6 @@
 // Checks and carries out large plans, as a user of the package would, and prints how long that
 // takes.
-import contingent { Event, Plan, Run, Strategy }
+import contingent { Broken, Event, Plan, Run }
 import random
 
 // Crews that each do one task after another. Every task takes an uncertain time, the next has to
@@ -66,8 +66,9 @@ fn dense(size: Int) -> Plan {
   plan
 }
 
-fn carry_out(plan: Plan, take strategy: Strategy) {
-  var run = Run.new(strategy), rng = random.new(2)
+// Returns the time of every event.
+fn carry_out(plan: Plan, take run: Run) -> ignorable List<(Event, Int)> {
+  var rng = random.new(2)
   while not run.is_finished() {
     next = run.next()
     windows = next.actions + next.awaited
@@ -79,6 +80,21 @@ fn carry_out(plan: Plan, take strategy: Strategy) {
   for gap in plan.gaps {
     (some(from), some(to)) = (run.times[gap.from], run.times[gap.to]) else panic("it's finished")
     if not gap.allows(to - from) { panic("a gap was broken") }
+  }
+
+  run.history()
+}
+
+// Carries on from the first half of a run that kept to its instructions.
+fn carry_on_halfway(plan: Plan, times: [(Event, Int)]) {
+  now = times.map(entry => entry.1).sorted()[times.size / 2]
+  begun = Clock.monotonic()
+  found = contingent.carry_on(plan, now, times.filter(entry => entry.1 <= now))
+  Console.print("  carried on from halfway in {Clock.monotonic() - begun}")
+  if not found.broken.is_empty() { panic("nothing was broken") }
+  match found.verdict {
+    :fixed(_, run) | :reactive(run) => carry_out(plan, run)
+    :impossible(_) => panic("the run could go on")
   }
 }
 
@@ -92,10 +108,58 @@ fn try_plan(title: Str, plan: Plan, expected: Str, is_run: Bool = true) {
     :impossible(_) => "impossible"
   }
 
-  if is_run and verdict is :fixed(_, strategy) | :reactive(strategy) { carry_out(plan, strategy) }
   Console.print("{title}: {plan.names.size} events, {plan.gaps.size} gaps, {found}")
-  Console.print("  checked in {checked - begun}, run in {Clock.monotonic() - checked}")
+  Console.print("  checked in {checked - begun}")
   if found != expected { panic("the verdict is wrong") }
+  if is_run and verdict is :fixed(_, strategy) | :reactive(strategy) {
+    times = carry_out(plan, Run.new(strategy))
+    Console.print("  run in {Clock.monotonic() - checked}")
+    carry_on_halfway(plan, times)
+  }
+}
+
+// Ten crews are halfway through 500 tasks each, and one task has just taken 35 in place of 20
+// to 30.
+fn try_overrun() {
+  var plan = Plan.new()
+  kickoff = plan.add_event("kickoff")
+  var history: List<(Event, Int)> = [(kickoff, 0)]
+  var broken = List<Broken>(), expected_starts = List<(Event, Int)>()
+  for crew in 0..10 {
+    var previous = kickoff
+    for task in 1..=500 {
+      start = plan.add_event("start {crew}.{task}")
+      end = plan.add_uncertain("end {crew}.{task}", start, 20, 30)
+      plan.add_gap(previous, start, min: 0)
+      plan.add_gap(kickoff, end, max: 31 * task)
+      previous = end
+
+      length = if crew == 3 and task == 250 { 35 } else { 25 }
+      if length == 35 { broken.push(Broken { constraint: :link(end), length }) }
+      if task <= 250 {
+        history.extend([(start, 25 * (task - 1)), (end, 25 * (task - 1) + length)])
+      }
+
+      if task == 251 { expected_starts.push((start, 6260)) }
+      if task == 500 { expected_starts.push((start, 13730)) }
+    }
+  }
+
+  begun = Clock.monotonic()
+  found = contingent.carry_on(plan, 6260, history)
+  too_late = contingent.carry_on(plan, 7760, history)
+  taken = Clock.monotonic() - begun
+  Console.print("overrun: {plan.names.size} events, carried on twice in {taken}")
+
+  :fixed(timetable, run) = found.verdict else panic("the verdict is wrong")
+  if too_late.verdict is not :impossible(_) { panic("the next tasks can't be on time") }
+  if found.broken != broken { panic("just the one link is broken") }
+  if expected_starts.any(((start, time)) => timetable[start] != time) {
+    panic("the timetable is wrong")
+  }
+
+  if taken > 1s { panic("carrying on is too slow") }
+  carry_out(plan, run)
 }
 
 fn main() {
@@ -104,6 +168,7 @@ fn main() {
   try_plan("deadlines", project_with_deadlines(10, 500), "reactive")
   try_plan("milestones", project_with_milestones(10, 100), "reactive")
   try_plan("dense", dense(300), "fixed")
+  try_overrun()
 
   // A run looks at every event in each step, so this one is only checked.
   try_plan("one long chain", project(1, 100_000, 31), "reactive", is_run: false)
