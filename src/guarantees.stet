@@ -190,7 +190,7 @@ pub spec fn is_in_order(constraints: [Constraint]) -> Bool {
   }
 }
 
-spec fn comes_before(first: Constraint, second: Constraint) -> Bool {
+pub spec fn comes_before(first: Constraint, second: Constraint) -> Bool {
   match (first, second) {
     (:link(a), :link(b)) => a < b
     (:link(_), :gap(_)) => true

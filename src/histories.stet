@@ -1,5 +1,6 @@
 // What has really happened by the present time, and which constraints that broke.
 
+import ./guarantees { comes_before }
 import ./plans { Constraint, Event, GapId, Plan, max_total }
 import ./runs { Time, Times }
 
@@ -39,13 +40,82 @@ pub type History {
   pub readonly first: Event?,
   pub readonly origin: Present,
 }
+  claim @times.items.size <= 1 << 32
+  claim every event: Event {
+    if @times.get(event) is some(some(time)) { @first is not none and @origin <= time <= @now }
+  }
+  claim if @first is some(event) {
+    @times.get(event) is some(some(time)) and time == @origin
+  } else {
+    @origin == @now
+  }
 
 pub fn History.of(plan: Plan, now: Int, entries: [(Event, Int)]) -> History fails HistoryError {
+  claim never panics
+  claim terminates
+  claim if fails error { is_fault(plan, now, entries, error) }
+  claim if succeeds { is_faultless(plan, now, entries) }
+  claim if succeeds {
+    result.now == now and has_just(plan, result.times, entries) and result.suits(plan)
+  }
+
   present = Present.of(now) else fail :invalid_present
   times = times_of(plan, present, entries)
   check_ended_links(plan, times)
   check_links_under_way(plan, times, present)
   History.new(times, present)
+}
+
+// The reason is true of what the user gave.
+pub spec fn is_fault(plan: Plan, now: Int, entries: [(Event, Int)], error: HistoryError) -> Bool {
+  match error {
+    :invalid_present => not 0 <= now <= 1 << 61
+    :unknown_event(event) => is_listed(entries, event) and Int(event) >= plan.names.size
+    :listed_twice(event) => any j in 0..entries.size {
+      any i in 0..j { entries[i].0 == event and entries[j].0 == event }
+    }
+    :invalid_time(event) => any entry in entries { entry.0 == event and not 0 <= entry.1 <= now }
+    :end_without_start(end) => plan.links.get(end) is some(some(link))
+      and is_listed(entries, end)
+      and not is_listed(entries, link.start)
+    :end_before_start(end) => plan.links.get(end) is some(some(link)) and any ended in entries {
+      any started in entries {
+        ended.0 == end and started.0 == link.start and ended.1 < started.1
+      }
+    }
+    :overdue(end) => plan.links.get(end) is some(some(link))
+      and not is_listed(entries, end)
+      and any started in entries { started.0 == link.start and started.1 + link.max < now }
+  }
+}
+
+pub spec fn is_faultless(plan: Plan, now: Int, entries: [(Event, Int)]) -> Bool {
+  every error: HistoryError { not is_fault(plan, now, entries, error) }
+}
+
+spec fn is_listed(entries: [(Event, Int)], event: Event) -> Bool {
+  any entry in entries { entry.0 == event }
+}
+
+// Each event that's listed has its time, and the plan's other events have none.
+pub spec fn has_just(plan: Plan, times: Times, entries: [(Event, Int)]) -> Bool {
+  times.items.size == plan.names.size
+    and (every entry in entries { times.get(entry.0) is some(some(time)) and time == entry.1 })
+    and every event: Event {
+      if times.get(event) is some(some(_)) { is_listed(entries, event) }
+    }
+}
+
+// Each link that has ended had started, and each that's under way can still end within its bounds.
+pub spec fn History.suits(self, plan: Plan) -> Bool {
+  every end: Event {
+    if plan.links.get(end) is some(some(link)) {
+      match @time(link.start) {
+        some(started) => @time(end) is not none or @now <= started + link.max
+        none => @time(end) is none
+      }
+    }
+  }
 }
 
 // It says nothing of any event, as suits a plan that hasn't begun.
@@ -54,8 +124,22 @@ pub fn History.blank() -> History {
 }
 
 fn History.new(take times: Times, now: Present) -> History {
+  proved require times.items.size <= 1 << 32
+  proved require every time in times.items { (time else 0) <= now }
+  claim identical(result.times, old times) and result.now == now
+
   var first: Event? = none, origin: Present = now
   for index, found in times.items {
+    invariant every i in 0..index {
+      if times.items[i] is some(time) { first is not none and origin <= time }
+    }
+
+    invariant if first is some(event) {
+      times.get(event) is some(some(time)) and time == origin
+    } else {
+      origin == now
+    }
+
     if found is some(time) and (first is none or time < origin) {
       (first, origin) = (Event(index), time)
     }
@@ -65,8 +149,16 @@ fn History.new(take times: Times, now: Present) -> History {
 }
 
 fn times_of(plan: Plan, now: Present, entries: [(Event, Int)]) -> Times fails HistoryError {
+  claim if fails error { is_fault(plan, now, entries, error) }
+  claim if succeeds { has_just(plan, result, entries) and has_no_repeats(entries) }
+  claim if succeeds {
+    every time in result.items { (time else 0) <= now }
+  }
+
   var times = Times.with_size(plan.names.size, none)
-  for (event, time) in entries {
+  for done, (event, time) in entries {
+    invariant has_just(plan, times, entries[..done]) and has_no_repeats(entries[..done])
+
     if Int(event) >= times.items.size { fail :unknown_event(event) }
     if times[event] is not none { fail :listed_twice(event) }
     if not 0 <= time <= now { fail :invalid_time(event) }
@@ -74,6 +166,12 @@ fn times_of(plan: Plan, now: Present, entries: [(Event, Int)]) -> Times fails Hi
   }
 
   times
+}
+
+spec fn has_no_repeats(entries: [(Event, Int)]) -> Bool {
+  every j in 0..entries.size {
+    every i in 0..j { entries[i].0 != entries[j].0 }
+  }
 }
 
 fn check_ended_links(plan: Plan, times: Times) fails HistoryError {
@@ -98,6 +196,9 @@ pub data Broken { constraint: Constraint, length: Int }
 
 // Lists links and then gaps, as they were added.
 pub fn History.broken(self, plan: Plan) -> List<Broken> {
+  claim never panics
+  claim @has_broken_just(plan, result)
+
   var broken = List<Broken>()
   for end: Event, _ in plan.names {
     link = plan.links[end] else continue
@@ -111,6 +212,33 @@ pub fn History.broken(self, plan: Plan) -> List<Broken> {
   }
 
   broken
+}
+
+// The list has each broken constraint with its length, and no others: links and then gaps, as
+// added.
+pub spec fn History.has_broken_just(self, plan: Plan, listed: [Broken]) -> Bool {
+  (every broken: Broken { listed.has(broken) == @has_broken(plan, broken) })
+    and every j in 0..listed.size {
+      every i in 0..j { comes_before(listed[i].constraint, listed[j].constraint) }
+    }
+}
+
+spec fn History.has_broken(self, plan: Plan, broken: Broken) -> Bool {
+  length = broken.length
+  match broken.constraint {
+    :link(end) => plan.links.get(end) is some(some(link))
+      and @are_apart(link.start, end, length)
+      and (length < link.min or length > link.max)
+    :gap(id) => plan.gaps.get(Int(id)) is some(gap)
+      and @are_apart(gap.from, gap.to, length)
+      and ((gap.min is some(min) and length < min) or (gap.max is some(max) and length > max))
+  }
+}
+
+spec fn History.are_apart(self, from: Event, to: Event, length: Int) -> Bool {
+  @times.get(from) is some(some(first))
+    and @times.get(to) is some(some(second))
+    and second - first == length
 }
 
 pub fn History.time(self, event: Event) -> Time? { try @times.get(event) }
