@@ -99,7 +99,9 @@ pub fn minimal_conflict(plan: Plan) -> Conflict? {
     is_minimal_conflict(plan.links, plan.gaps, conflict.constraints)
   }
 
-  narrowing.minimal_conflict(Remainder.whole(plan))
+  whole = Remainder.whole(plan)
+  proof guarantees.blank_changes_nothing(whole.history)
+  narrowing.minimal_conflict(whole)
 }
 
 // `broken` lists links and then gaps, as they were added. They don't count against the verdict.
@@ -116,11 +118,11 @@ pub fn carry_on(plan: Plan, now: Int, history: [(Event, Int)]) -> Recovery fails
 }
 
 fn check_rest(rest: Remainder) -> Outlook {
-  derived = pins.derive_after(rest.history, rest.links, rest.gaps()) catch conflict {
+  gaps = rest.gaps()
+  derived = pins.derive_after(rest.history, rest.links, gaps) catch conflict {
     return :impossible(conflict)
   }
 
-  gaps = rest.gaps() + pins.pins_of(rest.history)
   strategy = Strategy.of(rest.links, gaps, derived) else panic("derived rules are sound")
   run = runs.resume(strategy, rest.history)
   if timetables.find_timetable(rest) is some(timetable) {

@@ -57,7 +57,7 @@ fn can_guarantee(rest: Remainder, constraints: [Constraint]) -> Bool {
   proved require is_in_order(constraints)
   claim never panics
   claim terminates
-  claim result == named.can_be_guaranteed()
+  claim result == named.can_be_guaranteed_after(rest.history)
 
   var links = Links.with_size(rest.links.items.size, none), gaps = List<Gap>()
   for index, constraint in constraints {

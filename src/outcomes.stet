@@ -31,3 +31,11 @@ pub spec fn Outcome.agrees_with(self, history: History) -> Bool {
     }
   }
 }
+
+pub spec fn Outcome.later_by(self, amount: Int) -> Outcome {
+  opaque
+
+  claim every event: Event { result.time(event) == @time(event) + amount }
+
+  Outcome { times: range_list(0, 1 << 32).map(index => @time(Event(index)) + amount) }
+}

@@ -1,41 +1,123 @@
 // Lets a search take a history into account, by stating it as gaps. Each event gets one, its *pin*,
 // which is counted from the first event that happened. So no event has to be added to the plan.
 
+part proofs/pins
+
+import ./guarantees { Policy, Selection, is_conflict_after, is_possible_after }
 import ./histories { History }
-import ./plans { Constraint, Event, Gap, Links }
-import ./propagation { Conflict, derive }
+import ./outcomes { Outcome }
+import ./plans { Constraint, Event, Gap, Links, are_ordered, is_well_formed }
+import ./proofs/eager { are_checked, is_eager }
+import ./proofs/policies
+import ./propagation { Conflict, asks_delay, derive, keeps_delays }
 import ./rules { RuleBook }
-
-// If nothing has happened there are none, since the whole plan can simply start later.
-pub fn pins_of(history: History) -> List<Gap> {
-  first = history.first else return []
-  List.filled_by(history.times.items.size, index => pin(history, first, Event(index)))
-}
-
-fn pin(history: History, first: Event, event: Event) -> Gap {
-  match history.time(event) {
-    some(time) => Gap {
-      from: first,
-      to: event,
-      min: time - history.origin,
-      max: time - history.origin,
-    }
-    none => Gap { from: first, to: event, min: history.now - history.origin, max: none }
-  }
-}
+import ./strategies { covers, ensures, ensures_wait, is_closed, is_ranked, is_sound }
 
 // Derives rules for the gaps and the pins. A conflict leaves the pins out, as they're given.
 pub fn derive_after(history: History, links: Links, gaps: [Gap]) -> RuleBook fails Conflict {
-  // With no pins to add, this saves copying the gaps.
-  if history.first is none { return derive(links, gaps) }
-
-  derive(links, gaps + pins_of(history)) catch conflict {
-    fail Conflict {
-      constraints: conflict.constraints.filter(constraint => not is_pin(constraint, gaps)),
-    }
+  proved require is_well_formed(links, gaps), can_pin(history, links, gaps)
+  claim never panics
+  claim terminates
+  claim if succeeds {
+    is_sound(links, gaps, result) and are_pinned(history, links, result)
   }
+
+  claim if succeeds { is_possible_after(history, links, gaps) }
+  claim if succeeds { are_delays_asked_after(history, gaps, result) }
+  claim if succeeds and links.items.all(link => link is none) {
+    are_delays_implied_after(history, gaps, result)
+  }
+
+  claim if fails conflict {
+    is_conflict_after(history, links, gaps, conflict.constraints)
+  }
+
+  // If nothing has happened it needs no pins, since the whole plan can simply start later.
+  first = history.first else {
+    unpinned = derive(links, gaps)
+    proof pinned_rules_guarantee(history, links, gaps, unpinned)
+    return unpinned
+  }
+
+  spec pins = pins_of(history, first)
+  all = gaps + pins_of(history, first)
+  rules = derive(links, all) catch conflict {
+    constraints = conflict.constraints.filter(constraint => not is_pin(constraint, gaps))
+    proof pins_are_given(
+      history,
+      pins,
+      Selection { links, gaps: all, constraints: conflict.constraints },
+      Selection { links, gaps, constraints },
+    )
+    fail Conflict { constraints }
+  }
+
+  proof pins_are_kept(history, pins)
+  proof rules_are_pinned(history, links, gaps, pins, all, rules)
+  proof pinned_rules_guarantee(history, links, gaps, rules)
+  rules
+}
+
+fn pins_of(history: History, first: Event) -> List<Gap> {
+  proved require history.first == first
+  claim never panics
+  claim are_pins_of(history, result)
+
+  List.filled_by(history.times.items.size, index => {
+    since_first = history.between(first, Event(index))
+    Gap {
+      from: first,
+      to: Event(index),
+      min: since_first else (history.now - history.origin),
+      max: since_first,
+    }
+  })
 }
 
 fn is_pin(constraint: Constraint, gaps: [Gap]) -> Bool {
   constraint is :gap(id) and Int(id) >= gaps.size
+}
+
+// The history is for these links, and each of its pins can have a gap's id.
+pub spec fn can_pin(history: History, links: Links, gaps: [Gap]) -> Bool {
+  is_for(history, links) and gaps.size + history.times.items.size <= 1 << 32
+}
+
+// It's blank, or else it has the same events, and none of these links has ended.
+spec fn is_for(history: History, links: Links) -> Bool {
+  size = history.times.items.size
+  (size == 0 or size == links.items.size) and every event: Event {
+    if history.time(event) is not none { links.get(event) is some(none) }
+  }
+}
+
+// The rules hold each event that has happened to its time, and the others to the present or later.
+pub spec fn are_pinned(history: History, links: Links, rules: RuleBook) -> Bool {
+  are_checked(links, rules) and is_for(history, links) and every event: Event {
+    if history.first is some(first) and history.times.get(event) is some(found) {
+      ensures(rules, event, first, history.origin - (found else history.now))
+        and if found is some(time) { ensures(rules, first, event, time - history.origin) }
+    }
+  }
+}
+
+// Each delay is asked for by a gap, or else is from the first event to no later than the present.
+pub spec fn are_delays_asked_after(history: History, gaps: [Gap], rules: RuleBook) -> Bool {
+  every event: Event {
+    every other: Event {
+      if rules.get(event) is some(own) and own.delays.get(other) is some(delay) {
+        (history.first == other and delay <= history.now - history.origin)
+          or any gap in gaps { asks_delay(gap, other, delay) }
+      }
+    }
+  }
+}
+
+// Whatever agrees with the history and keeps the gaps keeps every delay too.
+pub spec fn are_delays_implied_after(history: History, gaps: [Gap], rules: RuleBook) -> Bool {
+  every outcome: Outcome {
+    if outcome.agrees_with(history) and gaps.all(gap => outcome.keeps(gap)) {
+      keeps_delays(rules, outcome)
+    }
+  }
 }

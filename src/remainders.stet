@@ -1,6 +1,7 @@
 // What's left of a plan after a history.
 
 import ./histories { History, HistoryError, has_just, is_fault, is_faultless }
+import ./pins { can_pin }
 import ./plans { Event, Gap, Link, Links, Plan, is_well_formed, max_total, size_of }
 
 // Each event and constraint has the id that it has in the plan.
@@ -17,12 +18,6 @@ pub type Remainder {
     <= max_total
 
 pub spec fn longest_of(link: Link?) -> Int { link?.max else 0 }
-
-// The history is blank or else for these links' events, and each of its pins can have a gap's id.
-pub spec fn can_pin(history: History, links: Links, gaps: [Gap]) -> Bool {
-  size = history.times.items.size
-  (size == 0 or size == links.items.size) and gaps.size + size <= 1 << 32
-}
 
 pub fn Remainder.whole(plan: Plan) -> Remainder {
   claim identical(result.links, plan.links) and result.gaps() == plan.gaps

@@ -114,17 +114,30 @@ proof fn waits_long_enough(links: Links, rules: RuleBook, outcome: Outcome, even
   }
 }
 
+pub proof fn keeps_bound(
+  links: Links,
+  rules: RuleBook,
+  outcome: Outcome,
+  from: Event,
+  to: Event,
+  limit: Int,
+) {
+  require are_checked(links, rules), is_eager(links, rules, outcome)
+  require Int(from) < rules.items.size, Int(to) < rules.items.size
+  require -(1 << 62) <= limit <= 1 << 62, ensures(rules, from, to, limit)
+  claim outcome.between(from, to) <= limit
+
+  waits_long_enough(links, rules, outcome, from)
+  meets_deadline(links, rules, outcome, from, to, limit)
+}
+
 pub proof fn keeps_gaps(links: Links, gaps: [Gap], rules: RuleBook, outcome: Outcome) {
   require is_sound(links, gaps, rules), is_eager(links, rules, outcome)
   claim every gap in gaps { outcome.keeps(gap) } by {
     prove covers(rules, gap)
-    waits_long_enough(links, rules, outcome, gap.from)
-    if gap.max is some(max) { meets_deadline(links, rules, outcome, gap.from, gap.to, max) }
+    if gap.max is some(max) { keeps_bound(links, rules, outcome, gap.from, gap.to, max) }
 
     // A minimum is a deadline the other way.
-    waits_long_enough(links, rules, outcome, gap.to)
-    if gap.min is some(min) {
-      meets_deadline(links, rules, outcome, gap.to, gap.from, -min)
-    }
+    if gap.min is some(min) { keeps_bound(links, rules, outcome, gap.to, gap.from, -min) }
   }
 }

@@ -247,10 +247,21 @@ proof fn is_a_variation(named: Selection, first: Scenario, second: Scenario, end
   }
 }
 
-spec fn eager_policy(links: Links, rules: RuleBook) -> Policy {
+pub spec fn eager_policy(links: Links, rules: RuleBook) -> Policy {
+  claim result.outcomes.size > 0
+
   Policy {
     outcomes: all_durations(links.items)
       .map(durations => Scenario { links, rules, durations }.outcome()),
+  }
+}
+
+pub proof fn policy_is_eager(links: Links, rules: RuleBook) {
+  require are_ordered(links), are_checked(links, rules)
+  claim every index, outcome in eager_policy(links, rules).outcomes {
+    is_eager(links, rules, outcome)
+  } by {
+    outcome_is_eager(Scenario { links, rules, durations: all_durations(links.items)[index] })
   }
 }
 
@@ -277,7 +288,7 @@ proof fn nature_is_free(named: Selection, scenario: Scenario) {
 
 pub proof fn rules_guarantee(named: Selection, links: Links, gaps: [Gap], rules: RuleBook) {
   require are_ordered(links), is_sound(links, gaps, rules), named.is_part_of(links, gaps)
-  claim named.can_be_guaranteed()
+  claim named.is_guaranteed_by(eager_policy(links, rules)) and named.can_be_guaranteed()
 
   policy = eager_policy(links, rules)
   prove every index, outcome in policy.outcomes {
@@ -287,5 +298,37 @@ pub proof fn rules_guarantee(named: Selection, links: Links, gaps: [Gap], rules:
     outcome_is_eager(scenario)
     keeps_gaps(links, gaps, rules, outcome)
     nature_is_free(named, scenario)
+  }
+}
+
+pub spec fn later_by(policy: Policy, amount: Int) -> Policy {
+  Policy { outcomes: policy.outcomes.map(outcome => outcome.later_by(amount)) }
+}
+
+// Constraints only compare times, so a policy can start at any time.
+pub proof fn may_start_later(named: Selection, policy: Policy, amount: Int) {
+  spec later = later_by(policy, amount)
+
+  require named.is_guaranteed_by(policy)
+
+  claim named.is_guaranteed_by(later)
+
+  prove every index, moved in later.outcomes {
+    named.is_met_by(moved) and named.leaves_nature_free(later, moved)
+  } by {
+    outcome = policy.outcomes[index]
+    prove named.is_met_by(outcome) and named.leaves_nature_free(policy, outcome)
+    prove every end: Event {
+      every duration: Int {
+        if named.can_vary(policy, outcome, end, duration) {
+          named.can_vary(later, moved, end, duration)
+        }
+      }
+    } by {
+      if policy.outcomes.find_where(other => named.is_variation(outcome, other, end, duration))
+          is some(found) {
+        prove named.is_variation(moved, later.outcomes[found], end, duration)
+      }
+    }
   }
 }
