@@ -4,12 +4,12 @@ part proofs/timetables, proofs/totals
 
 import ./guarantees { Policy, Selection }
 import ./outcomes { Outcome }
-import ./plans { Event, Gap, Link, Links, Span, are_ordered, link_total, max_total, size_of }
-import ./pins { derive_after }
-import ./remainders { Remainder }
-import ./runs { Time }
+import ./plans { Event, Gap, Link, Links, Span, are_ordered, max_total, size_of }
+import ./pins { are_delays_asked_after, are_delays_implied_after, derive_after }
+import ./remainders { Remainder, longest_of }
+import ./runs { Time, max_time }
 import ./proofs/eager { are_checked, is_eager }
-import ./propagation { are_delays_asked, are_delays_implied, asks_delay, keeps_delays }
+import ./propagation { asks_delay, keeps_delays }
 import ./rules { RuleBook, Rules }
 import ./strategies { covers, is_ranked }
 
@@ -101,13 +101,30 @@ pub fn find_timetable(rest: Remainder) -> Timetable? {
   }
 
   proof nothing_is_sooner(rest, no_links, gaps, rules, outcome_of(times))
-  Timetable { items: List.filled_by(times.items.size, index => entry(rest, times, Event(index))) }
+  proof pins.eager_agrees(rest.history, no_links, rules, outcome_of(times))
+  timetable = timetable_of(rest, times)
+  proof times_work(rest, gaps, outcome_of(times), timetable)
+  timetable
 }
 
-// Puts an action that's left on the user's clock. The times are counted from the history's origin.
-fn entry(rest: Remainder, times: SideTable<Event, Time>, event: Event) -> Time? {
-  if rest.links[event] is not none or rest.history.time(event) is not none { return none }
-  rest.history.origin + times[event]
+// Puts the actions that are left on the user's clock. The times count from the history's origin.
+fn timetable_of(rest: Remainder, times: SideTable<Event, Time>) -> Timetable {
+  proved require times.items.size == rest.links.items.size
+  proved require outcome_of(times).later_by(rest.history.origin).agrees_with(rest.history)
+  proved require every event: Event {
+    rest.history.origin + outcome_of(times).time(event) <= max_time
+  }
+
+  claim never panics
+  claim is_complete(rest, result) and has_times_of(rest, result, outcome_of(times))
+
+  items = List<Time?>.filled_by(times.items.size, index => {
+    event = Event(index)
+    if rest.links[event] is not none or rest.history.time(event) is not none { return none }
+    rest.history.origin + times[event]
+  })
+
+  Timetable { items }
 }
 
 // Moves a gap's ends back along their links, and narrows it by all that those may vary. Links that
@@ -144,9 +161,9 @@ fn without_links(rest: Remainder, take gap: Gap) -> Gap {
 
     spec before = gap
     prove every fewer in 0..links_left(links, gap) {
-      links.items[..fewer].sum(link => link_total(link))
-          + link_total(links.items[links_left(links, gap) - 1])
-        <= links.items[..links_left(links, gap)].sum(link => link_total(link))
+      links.items[..fewer].sum(link => longest_of(link))
+          + longest_of(links.items[links_left(links, gap) - 1])
+        <= links.items[..links_left(links, gap)].sum(link => longest_of(link))
     } by {
       sums_grow(links, fewer, links_left(links, gap))
     }
@@ -193,6 +210,9 @@ fn earliest_times(
   proved require is_ceiling(rules, ceiling)
   claim never panics
   claim result.items.size == rules.items.size and is_eager(no_links, rules, outcome_of(result))
+  claim every event: Event {
+    if result.get(event) is some(time) { time <= ceiling.time(event) }
+  }
 
   var times = SideTable<Event, Time>.filled(rules.items, 0)
   events = by_rank(rules)

@@ -99,22 +99,67 @@ proof fn moving_asks_no_more(rest: Remainder, gap: Gap, moved: Gap) {
   }
 }
 
+// The gaps are between events that have no links, and any timetable that works keeps them.
+spec fn ask_no_more(rest: Remainder, moved: [Gap]) -> Bool {
+  (every gap in moved { has_no_links(rest.links, gap) }) and every timetable: Timetable {
+    if always_works(rest, timetable) {
+      every gap in moved { always_keeps(rest, timetable, gap) }
+    }
+  }
+}
+
+spec fn on_time(rest: Remainder, timetable: Timetable) -> Outcome {
+  opaque
+
+  claim every event: Event { result.time(event) == time_in(rest, timetable, event) }
+
+  Outcome { times: range_list(0, 1 << 32).map(index => time_in(rest, timetable, Event(index))) }
+}
+
+proof fn on_time_keeps(rest: Remainder, moved: [Gap], timetable: Timetable) {
+  require ask_no_more(rest, moved), always_works(rest, timetable)
+  claim on_time(rest, timetable).agrees_with(rest.history)
+  claim every gap in moved { on_time(rest, timetable).keeps(gap) }
+
+  outcome = with_duration(rest.links, on_time(rest, timetable), -1, 0)
+  prove follows(rest, timetable, outcome) and outcome.fits(rest.links)
+  prove every gap in moved { outcome.keeps(gap) }
+}
+
 // A timetable that worked would have an outcome that keeps the moved gaps, and as they have no
 // links, that one outcome would guarantee them.
 proof fn nothing_works(rest: Remainder, moved: Selection) {
-  require not moved.can_be_guaranteed(), every link in moved.links.items { link is none }
-  require every timetable: Timetable {
-    if always_works(rest, timetable) {
-      every gap in moved.gaps { always_keeps(rest, timetable, gap) }
-    }
-  }
+  require not moved.can_be_guaranteed_after(rest.history),
+    every link in moved.links.items { link is none }
+  require ask_no_more(rest, moved.gaps)
 
   claim every timetable: Timetable { not always_works(rest, timetable) } by {
-    on_time = Outcome { times: timetable.items.map(time => time else 0) }
-    outcome = with_duration(rest.links, on_time, -1, 0)
-    prove follows(rest, timetable, outcome) and outcome.fits(rest.links)
-    policy = Policy { outcomes: [outcome] }
-    prove moved.is_guaranteed_by(policy) by { unfold moved.leaves_nature_free(policy, outcome) }
+    if always_works(rest, timetable) {
+      on_time_keeps(rest, moved.gaps, timetable)
+      outcome = on_time(rest, timetable)
+      policy = Policy { outcomes: [outcome] }
+      prove moved.is_guaranteed_by(policy) by { unfold moved.leaves_nature_free(policy, outcome) }
+    }
+  }
+}
+
+// Each event that has no link is at the outcome's time, if that's counted from the history's
+// origin.
+spec fn has_times_of(rest: Remainder, timetable: Timetable, outcome: Outcome) -> Bool {
+  every event: Event {
+    if rest.links.get(event) is some(none) {
+      time_in(rest, timetable, event) == rest.history.origin + outcome.time(event)
+    }
+  }
+}
+
+proof fn times_work(rest: Remainder, moved: [Gap], prompt: Outcome, timetable: Timetable) {
+  require has_times_of(rest, timetable, prompt)
+  require every gap in moved { has_no_links(rest.links, gap) and prompt.keeps(gap) }
+  claim every outcome: Outcome {
+    if follows(rest, timetable, outcome) {
+      every gap in moved { outcome.keeps(gap) }
+    }
   }
 }
 
@@ -156,13 +201,8 @@ proof fn nothing_is_sooner(
   prompt: Outcome,
 ) {
   require no_links.items.all(link => link is none), are_checked(no_links, rules)
-  require is_eager(no_links, rules, prompt), are_delays_implied(moved, rules)
-  require every gap in moved { has_no_links(rest.links, gap) }
-  require every timetable: Timetable {
-    if always_works(rest, timetable) {
-      every gap in moved { always_keeps(rest, timetable, gap) }
-    }
-  }
+  require is_eager(no_links, rules, prompt), are_delays_implied_after(rest.history, moved, rules)
+  require ask_no_more(rest, moved)
 
   claim every timetable: Timetable {
     if always_works(rest, timetable) {
@@ -173,14 +213,13 @@ proof fn nothing_is_sooner(
       }
     }
   } by {
-    on_time = Outcome { times: timetable.items.map(time => time else 0) }
-    outcome = with_duration(rest.links, on_time, -1, 0)
-    prove follows(rest, timetable, outcome) and outcome.fits(rest.links)
-    prove every gap in moved { outcome.keeps(gap) and on_time.keeps(gap) }
+    on_time_keeps(rest, moved, timetable)
+    prove keeps_delays(rules, on_time(rest, timetable))
+    other = on_time(rest, timetable).later_by(-rest.history.origin)
     prove every event: Event {
-      if Int(event) < rules.items.size { prompt.time(event) <= on_time.time(event) }
+      if Int(event) < rules.items.size { prompt.time(event) <= other.time(event) }
     } by {
-      eager_is_soonest(no_links, rules, prompt, on_time, event)
+      eager_is_soonest(no_links, rules, prompt, other, event)
     }
   }
 }

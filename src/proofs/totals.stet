@@ -1,5 +1,6 @@
-// Why a timetable's arithmetic stays within a Span. No bound of the plan is counted twice, either
-// in moving a gap or in putting off an event, so nothing exceeds the plan's total.
+// Why a timetable's arithmetic fits. No bound of the plan is counted twice, either in moving a gap
+// or in putting off an event, so no gap exceeds the plan's total, and no time is more than that
+// after the present.
 part of timetables
 
 // How many of the first links it takes to include this event's.
@@ -14,7 +15,7 @@ spec fn links_left(links: Links, gap: Gap) -> Int {
 
 // The gap could be moved along all of the links that are left.
 spec fn has_room(links: Links, gap: Gap) -> Bool {
-  left = links.items[..links_left(links, gap)].sum(link => link_total(link))
+  left = links.items[..links_left(links, gap)].sum(link => longest_of(link))
   Int(gap.from) < links.items.size
     and Int(gap.to) < links.items.size
     and max(size_of(gap.min), size_of(gap.max)) + left <= max_total
@@ -22,8 +23,8 @@ spec fn has_room(links: Links, gap: Gap) -> Bool {
 
 proof fn sums_grow(links: Links, fewer: Int, count: Int) {
   require 0 <= fewer < count <= links.items.size
-  claim links.items[..fewer].sum(link => link_total(link)) + link_total(links.items[count - 1])
-    <= links.items[..count].sum(link => link_total(link))
+  claim links.items[..fewer].sum(link => longest_of(link)) + longest_of(links.items[count - 1])
+    <= links.items[..count].sum(link => longest_of(link))
 }
 
 proof fn gaps_have_room(rest: Remainder) {
@@ -72,11 +73,11 @@ spec fn share(links: Links, rules: RuleBook, low: Int, high: Int, event: Event, 
 
 spec fn share_of_links(links: Links, rules: RuleBook, low: Int, high: Int, count: Int) -> Int {
   require 0 <= count <= links.items.size <= 1 << 32
-  claim 0 <= result <= links.items[..count].sum(link => link_total(link))
+  claim 0 <= result <= links.items[..count].sum(link => longest_of(link))
 
   if count == 0 { return 0 }
   share_of_links(links, rules, low, high, count - 1)
-    + share(links, rules, low, high, Event(count - 1), link_total(links.items[count - 1]))
+    + share(links, rules, low, high, Event(count - 1), longest_of(links.items[count - 1]))
 }
 
 spec fn share_of_gap(links: Links, rules: RuleBook, low: Int, high: Int, gap: Gap) -> Int {
@@ -125,11 +126,11 @@ proof fn reach_is_shared(
   }
 }
 
-// Times that are all Spans, and by which each event's delays are over.
+// Times that are all Times, and by which each event's delays are over.
 spec fn is_ceiling(rules: RuleBook, ceiling: Outcome) -> Bool {
   every event: Event {
     if rules.get(event) is some(own) {
-      0 <= ceiling.time(event) <= max_total
+      0 <= ceiling.time(event) <= max_time
         and every other, delay in own.delays { ceiling.between(other, event) >= delay }
     }
   }
@@ -137,7 +138,25 @@ spec fn is_ceiling(rules: RuleBook, ceiling: Outcome) -> Bool {
 
 // Each event comes after all the bounds that belong to events of a lower rank.
 spec fn ceiling_of(rest: Remainder, rules: RuleBook) -> Outcome {
-  Outcome { times: rules.items.map(own => share_of_plan(rest, rules, 0, own.rank)) }
+  claim every event: Event { rest.history.origin + result.time(event) <= max_time }
+
+  Outcome {
+    times: rules.items.map(
+      own => share_of_plan(rest, rules, 0, own.rank) + share_of_past(rest, rules, own.rank)
+    ),
+  }
+}
+
+// The time that has passed belongs to the first event, and counts if that has a rank below `high`.
+spec fn share_of_past(rest: Remainder, rules: RuleBook, high: Int) -> Int {
+  claim 0 <= result <= rest.history.now - rest.history.origin
+
+  first = rest.history.first else return 0
+  if rules.get(first) is some(own) and own.rank < high {
+    rest.history.now - rest.history.origin
+  } else {
+    0
+  }
 }
 
 proof fn delay_is_shared(
@@ -167,7 +186,7 @@ spec fn is_from_plan(rest: Remainder, moved: Gap) -> Bool {
 
 proof fn total_is_enough(rest: Remainder, no_links: Links, gaps: [Gap], rules: RuleBook) {
   require every moved in gaps { is_from_plan(rest, moved) and covers(rules, moved) }
-  require are_checked(no_links, rules), are_delays_asked(gaps, rules)
+  require are_checked(no_links, rules), are_delays_asked_after(rest.history, gaps, rules)
   claim is_ceiling(rules, ceiling_of(rest, rules))
 
   prove every event: Event {
