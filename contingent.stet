@@ -3,7 +3,10 @@
 
 pub module
 
-import ./src/guarantees { is_conflict, is_minimal_conflict, is_possible }
+import ./src/guarantees {
+  is_conflict, is_conflict_after, is_minimal_conflict, is_minimal_conflict_after, is_possible,
+  is_possible_after,
+}
 import ./src/histories
 import ./src/narrowing
 import ./src/pins
@@ -113,11 +116,54 @@ pub type Outlook = fixed(Timetable, Run) | reactive(Run) | impossible(Conflict)
 // Checks what's left of a plan, given the time of each event that has happened by `now`, in any
 // order. The history is taken as true, even where a run would have refused it.
 pub fn carry_on(plan: Plan, now: Int, history: [(Event, Int)]) -> Recovery fails HistoryError {
+  claim never panics except [remainders.require_ids_for_pins]
+  claim terminates
+
+  // It's refused exactly when there's a reason to, and gives a true one.
+  claim succeeds == histories.is_faultless(plan, now, history)
+  claim if fails error { histories.is_fault(plan, now, history, error) }
+
+  // The claims on `Remainder.of` say that it has this history, and just what that leaves of the
+  // plan.
+  claim if succeeds {
+    Remainder.of(plan, now, history).history.has_broken_just(plan, result.broken)
+  }
+
+  claim if succeeds {
+    is_verdict_on(Remainder.of(plan, now, history), result.verdict)
+  }
+
   rest = Remainder.of(plan, now, history)
   Recovery { broken: rest.history.broken(plan), verdict: check_rest(rest) }
 }
 
+spec fn is_verdict_on(rest: Remainder, verdict: Outlook) -> Bool {
+  (verdict is not :impossible(_)) == is_possible_after(rest.history, rest.links, rest.gaps())
+    and match verdict {
+      :fixed(timetable, run) => carries_on(rest, run)
+        and timetables.always_works(rest, timetable)
+        and timetables.is_soonest(rest, timetable)
+      :reactive(run) => carries_on(rest, run)
+        and every timetable: Timetable { not timetables.always_works(rest, timetable) }
+      :impossible(conflict) =>
+        is_conflict_after(rest.history, rest.links, rest.gaps(), conflict.constraints)
+    }
+}
+
+// The claims on a Run are about its strategy's gaps and links, which are those that are left.
+spec fn carries_on(rest: Remainder, run: Run) -> Bool {
+  run.strategy.links == rest.links
+    and run.strategy.gaps == rest.gaps()
+    and run.times == rest.history.times
+    and run.now == rest.history.now
+}
+
 fn check_rest(rest: Remainder) -> Outlook {
+  proved require rest.history.times.items.size == rest.links.items.size
+  claim never panics
+  claim terminates
+  claim is_verdict_on(rest, result)
+
   gaps = rest.gaps()
   derived = pins.derive_after(rest.history, rest.links, gaps) catch conflict {
     return :impossible(conflict)
@@ -135,5 +181,18 @@ fn check_rest(rest: Remainder) -> Outlook {
 // This is to `carry_on` what `minimal_conflict` is to `check`.
 pub fn minimal_conflict_after(plan: Plan, now: Int, history: [(Event, Int)]) -> Conflict?
     fails HistoryError {
+  claim never panics except [remainders.require_ids_for_pins]
+  claim terminates
+  claim succeeds == histories.is_faultless(plan, now, history)
+  claim if fails error { histories.is_fault(plan, now, history, error) }
+  claim if succeeds {
+    rest = Remainder.of(plan, now, history)
+    match result {
+      some(conflict) =>
+        is_minimal_conflict_after(rest.history, rest.links, rest.gaps(), conflict.constraints)
+      none => is_possible_after(rest.history, rest.links, rest.gaps())
+    }
+  }
+
   narrowing.minimal_conflict(Remainder.of(plan, now, history))
 }

@@ -4,7 +4,10 @@
 part proofs/runs
 
 import ./histories { History }
-import ./plans { Event, Gap, Links, max_total }
+import ./pins { are_pinned }
+import ./plans { Event, Gap, Links, are_ordered, max_total }
+import ./proofs/eager { keeps_bound }
+import ./proofs/policies
 import ./strategies { Strategy, ensures, ensures_wait, is_closed, is_ranked }
 
 // This leaves room in 64 bits to add any of a plan's bounds.
@@ -75,6 +78,11 @@ pub fn Run.new(take strategy: Strategy) -> Run {
 
 // Starts a run at the present. It isn't a method, so that users of the package can't call it.
 pub fn resume(take strategy: Strategy, history: History) -> Run {
+  proved require can_resume(strategy, history)
+  claim identical(result.strategy, old strategy)
+  claim identical(result.times, history.times) and result.now == history.now
+
+  proof history_is_consistent(strategy, history)
   Run { strategy, times: history.times, now: history.now }
 }
 

@@ -252,6 +252,44 @@ proof fn event_may_happen(strategy: Strategy, times: Times, now: Int, event: Eve
   }
 }
 
+spec fn can_resume(strategy: Strategy, history: History) -> Bool {
+  are_ordered(strategy.links)
+    and are_pinned(history, strategy.links, strategy.rules)
+    and history.times.items.size == strategy.links.items.size
+}
+
+// Doing everything as early as pinned rules allow keeps them all, and begins with the history.
+proof fn history_is_consistent(strategy: Strategy, history: History) {
+  require can_resume(strategy, history)
+  claim is_consistent(strategy, history.times, history.now)
+  claim every gap in strategy.gaps { is_kept(gap, history.times) }
+
+  (links, rules, times, now) = (strategy.links, strategy.rules, history.times, history.now)
+  outcome = policies.eager_policy(links, rules).outcomes[0]
+  policies.policy_is_eager(links, rules)
+  pins.eager_agrees(history, links, rules, outcome)
+  prove every event: Event { obeys(strategy, times, now, event) } by {
+    if rules.get(event) is some(own) {
+      was_checked(strategy, event)
+      prove every other, limit in own.deadlines { holds(times, now, other, event, limit) } by {
+        keeps_bound(links, rules, outcome, other, event, limit)
+      }
+
+      prove every other, delay in own.delays { holds(times, now, event, other, -delay) } by {
+        keeps_bound(links, rules, outcome, event, other, -delay)
+      }
+
+      prove every end, wait in own.waits { wait_holds(links, times, now, event, end, wait) } by {
+        if is_done(times, event) and not is_done(times, end) {
+          pins.wait_is_over(history, links, rules, outcome, event, end)
+        }
+      }
+    }
+  }
+
+  gaps_are_kept(strategy, times, now)
+}
+
 proof fn gaps_are_kept(strategy: Strategy, times: Times, now: Int) {
   require is_consistent(strategy, times, now)
   claim every gap in strategy.gaps { is_kept(gap, times) }
