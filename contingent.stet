@@ -7,6 +7,7 @@ import ./src/guarantees {
   is_conflict, is_conflict_after, is_minimal_conflict, is_minimal_conflict_after, is_possible,
   is_possible_after,
 }
+import ./src/harms
 import ./src/histories
 import ./src/narrowing
 import ./src/pins
@@ -133,8 +134,21 @@ pub fn carry_on(plan: Plan, now: Int, history: [(Event, Int)]) -> Recovery fails
     is_verdict_on(Remainder.of(plan, now, history), result.verdict)
   }
 
+  // These say what mustn't go wrong in the plan's own terms, in case a Remainder is ill defined.
+  claim if succeeds and result.verdict is :fixed(_, run) | :reactive(run) {
+    harms.breaks_no_other_gap(plan, run, result.broken) and harms.awaits_every_duration(plan, run)
+  }
+
+  claim if succeeds and result.verdict is :fixed(timetable, _) {
+    harms.is_safe_to_follow(plan, Remainder.of(plan, now, history).history, timetable)
+  }
+
   rest = Remainder.of(plan, now, history)
-  Recovery { broken: rest.history.broken(plan), verdict: check_rest(rest) }
+  broken = rest.history.broken(plan)
+  verdict = check_rest(rest)
+  proof if verdict is :fixed(_, run) | :reactive(run) { harms.run_is_safe(plan, rest, run, broken) }
+  proof if verdict is :fixed(timetable, _) { harms.timetable_is_safe(plan, rest, timetable) }
+  Recovery { broken, verdict }
 }
 
 spec fn is_verdict_on(rest: Remainder, verdict: Outlook) -> Bool {

@@ -88,6 +88,10 @@ pub fn resume(take strategy: Strategy, history: History) -> Run {
 
 // The events that have happened and their times, as `carry_on` takes them.
 pub fn Run.history(self) -> List<(Event, Int)> {
+  claim every entry: (Event, Int) {
+    result.has(entry) == (@times.get(entry.0) is some(some(time)) and time == entry.1)
+  }
+
   var entries = List<(Event, Int)>()
   for index, found in @times.items {
     if found is some(time) { entries.push((Event(index), time)) }
