@@ -41,6 +41,8 @@ None.
   needs both, or it's refused as an invalid duration.
 - What's broken is judged by the plan's present bounds, so new bounds can mend or break a constraint
   whose events have both happened.
+- A carried-on run's `strategy` is for what's left. It lacks the links that had ended, has a higher
+  minimum for one that had run past its own, and waives the gaps whose events had both happened.
 - If a step could be refused for several reasons, only one is given. If several windows have closed,
   it names that of the event which was added first.
 - A conflict lists links and then gaps, each in the order added. An uncertain event whose link isn't

@@ -50,6 +50,7 @@ Build it with `stet build demo/main.stet -o tmp/demo`.
 | `plan.add_event(name)` | Adds an event whose time you decide. |
 | `plan.add_uncertain(name, start, min, max)` | Adds an event that happens by itself, `min` to `max` after `start`. That's its *link*. |
 | `plan.add_gap(from, to, min, max)` | Requires `to` to be `min` to `max` after `from`. Either bound may be negative or left out. |
+| `plan.set_bounds(constraint, min, max)` | Replaces both bounds of `:link(event)` or `:gap(id)`. Leaving out both of a gap's waives it. Earlier verdicts and runs are unaffected. |
 | `check(plan)` | Returns `:fixed(timetable, strategy)`, `:reactive(strategy)` or `:impossible(conflict)`. |
 | `minimal_conflict(plan)` | Returns a conflict that dropping any one constraint would resolve. It can be [much slower](#size) than `check`. |
 | `plan.describe(constraint)` | Puts one of a conflict's constraints into words. |
@@ -71,6 +72,36 @@ event that's `awaited`. Until `run.is_finished()`:
 `record` refuses a step that the windows don't allow, and says why. A run never reads a clock, and
 knows only the times that you've recorded, so its instructions can't depend on anything else.
 
+## Carrying on
+
+When reality leaves the plan, say what really happened. `carry_on(plan, now, history)` takes the
+present time and each event so far with its time, in any order. It takes those as true, even where a
+run would have refused them, and has every other event happen at `now` or later.
+
+```stet
+recovery = carry_on(plan, 133, [(bake, 100), (baked, 133)])
+for broken in recovery.broken {
+  Console.print("{plan.describe(broken.constraint)}, but it was {broken.length}")
+}
+
+match recovery.verdict {
+  :fixed(_, run) | :reactive(run) => show(plan, run)  // sauce from 133 to 135
+  :impossible(conflict) => for constraint in conflict.constraints {
+    Console.print(plan.describe(constraint))
+  }
+}
+```
+
+- A link or gap is `broken` if both of its events have happened and its bounds weren't kept. That
+  doesn't count against the verdict. Every other gap still binds, even if its deadline has passed.
+- The verdict is for what's left. Its timetable has just the actions that are left, on your clock.
+  Its run stands at `now`, and `run.history()` lists all that has happened, for carrying on again.
+- `minimal_conflict_after(plan, now, history)` returns a minimal conflict. To give way on one, use
+  `set_bounds`, and carry on again.
+- Both calls fail with a `HistoryError` for a present time outside 0 to 2^61, an unknown or repeated
+  event, a time outside 0 to the present, or a link's end without its start or before it. They also
+  refuse a link that's under way and `overdue`, until you give it new bounds.
+
 ## What's proved
 
 All of this holds for every plan that can be stated, as long as memory doesn't run out.
@@ -80,7 +111,9 @@ All of this holds for every plan that can be stated, as long as memory doesn't r
 - A plan holds just what you added. `add_gap` and `add_uncertain` only refuse an unknown event, a link
   without `0 <= min <= max`, or bounds that would add up to more than 2^61.
 - Adding to a plan can only panic in making a new id, of which there are 2^32.
-- A refused `record`, `add_gap` or `add_uncertain` changes nothing.
+- `set_bounds` changes just that constraint's bounds, and never panics. It refuses exactly an unknown
+  constraint, a link without `0 <= min <= max`, or bounds that would exceed 2^61 without the old ones.
+- A refused `record`, `add_gap`, `add_uncertain` or `set_bounds` changes nothing.
 
 **Checking it**
 
@@ -111,8 +144,18 @@ which a link's duration changes neither its start nor anything that happens befo
 Together these say that following the instructions meets every constraint, for any durations within
 the bounds, in a run that ends by time 2^62.
 
-**Also checked on every call.** `check` tests the rules that it derives before it returns a strategy,
-and tests a timetable before it returns that. It's proved that both tests always pass.
+**Carrying on**
+
+- `carry_on` and `minimal_conflict_after` always end, and only panic if a plan has more than 2^32
+  events and gaps together. They're refused exactly for the reasons above, and give a true one.
+- `broken` has every broken constraint with its length, and no other: links and then gaps, as added.
+- All that's said above of verdicts, conflicts and timetables holds for what's left, given the history
+  and the present time. A timetable has just the actions that are left, none before the present.
+- The run stands at the present with just the history recorded. However it goes on, it keeps every gap
+  of your plan that wasn't listed as broken, and the rest of "Running it" holds as it stands.
+
+**Also checked on every call.** `check` and `carry_on` test the rules that they derive, and any
+timetable, before they return. It's proved that both tests always pass.
 
 **Where the proofs stop.** They take Stet's standard library at its word, and say nothing of how much
 time or memory a call needs. These are only tested:
@@ -122,11 +165,14 @@ time or memory a call needs. These are only tested:
   second algorithm at the edges of windows, in plans of up to 40.
 - A run ends by time 2^62 if, from 2^61 on, you do each action as soon as you may. One that dawdles
   beyond that can be left with steps that `record` refuses.
-- The reason that `add_gap` or `add_uncertain` gives for a refusal, and the wording of messages and of
-  `describe`.
+- Carrying on from a run that kept to its instructions, at its last recorded time, finds nothing broken
+  and allows exactly the steps that the run allows. That's compared at each step, in plans of up to 40.
+- The reason that `add_gap`, `add_uncertain` or `set_bounds` gives for a refusal, and the wording of
+  messages and of `describe`.
 
 In case the definitions are wrong, verdicts and conflicts are also compared with that search, and with
-a second algorithm on plans of up to 40 events that only just pass or only just fail.
+a second algorithm on plans of up to 40 events that only just pass or only just fail. Carrying on from
+random histories is compared with both too.
 
 After changing a proof, run `slow/import.sh`, which checks that an importing program can prove it too.
 
@@ -152,6 +198,10 @@ and where many events follow many uncertain ones, each has to wait for each. On 
 `minimal_conflict` goes over every event once for each constraint in `check`'s conflict. That took 25 s
 for a conflict of 10,000 constraints in 10,000 events, and 18 s for one of 400 in 200,000 events.
 
+`carry_on` took up to three times as long as `check` on the plans that were tried, and 3 ms halfway
+through ten crews' 10,000 events. `minimal_conflict_after` took nearly twice as long as
+`minimal_conflict`.
+
 Each step of a run looks at every event and its rules, which took 0.05 to 100 ms in the plans of
 10,000. So that everything fits in 64 bits, the sizes of a plan's bounds may add up to 2^61, and times
-go from 0 to 2^62.
+go from 0 to 2^62. The times that you carry on from don't count toward that sum.

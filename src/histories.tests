@@ -17,6 +17,14 @@ test "a history is refused with the reason, and the event at fault" {
   expect "{HistoryError.overdue(baked)}" == "event 1 is overdue, so its link needs new bounds"
 }
 
+test "of several reasons, an overdue link is given last" {
+  var plan = dinner()
+  cooled = plan.add_uncertain("cooled", sauce, 1, 2)
+  expect History.of(plan, -1, [(bake, -1)]) fails :invalid_present
+  expect History.of(plan, 131, [(cooled, 5), (serve, -1), (bake, -1)]) fails :invalid_time(serve)
+  expect History.of(plan, 131, [(bake, 100), (cooled, 5)]) fails :end_without_start(cooled)
+}
+
 test "a history may be at the very edge of what's refused" {
   plan = dinner()
   expect History.of(plan, 1 << 61, []).now == 1 << 61
