@@ -103,9 +103,7 @@ pub fn minimal_conflict(plan: Plan) -> Conflict? {
     is_minimal_conflict(plan.links, plan.gaps, conflict.constraints)
   }
 
-  whole = Remainder.whole(plan)
-  proof guarantees.blank_changes_nothing(whole.history)
-  narrowing.minimal_conflict(whole)
+  narrowing.minimal_conflict(Remainder.whole(plan))
 }
 
 // `broken` lists links and then gaps, as they were added. They don't count against the verdict.

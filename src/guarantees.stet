@@ -237,10 +237,3 @@ pub proof fn stays_needed(
     )
   }
 }
-
-pub proof fn blank_changes_nothing(history: History) {
-  require history.times.items.size == 0
-  claim every named: Selection {
-    named.can_be_guaranteed_after(history) == named.can_be_guaranteed()
-  }
-}

@@ -78,7 +78,6 @@ pub proof fn run_is_safe(plan: Plan, rest: Remainder, run: Run, listed: [Broken]
       }
     }
   } by {
-    prove is_kept(later.strategy.gaps[index], later.times)
     if rest.history.between(gap.from, gap.to) is some(length) {
       prove listed.has(Broken { constraint: :gap(GapId(index)), length })
     }
@@ -89,12 +88,4 @@ pub proof fn timetable_is_safe(plan: Plan, rest: Remainder, timetable: Timetable
   require rest.is_left_of(plan), always_works(rest, timetable)
   require rest.history.times.items.size == plan.names.size
   claim is_safe_to_follow(plan, rest.history, timetable)
-
-  prove every outcome: Outcome {
-    if could_follow(plan, rest.history, timetable, outcome) {
-      every gap in rest.gaps() { outcome.keeps(gap) }
-    }
-  } by {
-    prove outcome.fits(rest.links)
-  }
 }

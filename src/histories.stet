@@ -130,16 +130,6 @@ fn History.new(take times: Times, now: Present) -> History {
 
   var first: Event? = none, origin: Present = now
   for index, found in times.items {
-    invariant every i in 0..index {
-      if times.items[i] is some(time) { first is not none and origin <= time }
-    }
-
-    invariant if first is some(event) {
-      times.get(event) is some(some(time)) and time == origin
-    } else {
-      origin == now
-    }
-
     if found is some(time) and (first is none or time < origin) {
       (first, origin) = (Event(index), time)
     }

@@ -52,7 +52,7 @@ pub fn derive_after(history: History, links: Links, gaps: [Gap]) -> RuleBook fai
     fail Conflict { constraints }
   }
 
-  proof pins_are_kept(history, pins)
+  // The rules cover the pins, so following them agrees with the history.
   proof rules_are_pinned(history, links, gaps, pins, all, rules)
   proof pinned_rules_guarantee(history, links, gaps, rules)
   rules

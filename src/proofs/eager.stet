@@ -134,7 +134,6 @@ pub proof fn keeps_bound(
 pub proof fn keeps_gaps(links: Links, gaps: [Gap], rules: RuleBook, outcome: Outcome) {
   require is_sound(links, gaps, rules), is_eager(links, rules, outcome)
   claim every gap in gaps { outcome.keeps(gap) } by {
-    prove covers(rules, gap)
     if gap.max is some(max) { keeps_bound(links, rules, outcome, gap.from, gap.to, max) }
 
     // A minimum is a deadline the other way.

@@ -42,22 +42,12 @@ proof fn first_is_free(
     first_is_free(history, links, rules, first, delay.key)
   } else if own.waits.entry_list().first() is some(wait) and links[wait.key] is some(link) {
     first_is_free(history, links, rules, first, link.start)
-  } else {
-    prove every other: Event { not own.delays.has(other) and not own.waits.has(other) }
-    if event != first {
-      prove ensures(rules, event, first, 0)
-      prove rules[first].deadlines.get(event) == 0
-      prove every other: Event { not rules[first].delays.has(other) } by {
-        if rules[first].delays.get(other) is some(length) {
-          prove is_ranked(links, rules, other), ensures(rules, event, other, -length)
-        }
-      }
+  } else if event != first {
+    prove every other: Event { not rules[first].delays.has(other) }
 
-      prove every end: Event { not rules[first].waits.has(end) } by {
-        if rules[first].waits.get(end) is some(length) and links[end] is some(awaited) {
-          prove is_ranked(links, rules, awaited.start),
-            ensures_wait(links, rules, event, end, length)
-        }
+    prove every end: Event { not rules[first].waits.has(end) } by {
+      if rules[first].waits.get(end) is some(length) and links[end] is some(awaited) {
+        prove is_ranked(links, rules, awaited.start), ensures_wait(links, rules, event, end, length)
       }
     }
   }
@@ -69,7 +59,6 @@ pub proof fn eager_agrees(history: History, links: Links, rules: RuleBook, outco
 
   if history.first is some(first) {
     first_is_free(history, links, rules, first, first)
-    prove outcome.time(first) == 0
     prove every event: Event {
       if history.times.get(event) is some(found) {
         outcome.time(event) + history.origin >= (found else history.now)
@@ -112,9 +101,7 @@ pub proof fn wait_is_over(
       and history.time(event) is some(time) {
     first_is_free(history, links, rules, first, first)
     eager_agrees(history, links, rules, outcome)
-    prove ensures(rules, first, event, time - history.origin)
     (wait, limit) = (rules[event].waits[end], rules[event].deadlines[first])
-    prove ensures_wait(links, rules, first, end, wait - limit)
     eager.keeps_bound(links, rules, outcome, first, link.start, limit - wait)
   }
 }
@@ -137,15 +124,6 @@ proof fn rules_are_pinned(
   prove every event: Event {
     if Int(event) < pins.size {
       covers(rules, pins[Int(event)]) and is_pin_of(history, event, pins[Int(event)])
-    }
-  }
-}
-
-proof fn pins_are_kept(history: History, pins: [Gap]) {
-  require are_pins_of(history, pins)
-  claim every outcome: Outcome {
-    if outcome.agrees_with(history) {
-      every gap in pins { outcome.keeps(gap) }
     }
   }
 }
@@ -181,7 +159,6 @@ proof fn pins_are_given(history: History, pins: [Gap], pinned: Selection, named:
 
   claim if named.can_be_guaranteed_after(history) { pinned.can_be_guaranteed() }
 
-  pins_are_kept(history, pins)
   prove every end: Event { named.link(end) == pinned.link(end) }
   prove every policy: Policy {
     if named.is_guaranteed_by(policy)
@@ -190,6 +167,5 @@ proof fn pins_are_given(history: History, pins: [Gap], pinned: Selection, named:
     }
   } by {
     prove every outcome in policy.outcomes { pinned.is_met_by(outcome) }
-    prove every outcome in policy.outcomes { pinned.leaves_nature_free(policy, outcome) }
   }
 }

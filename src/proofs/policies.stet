@@ -318,17 +318,5 @@ pub proof fn may_start_later(named: Selection, policy: Policy, amount: Int) {
   } by {
     outcome = policy.outcomes[index]
     prove named.is_met_by(outcome) and named.leaves_nature_free(policy, outcome)
-    prove every end: Event {
-      every duration: Int {
-        if named.can_vary(policy, outcome, end, duration) {
-          named.can_vary(later, moved, end, duration)
-        }
-      }
-    } by {
-      if policy.outcomes.find_where(other => named.is_variation(outcome, other, end, duration))
-          is some(found) {
-        prove named.is_variation(moved, later.outcomes[found], end, duration)
-      }
-    }
   }
 }

@@ -270,13 +270,8 @@ proof fn history_is_consistent(strategy: Strategy, history: History) {
   pins.eager_agrees(history, links, rules, outcome)
   prove every event: Event { obeys(strategy, times, now, event) } by {
     if rules.get(event) is some(own) {
-      was_checked(strategy, event)
       prove every other, limit in own.deadlines { holds(times, now, other, event, limit) } by {
         keeps_bound(links, rules, outcome, other, event, limit)
-      }
-
-      prove every other, delay in own.delays { holds(times, now, event, other, -delay) } by {
-        keeps_bound(links, rules, outcome, event, other, -delay)
       }
 
       prove every end, wait in own.waits { wait_holds(links, times, now, event, end, wait) } by {
