@@ -4,9 +4,9 @@ import ./guarantees {
   Selection, fewer_are_easier, is_conflict_after, is_in_order, is_minimal_conflict_after,
   is_needed_after, is_possible_after, is_stated,
 }
+import ./pins { derive_after }
 import ./plans { Constraint, Event, Gap, Links, is_well_formed }
 import ./propagation { Conflict }
-import ./pins { derive_after }
 import ./remainders { Remainder }
 
 // Returns a conflict that dropping any one of its constraints would resolve, or none if the plan

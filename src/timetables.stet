@@ -4,13 +4,13 @@ part proofs/timetables, proofs/totals
 
 import ./guarantees { Policy, Selection }
 import ./outcomes { Outcome }
-import ./plans { Event, Gap, Link, Links, Span, are_ordered, max_total, size_of }
 import ./pins { are_delays_asked_after, are_delays_implied_after, derive_after }
-import ./remainders { Remainder, longest_of }
-import ./runs { Time, max_time }
+import ./plans { Event, Gap, Link, Links, Span, are_ordered, max_total, size_of }
 import ./proofs/eager { are_checked, is_eager }
 import ./propagation { asks_delay, keeps_delays }
+import ./remainders { Remainder, longest_of }
 import ./rules { RuleBook, Rules }
+import ./runs { Time, max_time }
 import ./strategies { covers, is_ranked }
 
 // A time for each event that the user has yet to decide, and none for any other.

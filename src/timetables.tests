@@ -1,10 +1,10 @@
 import random
 import ../contingent { check }
 import ../tests/dinner
-import ./plans { Plan }
 import ../tests/game { keeps_gaps, still_binds }
 import ../tests/samples { borderline_plans, small_plan }
 import ../tests/steps { Past, random_past }
+import ./plans { Plan }
 
 test "a timetable leaves room for the longest duration and the shortest" {
   var plan = Plan.new()
