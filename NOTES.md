@@ -1,7 +1,11 @@
 # Notes
 
 ## Open questions about the spec
-None.
+- Should a round timetable keep the gaps? "Each time goes up to a multiple of the step, by as little
+  as it can" could mean rounding each time by itself. At step 10 that has the roast carved at 70 and
+  served at 80, though serving has to be 15 after carving. Rule 4 forbids that, so a time goes up
+  further if a gap needs it (serve at 90), and if no round times keep the gaps, there's no round
+  timetable, even for a plan that's fixed. Where rounding each time by itself works, that's the answer.
 
 ## Rules that must always hold
 1. If my plan is accepted and I follow the instructions, every gap is kept, however long each link
@@ -9,8 +13,8 @@ None.
 2. I'm never left stuck: until every event has happened, there's something to do or to wait for, and
    time in which it can happen, as long as I put no action off after time 2^61.
 3. No instruction depends on an event that I haven't reported yet.
-4. If I'm given a fixed timetable, it works for all durations. If I'm told that I have to react, no
-   fixed timetable would have worked.
+4. If I'm given a fixed timetable, round or not, it works for all durations. If I'm told that I have
+   to react, no fixed timetable would have worked.
 5. My plan is only rejected if nothing could guarantee it, and the constraints that the rejection
    names are my own, and can't be guaranteed together.
 6. A call that's refused changes nothing.
@@ -20,6 +24,9 @@ None.
 9. What's left is only called impossible if nothing could guarantee it.
 10. Carrying on from a run that kept to its instructions, with the same plan, at its last recorded
     time up to 2^61, finds nothing broken and allows exactly the steps that the run allows.
+11. Every time in a round timetable is a multiple of the step, and is no earlier than in the ordinary
+    timetable.
+12. A step of 1 gives exactly the ordinary timetable, whenever there is one.
 
 ## Other rules
 - The user can react at the instant of an observation. So with "sauce from 5 before baked to 0 after",
@@ -43,6 +50,8 @@ None.
   whose events have both happened.
 - A carried-on run's `strategy` is for what's left. It lacks the links that had ended, has a higher
   minimum for one that had run past its own, and waives the gaps whose events had both happened.
+- A round timetable's first action may be put off too, if a deadline is counted from it. Being told
+  that there's no round timetable doesn't say which constraints are in the way.
 - If a step could be refused for several reasons, only one is given. If several windows have closed,
   it names that of the event which was added first.
 - A conflict lists links and then gaps, each in the order added. An uncertain event whose link isn't
