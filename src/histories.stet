@@ -2,6 +2,7 @@
 
 import ./guarantees { comes_before }
 import ./plans { Constraint, Event, GapId, Plan, max_total }
+import ./rounding { Step }
 import ./runs { Time, Times }
 
 // This leaves time for all of a plan's bounds before the last time that a run can record.
@@ -121,6 +122,18 @@ pub spec fn History.suits(self, plan: Plan) -> Bool {
 // It says nothing of any event, as suits a plan that hasn't begun.
 pub fn History.blank() -> History {
   History { times: Times.new(), now: 0, first: none, origin: 0 }
+}
+
+// Counts time in whole steps. What has happened is rounded down, and the present up, to the first
+// step at which an action can still be done.
+pub fn History.in_steps(self, step: Step) -> History {
+  now = @now.ceil_div(step)
+  History {
+    times: Times.filled_by(@times.items, found => found.map(time => time / step)),
+    now,
+    first: @first,
+    origin: if @first is none { now } else { @origin / step },
+  }
 }
 
 fn History.new(take times: Times, now: Present) -> History {
