@@ -9,6 +9,7 @@ import ./plans { Event, Gap, Link, Links, Span, are_ordered, max_total, size_of 
 import ./proofs/eager { are_checked, is_eager }
 import ./propagation { asks_delay, keeps_delays }
 import ./remainders { Remainder, longest_of }
+import ./rounding { Step, gap_in_steps }
 import ./rules { RuleBook, Rules }
 import ./runs { Time, max_time }
 import ./strategies { covers, is_ranked }
@@ -64,8 +65,9 @@ spec fn follows(rest: Remainder, timetable: Timetable, outcome: Outcome) -> Bool
   }
 }
 
-// Returns the timetable that has each event as early as it can be, or none if no timetable works.
-pub fn find_timetable(rest: Remainder) -> Timetable? {
+// Returns the timetable that has each event at the earliest multiple of `step` that it can be, or
+// none if no such timetable works.
+pub fn find_timetable(rest: Remainder, step: Step = 1) -> Timetable? {
   claim never panics
   claim terminates
   claim if result is some(timetable) { always_works(rest, timetable) }
@@ -75,13 +77,16 @@ pub fn find_timetable(rest: Remainder) -> Timetable? {
   }
 
   proof gaps_have_room(rest)
-  gaps = rest.stated_gaps.map(gap => without_links(rest, rest.gap_left(gap)))
+  gaps = rest.stated_gaps.map(
+    gap => gap_in_steps(rest.history, step, without_links(rest, rest.gap_left(gap)))
+  )
   prove every index, moved in gaps {
     comes_from(rest.links, moved, rest.gaps()[index]) and is_from_plan(rest, moved)
   }
 
+  history = rest.history.in_steps(step)
   no_links = Links.with_size(rest.links.items.size, none)
-  rules = derive_after(rest.history, no_links, gaps) catch conflict {
+  rules = derive_after(history, no_links, gaps) catch conflict {
     proof nothing_works(rest, Selection {
       links: no_links,
       gaps,
@@ -93,7 +98,7 @@ pub fn find_timetable(rest: Remainder) -> Timetable? {
 
   prove are_checked(no_links, rules)
   proof total_is_enough(rest, no_links, gaps, rules)
-  times = earliest_times(rules, proof_only(no_links), proof_only(ceiling_of(rest, rules)))
+  times = try earliest_times(rules, max_time / step - history.origin, proof_only(no_links))
   proof eager.keeps_gaps(no_links, gaps, rules, outcome_of(times))
   prove every gap in gaps { gap.allows(times[gap.to] - times[gap.from]) }
   if not gaps.all(gap => gap.allows(times[gap.to] - times[gap.from])) {
@@ -102,13 +107,18 @@ pub fn find_timetable(rest: Remainder) -> Timetable? {
 
   proof nothing_is_sooner(rest, no_links, gaps, rules, outcome_of(times))
   proof pins.eager_agrees(rest.history, no_links, rules, outcome_of(times))
-  timetable = timetable_of(rest, times)
+  timetable = timetable_of(rest, step, history.origin, times)
   proof times_work(rest, gaps, outcome_of(times), timetable)
   timetable
 }
 
-// Puts the actions that are left on the user's clock. The times count from the history's origin.
-fn timetable_of(rest: Remainder, times: SideTable<Event, Time>) -> Timetable {
+// Puts the actions that are left on the user's clock. The times count steps from `origin`.
+fn timetable_of(
+  rest: Remainder,
+  step: Step,
+  origin: Time,
+  times: SideTable<Event, Time>,
+) -> Timetable {
   proved require times.items.size == rest.links.items.size
   proved require outcome_of(times).later_by(rest.history.origin).agrees_with(rest.history)
   proved require every event: Event {
@@ -121,7 +131,7 @@ fn timetable_of(rest: Remainder, times: SideTable<Event, Time>) -> Timetable {
   items = List<Time?>.filled_by(times.items.size, index => {
     event = Event(index)
     if rest.links[event] is not none or rest.history.time(event) is not none { return none }
-    rest.history.origin + times[event]
+    (origin + times[event]) * step
   })
 
   Timetable { items }
@@ -199,27 +209,36 @@ spec fn has_no_links(links: Links, gap: Gap) -> Bool {
 
 fn plus(bound: Span?, change: Span) -> Span? { (try bound) + change }
 
+// Returns none if an event would have to be after `last`.
 fn earliest_times(
   rules: RuleBook,
+  last: Time,
   no_links: ProofOnly<Links>,
-  ceiling: ProofOnly<Outcome>,
-) -> SideTable<Event, Time> {
+) -> SideTable<Event, Time>? {
   proved require are_checked(no_links, rules),
     are_ordered(no_links),
     every link in no_links.items { link is none }
-  proved require is_ceiling(rules, ceiling)
   claim never panics
-  claim result.items.size == rules.items.size and is_eager(no_links, rules, outcome_of(result))
-  claim every event: Event {
-    if result.get(event) is some(time) { time <= ceiling.time(event) }
+  claim if result is some(times) {
+    times.items.size == rules.items.size
+      and is_eager(no_links, rules, outcome_of(times))
+      and every time in times.items { time <= last }
+  }
+
+  claim if result is none {
+    every ceiling: Outcome { not is_ceiling(rules, last, ceiling) }
   }
 
   var times = SideTable<Event, Time>.filled(rules.items, 0)
   events = by_rank(rules)
   for done, event in events {
-    invariant times.items.size == rules.items.size, every time in times.items { time >= 0 }
-    invariant every other: Event {
-      if times.get(other) is some(time) { time <= ceiling.time(other) }
+    invariant times.items.size == rules.items.size, every time in times.items { 0 <= time <= last }
+    invariant every ceiling: Outcome {
+      every other: Event {
+        if is_ceiling(rules, last, ceiling) and times.get(other) is some(time) {
+          time <= ceiling.time(other)
+        }
+      }
     }
 
     invariant every index in 0..done {
@@ -231,7 +250,9 @@ fn earliest_times(
       is_ranked(no_links, rules, events[index]) and not rules[events[index]].delays.has(event)
     }
 
-    times[event] = earliest_time(rules[event], times)
+    earliest = earliest_time(rules[event], times)
+    if earliest > last { return none }
+    times[event] = earliest
   }
 
   prove every event: Event {

@@ -85,21 +85,23 @@ fn extreme_scenarios(plan: Plan) -> List<List<Offset>> {
   })
 }
 
-// Puts the user's events off until no gap is broken in any scenario, or it's clear that one always
-// is.
-fn plain_timetable(plan: Plan, all: [List<Offset>]) -> List<Int>? {
-  put_off(List.filled(plan.names.size, 0), plan.gaps, all)
+// Puts the user's events off by whole steps until no gap is broken in any scenario, or it's clear
+// that one always is.
+fn plain_timetable(plan: Plan, all: [List<Offset>], step: Int = 1) -> List<Int>? {
+  put_off(List.filled(plan.names.size, 0), plan.gaps, all, step)
 }
 
-fn put_off(take times: List<Int>, gaps: [Gap], all: [List<Offset>]) -> List<Int>? {
+fn put_off(take times: List<Int>, gaps: [Gap], all: [List<Offset>], step: Int) -> List<Int>? {
   for _ in 0..=times.size {
     before = copy times
     for scenario in all {
       for gap in gaps {
         (from, to) = (scenario[Int(gap.from)], scenario[Int(gap.to)])
         length = times[to.root] + to.length - times[from.root] - from.length
-        if gap.min is some(min) and length < min { times[to.root] += min - length }
-        if gap.max is some(max) and length > max { times[from.root] += length - max }
+        if gap.min is some(min) and length < min { times[to.root] += (min - length).round_up(step) }
+        if gap.max is some(max) and length > max {
+          times[from.root] += (length - max).round_up(step)
+        }
       }
     }
 
@@ -141,9 +143,10 @@ test "the same holds after a history, which can't be put off" (seed: u32) {
   }
 }
 
-fn plain_timetable_after(plan: Plan, past: Past) -> List<Int?>? {
+fn plain_timetable_after(plan: Plan, past: Past, step: Int = 1) -> List<Int?>? {
   gaps = plan.gaps.filter(gap => still_binds(gap, past.times))
-  times = try put_off(past.times.map(time => time else past.now), gaps, scenarios(plan, past))
+  soonest = past.times.map(time => time else past.now.round_up(step))
+  times = try put_off(soonest, gaps, scenarios(plan, past), step)
   var timetable = List<Int?>()
   for index, time in times {
     if past.time(index) is some(happened) and happened != time { return none }
@@ -171,4 +174,41 @@ test "a plan that only just isn't fixed is often reactive" {
   }
 
   expect reactive >= 5
+}
+
+fn times_in(timetable: Timetable?) -> List<Int?>? {
+  timetable.map(found => found.items.map(time => time.map(at => Int(at))))
+}
+
+test "a round timetable is the earliest that works in every scenario, with or without a history" (
+  seed: u32,
+) {
+  var rng = random.new(seed)
+  for _ in 0..30 {
+    (plan, step) = (small_plan(edit rng), rng.between(1, 6))
+    for past in [Past { times: plan.names.map(_ => none) }, random_past(edit rng, plan, 3)] {
+      expect times_in(find_timetable(Remainder.of(plan, past.now, past.entries()), step))
+        == plain_timetable_after(plan, past, step)
+    }
+  }
+}
+
+test "the same holds of a larger plan, in which rounding one time often puts others off" {
+  var rng = random.new(1), put_off_further = 0, lost = 0
+  for _ in 0..20 {
+    (plan, _) = borderline_plans(edit rng, tried => check(tried) is :fixed(_, _))
+    ordinary = plain_timetable(plan, extreme_scenarios(plan)) else panic("it was fixed")
+    for step in [2, 3, 5, 15, 1_000_000] {
+      found = find_timetable(Remainder.whole(plan), step)
+        .map(timetable => timetable.items.map(time => Int(time else 0)))
+      expect found == plain_timetable(plan, extreme_scenarios(plan), step)
+      if found is none {
+        lost += 1
+      } else if found != ordinary.map(time => time.round_up(step)) {
+        put_off_further += 1
+      }
+    }
+  }
+
+  expect put_off_further >= 10 and lost >= 10
 }

@@ -126,11 +126,11 @@ proof fn reach_is_shared(
   }
 }
 
-// Times that are all Times, and by which each event's delays are over.
-spec fn is_ceiling(rules: RuleBook, ceiling: Outcome) -> Bool {
+// Times from 0 to `last`, by which each event's delays are over.
+spec fn is_ceiling(rules: RuleBook, last: Int, ceiling: Outcome) -> Bool {
   every event: Event {
     if rules.get(event) is some(own) {
-      0 <= ceiling.time(event) <= max_time
+      0 <= ceiling.time(event) <= last
         and every other, delay in own.delays { ceiling.between(other, event) >= delay }
     }
   }
@@ -187,7 +187,7 @@ spec fn is_from_plan(rest: Remainder, moved: Gap) -> Bool {
 proof fn total_is_enough(rest: Remainder, no_links: Links, gaps: [Gap], rules: RuleBook) {
   require every moved in gaps { is_from_plan(rest, moved) and covers(rules, moved) }
   require are_checked(no_links, rules), are_delays_asked_after(rest.history, gaps, rules)
-  claim is_ceiling(rules, ceiling_of(rest, rules))
+  claim is_ceiling(rules, max_time - rest.history.origin, ceiling_of(rest, rules))
 
   prove every event: Event {
     if rules.get(event) is some(own) {
