@@ -14,6 +14,7 @@ import ./src/pins
 import ./src/plans
 import ./src/propagation
 import ./src/remainders { Remainder }
+import ./src/rounding { Step }
 import ./src/rules
 import ./src/runs
 import ./src/strategies
@@ -45,6 +46,9 @@ pub type Refusal = runs.Refusal
 // Carrying on when reality leaves the plan.
 pub type Broken = histories.Broken
 pub type HistoryError = histories.HistoryError
+
+// Asking for round times.
+pub type RoundingError = rounding.RoundingError
 
 pub type Verdict =
   // The timetable works for all durations. The strategy does too, and leaves more choice.
@@ -207,4 +211,19 @@ pub fn minimal_conflict_after(plan: Plan, now: Int, history: [(Event, Int)]) -> 
   }
 
   narrowing.minimal_conflict(Remainder.of(plan, now, history))
+}
+
+// Returns the earliest timetable that works for all durations and has only multiples of `step`. A
+// time goes up by more than rounding alone would take it if a gap needs that.
+pub fn round_timetable(plan: Plan, step: Int) -> Timetable fails RoundingError {
+  valid_step = Step.of(step) else fail :invalid_step
+  timetables.find_timetable(Remainder.whole(plan), valid_step) else fail :no_timetable
+}
+
+// This is to `carry_on` what `round_timetable` is to `check`. Multiples are still counted from 0.
+pub fn round_timetable_after(plan: Plan, step: Int, now: Int, history: [(Event, Int)]) -> Timetable
+    fails RoundingError | HistoryError {
+  valid_step = Step.of(step) else fail RoundingError.invalid_step
+  rest = Remainder.of(plan, now, history)
+  timetables.find_timetable(rest, valid_step) else fail RoundingError.no_timetable
 }

@@ -7,6 +7,17 @@ import ./plans { Event, Gap, max_total }
 // What a timetable's times are multiples of.
 pub type Step = Int where 1 <= it <= max_total
 
+pub type RoundingError = invalid_step | no_timetable
+
+RoundingError is Shown {
+  fn text(self) -> Text {
+    match self {
+      :invalid_step => "the step has to be from 1 to 2^61"
+      :no_timetable => "no timetable in multiples of the step is sure to work"
+    }
+  }
+}
+
 // The same gap between times that are counted as `History.in_steps` does.
 pub fn gap_in_steps(history: History, step: Step, gap: Gap) -> Gap {
   uncounted = past_step(history, step, gap.to) - past_step(history, step, gap.from)
