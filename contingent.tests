@@ -171,6 +171,28 @@ test "the largest bounds can be carried on at time 2^61 as small ones are, and t
   }
 }
 
+test "the largest bounds, times and steps are rounded as small ones are" (seed: u32) {
+  var rng = random.new(seed)
+  for _ in 0..10 {
+    small = small_plan(edit rng)
+    (past, step) = (random_past(edit rng, small, 3), rng.between(1, 6))
+    factor = plans.max_total / max(step, max(total_of(small), past.now))
+    history = past.entries().map(((event, time)) => (event, time * factor))
+    expected = round_times(small, step, past.now, past.entries())
+    found = round_times(scaled_by(small, factor), step * factor, past.now * factor, history)
+    if expected is some(times) and times.all(time => time <= runs.max_time / factor) {
+      expect found == times.map(time => time * factor)
+    } else {
+      expect found is none
+    }
+  }
+}
+
+fn round_times(plan: Plan, step: Int, now: Int, history: [(Event, Int)]) -> List<Int>? {
+  timetable = round_timetable_after(plan, step, now, history) catch :no_timetable { return none }
+  timetable.items.filter_map(time => time.map(at => Int(at)))
+}
+
 fn total_of(plan: Plan) -> Int {
   plan.links.items.sum(link => Int(link?.min else 0) + (link?.max else 0))
     + plan.gaps.sum(gap => Int(gap.min else 0).abs() + Int(gap.max else 0).abs())

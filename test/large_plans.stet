@@ -162,6 +162,43 @@ fn try_overrun() {
   carry_out(plan, run)
 }
 
+// Ten crews do 500 tasks each, from 2 after the kickoff, and want their times in fives.
+fn try_round_times() {
+  var plan = Plan.new()
+  kickoff = plan.add_event("kickoff")
+  var expected_starts: List<(Event, Int)> = [(kickoff, 0)]
+  for crew in 0..10 {
+    var previous = kickoff
+    for task in 1..=500 {
+      start = plan.add_event("start {crew}.{task}")
+      end = plan.add_uncertain("end {crew}.{task}", start, 20, 30)
+      plan.add_gap(previous, start, min: if task == 1 { 2 } else { 0 })
+      plan.add_gap(kickoff, end, max: 40 * task)
+      previous = end
+
+      if task == 1 { expected_starts.push((start, 5)) }
+      if task == 2 { expected_starts.push((start, 35)) }
+      if task == 500 { expected_starts.push((start, 14975)) }
+    }
+  }
+
+  begun = Clock.monotonic()
+  whole = contingent.round_timetable(plan, 5)
+  left = contingent.round_timetable_after(plan, 5, 2, [(kickoff, 1)])
+  taken = Clock.monotonic() - begun
+  Console.print("round times: {plan.names.size} events, rounded twice in {taken}")
+
+  if expected_starts.any(((start, time)) => whole[start] != time) {
+    panic("the round timetable is wrong")
+  }
+
+  if left[kickoff] is not none or left.items[1..] != whole.items[1..] {
+    panic("a kickoff at 1 leaves the other times as they were")
+  }
+
+  if taken > 1s { panic("rounding is too slow") }
+}
+
 fn main() {
   try_plan("project", project(10, 500, 31), "reactive")
   try_plan("late project", project(10, 500, 30), "impossible")
@@ -169,6 +206,7 @@ fn main() {
   try_plan("milestones", project_with_milestones(10, 100), "reactive")
   try_plan("dense", dense(300), "fixed")
   try_overrun()
+  try_round_times()
 
   // A run looks at every event in each step, so this one is only checked.
   try_plan("one long chain", project(1, 100_000, 31), "reactive", is_run: false)
