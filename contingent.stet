@@ -70,7 +70,7 @@ pub fn check(plan: Plan) -> Verdict {
   }
 
   claim if result is :fixed(timetable, _) { timetables.always_works(whole, timetable) }
-  claim if result is :fixed(timetable, _) { timetables.is_soonest(whole, timetable) }
+  claim if result is :fixed(timetable, _) { timetables.is_soonest(whole, timetable, 1) }
 
   claim if result is :reactive(_) {
     every timetable: Timetable { not timetables.always_works(whole, timetable) }
@@ -158,7 +158,7 @@ spec fn is_verdict_on(rest: Remainder, verdict: Outlook) -> Bool {
     and match verdict {
       :fixed(timetable, run) => carries_on(rest, run)
         and timetables.always_works(rest, timetable)
-        and timetables.is_soonest(rest, timetable)
+        and timetables.is_soonest(rest, timetable, 1)
       :reactive(run) => carries_on(rest, run)
         and every timetable: Timetable { not timetables.always_works(rest, timetable) }
       :impossible(conflict) =>

@@ -127,6 +127,9 @@ pub fn History.blank() -> History {
 // Counts time in whole steps. What has happened is rounded down, and the present up, to the first
 // step at which an action can still be done.
 pub fn History.in_steps(self, step: Step) -> History {
+  claim never panics
+  claim result.is_in_steps(self, step)
+
   now = @now.ceil_div(step)
   History {
     times: Times.filled_by(@times.items, found => found.map(time => time / step)),
@@ -134,6 +137,19 @@ pub fn History.in_steps(self, step: Step) -> History {
     first: @first,
     origin: if @first is none { now } else { @origin / step },
   }
+}
+
+pub spec fn History.is_in_steps(self, real: History, step: Step) -> Bool {
+  @times.items.size == real.times.items.size
+    and @first == real.first
+    and @now == real.now.ceil_div(step)
+    and every event: Event {
+      if real.time(event) is some(time) {
+        @time(event) == time / step
+      } else {
+        @time(event) is none
+      }
+    }
 }
 
 fn History.new(take times: Times, now: Present) -> History {

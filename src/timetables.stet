@@ -1,15 +1,16 @@
 // Finds times for the user's events that work without looking at what happens.
 
-part proofs/timetables, proofs/totals
+part proofs/round_times, proofs/timetables, proofs/totals
 
 import ./guarantees { Policy, Selection }
+import ./histories { History }
 import ./outcomes { Outcome }
 import ./pins { are_delays_asked_after, are_delays_implied_after, derive_after }
 import ./plans { Event, Gap, Link, Links, Span, are_ordered, max_total, size_of }
 import ./proofs/eager { are_checked, is_eager }
 import ./propagation { asks_delay, keeps_delays }
 import ./remainders { Remainder, longest_of }
-import ./rounding { Step, gap_in_steps }
+import ./rounding { Step, bound_in_steps, gap_in_steps, is_counted, past_step, steps_keep_alike }
 import ./rules { RuleBook, Rules }
 import ./runs { Time, max_time }
 import ./strategies { covers, is_ranked }
@@ -23,14 +24,28 @@ pub spec fn always_works(rest: Remainder, timetable: Timetable) -> Bool {
   is_complete(rest, timetable) and every gap in rest.gaps() { always_keeps(rest, timetable, gap) }
 }
 
-// No other timetable that works has any event sooner.
-pub spec fn is_soonest(rest: Remainder, timetable: Timetable) -> Bool {
+// Each time is a multiple of the step.
+pub spec fn is_round(timetable: Timetable, step: Int) -> Bool {
+  step >= 1 and every event: Event {
+    if timetable.get(event) is some(some(time)) { time % step == 0 }
+  }
+}
+
+// No other timetable that works, in multiples of the step, has any event sooner.
+pub spec fn is_soonest(rest: Remainder, timetable: Timetable, step: Int) -> Bool {
   every other: Timetable {
-    if always_works(rest, other) {
+    if always_works(rest, other) and is_round(other, step) {
       every event: Event {
         time_in(rest, timetable, event) <= time_in(rest, other, event)
       }
     }
+  }
+}
+
+// No timetable that works is in multiples of the step.
+pub spec fn none_works(rest: Remainder, step: Int) -> Bool {
+  every timetable: Timetable {
+    not (always_works(rest, timetable) and is_round(timetable, step))
   }
 }
 
@@ -70,24 +85,28 @@ spec fn follows(rest: Remainder, timetable: Timetable, outcome: Outcome) -> Bool
 pub fn find_timetable(rest: Remainder, step: Step = 1) -> Timetable? {
   claim never panics
   claim terminates
-  claim if result is some(timetable) { always_works(rest, timetable) }
-  claim if result is some(timetable) { is_soonest(rest, timetable) }
-  claim if result is none {
-    every timetable: Timetable { not always_works(rest, timetable) }
-  }
+  claim if result is some(timetable) { always_works(rest, timetable) and is_round(timetable, step) }
+  claim if result is some(timetable) { is_soonest(rest, timetable, step) }
+  claim if result is none { none_works(rest, step) }
+
+  // Only rounding can take a time past the end of the clock, so that never makes a plan reactive.
+  claim if step == 1 { earliest_times never returned none }
 
   proof gaps_have_room(rest)
+  spec moved = rest.stated_gaps.map(gap => without_links(rest, rest.gap_left(gap)))
   gaps = rest.stated_gaps.map(
     gap => gap_in_steps(rest.history, step, without_links(rest, rest.gap_left(gap)))
   )
-  prove every index, moved in gaps {
-    comes_from(rest.links, moved, rest.gaps()[index]) and is_from_plan(rest, moved)
+  prove every index, gap in moved {
+    comes_from(rest.links, gap, rest.gaps()[index]) and is_from_plan(rest, gap)
   }
 
   history = rest.history.in_steps(step)
+  spec counting = Counting { step, moved, history, gaps }
+  prove counting.is_of(rest)
   no_links = Links.with_size(rest.links.items.size, none)
   rules = derive_after(history, no_links, gaps) catch conflict {
-    proof nothing_works(rest, Selection {
+    proof nothing_works(rest, counting, Selection {
       links: no_links,
       gaps,
       constraints: conflict.constraints,
@@ -97,7 +116,9 @@ pub fn find_timetable(rest: Remainder, step: Step = 1) -> Timetable? {
   }
 
   prove are_checked(no_links, rules)
-  proof total_is_enough(rest, no_links, gaps, rules)
+  proof origin_is_on_clock(rest.history, history, step)
+  proof if step == 1 { ordinary_times_fit(rest, counting, no_links, rules) }
+  proof round_times_are_ceilings(rest, counting, rules)
   times = try earliest_times(rules, max_time / step - history.origin, proof_only(no_links))
   proof eager.keeps_gaps(no_links, gaps, rules, outcome_of(times))
   prove every gap in gaps { gap.allows(times[gap.to] - times[gap.from]) }
@@ -105,10 +126,12 @@ pub fn find_timetable(rest: Remainder, step: Step = 1) -> Timetable? {
     panic("the earliest times keep the gaps that their rules came from")
   }
 
-  proof nothing_is_sooner(rest, no_links, gaps, rules, outcome_of(times))
-  proof pins.eager_agrees(rest.history, no_links, rules, outcome_of(times))
+  proof pins.eager_agrees(history, no_links, rules, outcome_of(times))
   timetable = timetable_of(rest, step, history.origin, times)
-  proof times_work(rest, gaps, outcome_of(times), timetable)
+  spec counted = outcome_of(times).later_by(history.origin)
+  proof times_are_counted(rest, counting, counted, timetable)
+  proof times_work(rest, counting, counted, timetable)
+  proof nothing_is_sooner(rest, counting, no_links, rules, outcome_of(times), timetable)
   timetable
 }
 
@@ -120,17 +143,14 @@ fn timetable_of(
   times: SideTable<Event, Time>,
 ) -> Timetable {
   proved require times.items.size == rest.links.items.size
-  proved require outcome_of(times).later_by(rest.history.origin).agrees_with(rest.history)
-  proved require every event: Event {
-    rest.history.origin + outcome_of(times).time(event) <= max_time
-  }
-
+  proved require every time in times.items { origin + time <= max_time / step }
   claim never panics
-  claim is_complete(rest, result) and has_times_of(rest, result, outcome_of(times))
+  claim has_steps_of(rest, step, result, outcome_of(times).later_by(origin))
 
   items = List<Time?>.filled_by(times.items.size, index => {
     event = Event(index)
     if rest.links[event] is not none or rest.history.time(event) is not none { return none }
+    proof bound_in_steps(max_time, step, origin + times[event])
     (origin + times[event]) * step
   })
 

@@ -126,39 +126,37 @@ proof fn on_time_keeps(rest: Remainder, moved: [Gap], timetable: Timetable) {
   prove every gap in moved { outcome.keeps(gap) }
 }
 
-// A timetable that worked would have an outcome that keeps the moved gaps, and as they have no
-// links, that one outcome would guarantee them.
-proof fn nothing_works(rest: Remainder, moved: Selection) {
-  require not moved.can_be_guaranteed_after(rest.history),
-    every link in moved.links.items { link is none }
-  require ask_no_more(rest, moved.gaps)
+// A round timetable that worked would have an outcome that keeps the gaps in steps, and as they
+// have no links, that one outcome would guarantee them.
+proof fn nothing_works(rest: Remainder, counting: Counting, named: Selection) {
+  require not named.can_be_guaranteed_after(counting.history),
+    every link in named.links.items { link is none }
+  require counting.is_of(rest), named.gaps == counting.gaps
+  claim none_works(rest, counting.step)
 
-  claim every timetable: Timetable { not always_works(rest, timetable) } by {
-    if always_works(rest, timetable) {
-      on_time_keeps(rest, moved.gaps, timetable)
-      outcome = on_time(rest, timetable)
+  prove every timetable: Timetable {
+    not (always_works(rest, timetable) and is_round(timetable, counting.step))
+  } by {
+    if always_works(rest, timetable) and is_round(timetable, counting.step) {
+      steps_keep(rest, counting, timetable)
+      outcome = steps_in(rest, counting.step, timetable)
       policy = Policy { outcomes: [outcome] }
-      prove moved.is_guaranteed_by(policy) by { unfold moved.leaves_nature_free(policy, outcome) }
+      prove named.is_guaranteed_by(policy) by { unfold named.leaves_nature_free(policy, outcome) }
     }
   }
 }
 
-// Each event that has no link is at the outcome's time, if that's counted from the history's
-// origin.
-spec fn has_times_of(rest: Remainder, timetable: Timetable, outcome: Outcome) -> Bool {
-  every event: Event {
-    if rest.links.get(event) is some(none) {
-      time_in(rest, timetable, event) == rest.history.origin + outcome.time(event)
-    }
-  }
-}
-
-proof fn times_work(rest: Remainder, moved: [Gap], prompt: Outcome, timetable: Timetable) {
-  require has_times_of(rest, timetable, prompt)
-  require every gap in moved { has_no_links(rest.links, gap) and prompt.keeps(gap) }
+proof fn times_work(rest: Remainder, counting: Counting, counted: Outcome, timetable: Timetable) {
+  require counting.is_of(rest), has_times_of(rest, counting.step, timetable, counted)
+  require every gap in counting.gaps { counted.keeps(gap) }
   claim every outcome: Outcome {
     if follows(rest, timetable, outcome) {
-      every gap in moved { outcome.keeps(gap) }
+      every gap in counting.moved { outcome.keeps(gap) }
+    }
+  } by {
+    prove every index, gap in counting.moved { outcome.keeps(gap) } by {
+      prove counted.keeps(counting.gaps[index])
+      steps_keep_alike(rest.history, counting.step, gap, outcome, counted)
     }
   }
 }
@@ -192,34 +190,46 @@ proof fn eager_is_soonest(
   }
 }
 
-// A timetable that works keeps the moved gaps, and so the delays that were derived from them.
+// A round timetable that works keeps the delays, so it has no event at fewer steps.
 proof fn nothing_is_sooner(
   rest: Remainder,
+  counting: Counting,
   no_links: Links,
-  moved: [Gap],
   rules: RuleBook,
   prompt: Outcome,
+  timetable: Timetable,
 ) {
-  require no_links.items.all(link => link is none), are_checked(no_links, rules)
-  require is_eager(no_links, rules, prompt), are_delays_implied_after(rest.history, moved, rules)
-  require ask_no_more(rest, moved)
+  spec step = counting.step
+  spec origin = counting.history.origin
 
-  claim every timetable: Timetable {
-    if always_works(rest, timetable) {
+  require no_links.items.all(link => link is none),
+    are_checked(no_links, rules),
+    rules.items.size == rest.links.items.size
+  require is_eager(no_links, rules, prompt),
+    are_delays_implied_after(counting.history, counting.gaps, rules)
+  require counting.is_of(rest),
+    is_complete(rest, timetable),
+    has_times_of(rest, step, timetable, prompt.later_by(origin))
+
+  claim is_soonest(rest, timetable, step)
+
+  prove every other: Timetable {
+    if always_works(rest, other) and is_round(other, step) {
       every event: Event {
-        if Int(event) < rules.items.size {
-          rest.history.origin + prompt.time(event) <= time_in(rest, timetable, event)
-        }
+        time_in(rest, timetable, event) <= time_in(rest, other, event)
       }
     }
   } by {
-    on_time_keeps(rest, moved, timetable)
-    prove keeps_delays(rules, on_time(rest, timetable))
-    other = on_time(rest, timetable).later_by(-rest.history.origin)
+    steps_keep(rest, counting, other)
+    counted = steps_in(rest, step, other)
+    prove keeps_delays(rules, counted)
     prove every event: Event {
-      if Int(event) < rules.items.size { prompt.time(event) <= other.time(event) }
+      time_in(rest, timetable, event) <= time_in(rest, other, event)
     } by {
-      eager_is_soonest(no_links, rules, prompt, other, event)
+      if rest.links.get(event) is some(none) {
+        eager_is_soonest(no_links, rules, prompt, counted.later_by(-origin), event)
+        mul_monotonic(prompt.later_by(origin).time(event), counted.time(event), step)
+      }
     }
   }
 }

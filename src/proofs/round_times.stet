@@ -1,0 +1,154 @@
+// Why counting in steps finds round timetables. A round timetable and its count of steps each give
+// the other, and one keeps the moved gaps just if the other keeps them in steps.
+part of timetables
+
+// What the search is given: the history, and the gaps that were moved off their links, in steps.
+spec data Counting { step: Step, moved: List<Gap>, history: History, gaps: List<Gap> }
+
+spec fn Counting.is_of(self, rest: Remainder) -> Bool {
+  ask_no_more(rest, @moved)
+    and @history.is_in_steps(rest.history, @step)
+    and @gaps.size == @moved.size
+    and every index, gap in @moved { @gaps[index] == gap_in_steps(rest.history, @step, gap) }
+}
+
+// The timetable has just the actions that are left, each at the outcome's number of steps.
+spec fn has_steps_of(rest: Remainder, step: Step, timetable: Timetable, counted: Outcome) -> Bool {
+  timetable.items.size == rest.links.items.size and every event: Event {
+    is_left = rest.links.get(event) is some(none) and rest.history.time(event) is none
+    if timetable.get(event) is some(some(time)) {
+      is_left and time == counted.time(event) * step
+    } else {
+      not is_left
+    }
+  }
+}
+
+// Each event that has no link is at the outcome's number of steps, or just past it if it has
+// happened.
+spec fn has_times_of(rest: Remainder, step: Step, timetable: Timetable, counted: Outcome) -> Bool {
+  every event: Event {
+    if rest.links.get(event) is some(none) {
+      time_in(rest, timetable, event)
+        == counted.time(event) * step + past_step(rest.history, step, event)
+    }
+  }
+}
+
+proof fn times_are_counted(
+  rest: Remainder,
+  counting: Counting,
+  counted: Outcome,
+  timetable: Timetable,
+) {
+  spec step = counting.step
+
+  require counting.history.is_in_steps(rest.history, step), counted.agrees_with(counting.history)
+  require has_steps_of(rest, step, timetable, counted),
+    every event: Event { counted.time(event) >= counting.history.origin }
+
+  claim is_complete(rest, timetable)
+  claim is_round(timetable, step)
+  claim has_times_of(rest, step, timetable, counted)
+
+  prove every event: Event {
+    if timetable.get(event) is some(some(time)) { time >= rest.history.now and time % step == 0 }
+  } by {
+    prove counted.time(event) >= counting.history.now
+    bound_in_steps(rest.history.now, step, counted.time(event))
+    index_splits(counted.time(event), 0, step)
+  }
+}
+
+spec fn steps_to(rest: Remainder, step: Step, timetable: Timetable, event: Event) -> Int {
+  if timetable.get(event) is some(some(time)) { return time / step }
+  if rest.history.time(event) is some(time) { time / step } else { rest.history.now.ceil_div(step) }
+}
+
+spec fn steps_in(rest: Remainder, step: Step, timetable: Timetable) -> Outcome {
+  opaque
+
+  claim every event: Event { result.time(event) == steps_to(rest, step, timetable, event) }
+
+  Outcome {
+    times: range_list(0, 1 << 32).map(index => steps_to(rest, step, timetable, Event(index))),
+  }
+}
+
+proof fn steps_keep(rest: Remainder, counting: Counting, timetable: Timetable) {
+  spec step = counting.step
+  spec counted = steps_in(rest, step, timetable)
+
+  require counting.is_of(rest), always_works(rest, timetable), is_round(timetable, step)
+
+  claim has_times_of(rest, step, timetable, counted)
+  claim counted.agrees_with(counting.history)
+  claim every event: Event {
+    counting.history.origin <= counted.time(event) <= max_time / step
+  }
+
+  claim every gap in counting.gaps { counted.keeps(gap) }
+
+  steps_agree(rest, counting.history, step, timetable)
+  on_time_keeps(rest, counting.moved, timetable)
+  prove every index, gap in counting.gaps { counted.keeps(gap) } by {
+    steps_keep_alike(rest.history, step, counting.moved[index], on_time(rest, timetable), counted)
+  }
+}
+
+proof fn steps_agree(rest: Remainder, history: History, step: Step, timetable: Timetable) {
+  spec counted = steps_in(rest, step, timetable)
+
+  require history.is_in_steps(rest.history, step),
+    is_complete(rest, timetable),
+    is_round(timetable, step)
+
+  claim has_times_of(rest, step, timetable, counted)
+  claim counted.agrees_with(history)
+  claim every event: Event { history.origin <= counted.time(event) <= max_time / step }
+
+  origin_is_on_clock(rest.history, history, step)
+  prove every event: Event {
+    if timetable.get(event) is some(some(time)) { history.now <= time / step <= max_time / step }
+  } by {
+    bound_in_steps(rest.history.now, step, counted.time(event))
+    bound_in_steps(max_time, step, counted.time(event))
+  }
+}
+
+// The present is at most 2^61, and so is the step, so there's a round time after it.
+proof fn origin_is_on_clock(real: History, history: History, step: Step) {
+  require history.is_in_steps(real, step)
+  claim history.origin <= history.now <= max_time / step
+
+  bound_in_steps(max_time, step, history.now)
+}
+
+proof fn round_times_are_ceilings(rest: Remainder, counting: Counting, rules: RuleBook) {
+  spec step = counting.step
+  spec origin = counting.history.origin
+
+  require counting.is_of(rest), are_delays_implied_after(counting.history, counting.gaps, rules)
+
+  claim every timetable: Timetable {
+    if always_works(rest, timetable) and is_round(timetable, step) {
+      is_ceiling(rules, max_time / step - origin, steps_in(rest, step, timetable).later_by(-origin))
+    }
+  } by {
+    steps_keep(rest, counting, timetable)
+    prove keeps_delays(rules, steps_in(rest, step, timetable))
+  }
+}
+
+proof fn ordinary_times_fit(rest: Remainder, counting: Counting, no_links: Links, rules: RuleBook) {
+  require counting.is_of(rest), counting.step == 1, are_checked(no_links, rules)
+  require every gap in counting.moved { is_from_plan(rest, gap) }
+  require every gap in counting.gaps { covers(rules, gap) }
+  require are_delays_asked_after(counting.history, counting.gaps, rules)
+  claim is_ceiling(rules, max_time - counting.history.origin, ceiling_of(rest, rules))
+
+  prove counting.gaps == counting.moved
+  prove counting.history.origin == rest.history.origin and counting.history.now == rest.history.now
+
+  total_is_enough(rest, no_links, counting.gaps, rules)
+}
