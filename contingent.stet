@@ -18,7 +18,7 @@ import ./src/rounding { Step }
 import ./src/rules
 import ./src/runs
 import ./src/strategies
-import ./src/timetables
+import ./src/timetables { is_best_round, is_rounded_up }
 
 // What the user states.
 pub type Plan = plans.Plan
@@ -216,6 +216,17 @@ pub fn minimal_conflict_after(plan: Plan, now: Int, history: [(Event, Int)]) -> 
 // Returns the earliest timetable that works for all durations and has only multiples of `step`. A
 // time goes up by more than rounding alone would take it if a gap needs that.
 pub fn round_timetable(plan: Plan, step: Int) -> Timetable fails RoundingError {
+  spec whole = Remainder.whole(plan)
+
+  claim never panics
+  claim terminates
+
+  // It's refused exactly when there's a reason to, and gives the first.
+  claim (fails :invalid_step) == not 1 <= step <= 1 << 61
+  claim (fails :no_timetable) == (1 <= step <= 1 << 61 and timetables.none_works(whole, step))
+
+  claim if succeeds { is_best_round(whole, step, result) }
+
   valid_step = Step.of(step) else fail :invalid_step
   timetables.find_timetable(Remainder.whole(plan), valid_step) else fail :no_timetable
 }
@@ -223,7 +234,64 @@ pub fn round_timetable(plan: Plan, step: Int) -> Timetable fails RoundingError {
 // This is to `carry_on` what `round_timetable` is to `check`. Multiples are still counted from 0.
 pub fn round_timetable_after(plan: Plan, step: Int, now: Int, history: [(Event, Int)]) -> Timetable
     fails RoundingError | HistoryError {
+  spec is_valid_step = 1 <= step <= 1 << 61
+
+  claim never panics except [remainders.require_ids_for_pins]
+  claim terminates
+
+  // It's refused exactly when there's a reason to, and gives the first.
+  claim (fails :invalid_step) == not is_valid_step
+  claim (fails HistoryError) == (is_valid_step and not histories.is_faultless(plan, now, history))
+  claim if fails HistoryError(error) { histories.is_fault(plan, now, history, error) }
+  claim if is_valid_step and histories.is_faultless(plan, now, history) {
+    (fails :no_timetable) == timetables.none_works(Remainder.of(plan, now, history), step)
+  }
+
+  claim if succeeds {
+    is_best_round(Remainder.of(plan, now, history), step, result)
+  }
+
+  claim if succeeds {
+    harms.is_safe_to_follow(plan, Remainder.of(plan, now, history).history, result)
+  }
+
   valid_step = Step.of(step) else fail RoundingError.invalid_step
   rest = Remainder.of(plan, now, history)
-  timetables.find_timetable(rest, valid_step) else fail RoundingError.no_timetable
+  timetable = timetables.find_timetable(rest, valid_step) else fail RoundingError.no_timetable
+  proof harms.timetable_is_safe(plan, rest, timetable)
+  timetable
+}
+
+// No round time is earlier than in the ordinary timetable, which is what a step of 1 gives.
+pub proof fn rounding_only_puts_off(plan: Plan, step: Int) {
+  claim if check(plan) returns verdict {
+    (if round_timetable(plan, step) returns round {
+      verdict is :fixed(ordinary, _) and is_rounded_up(ordinary, step, round)
+    }) and if step == 1 and verdict is :fixed(_, _) { round_timetable(plan, step) succeeds }
+  }
+
+  timetables.timetables_guarantee(Remainder.whole(plan))
+  timetables.soonest_is_rounded_up(Remainder.whole(plan), step)
+}
+
+// The same holds of what's left of a plan.
+pub proof fn rounding_after_only_puts_off(
+  plan: Plan,
+  step: Int,
+  now: Int,
+  history: [(Event, Int)],
+) {
+  claim if carry_on(plan, now, history) returns found {
+    (if round_timetable_after(plan, step, now, history) returns round {
+      found.verdict is :fixed(ordinary, _) and is_rounded_up(ordinary, step, round)
+    })
+      and if step == 1 and found.verdict is :fixed(_, _) {
+        not round_timetable_after(plan, step, now, history) fails
+      }
+  }
+
+  if Remainder.of(plan, now, history) returns rest {
+    timetables.timetables_guarantee(rest)
+    timetables.soonest_is_rounded_up(rest, step)
+  }
 }

@@ -1,13 +1,14 @@
 // Finds times for the user's events that work without looking at what happens.
 
-part proofs/round_times, proofs/timetables, proofs/totals
+part proofs/following, proofs/round_times, proofs/timetables, proofs/totals
 
-import ./guarantees { Policy, Selection }
+import ./guarantees { Policy, Selection, is_possible_after }
 import ./histories { History }
 import ./outcomes { Outcome }
 import ./pins { are_delays_asked_after, are_delays_implied_after, derive_after }
 import ./plans { Event, Gap, Link, Links, Span, are_ordered, max_total, size_of }
 import ./proofs/eager { are_checked, is_eager }
+import ./proofs/policies { Durations, all_durations, none_are_left_out }
 import ./propagation { asks_delay, keeps_delays }
 import ./remainders { Remainder, longest_of }
 import ./rounding { Step, bound_in_steps, gap_in_steps, is_counted, past_step, steps_keep_alike }
@@ -40,6 +41,24 @@ pub spec fn is_soonest(rest: Remainder, timetable: Timetable, step: Int) -> Bool
       }
     }
   }
+}
+
+pub spec fn is_best_round(rest: Remainder, step: Int, timetable: Timetable) -> Bool {
+  always_works(rest, timetable) and is_round(timetable, step) and is_soonest(rest, timetable, step)
+}
+
+// They have times for the same events, none of which is earlier in `round`, or later if the step
+// is 1.
+pub spec fn is_rounded_up(ordinary: Timetable, step: Int, round: Timetable) -> Bool {
+  round.items.size == ordinary.items.size
+    and (if step == 1 { round.items == ordinary.items })
+    and every event: Event {
+      if ordinary.get(event) is some(some(before)) {
+        round.get(event) is some(some(time)) and time >= before
+      } else {
+        round.get(event) is not some(some(_))
+      }
+    }
 }
 
 // No timetable that works is in multiples of the step.

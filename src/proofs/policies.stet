@@ -10,15 +10,15 @@ import ../strategies { is_ranked, is_sound }
 import ./eager { are_checked, is_eager, keeps_gaps }
 
 // How long the link to each event takes, or 0 if it has none.
-spec data Durations { lengths: List<Int> }
+pub spec data Durations { lengths: List<Int> }
 
-spec fn Durations.to(self, end: Event) -> Int { @lengths.get(Int(end)) else 0 }
+pub spec fn Durations.to(self, end: Event) -> Int { @lengths.get(Int(end)) else 0 }
 
 spec fn is_choice(link: Link?, length: Int) -> Bool {
   (link?.min else 0) <= length <= (link?.max else 0)
 }
 
-spec fn Durations.fit(self, links: [Link?]) -> Bool {
+pub spec fn Durations.fit(self, links: [Link?]) -> Bool {
   @lengths.size == links.size and every index, link in links { is_choice(link, @lengths[index]) }
 }
 
@@ -27,7 +27,7 @@ spec fn extensions(shorter: Durations, link: Link?) -> [Durations] {
     .map(length => Durations { lengths: shorter.lengths + [length] })
 }
 
-spec fn all_durations(links: [Link?]) -> [Durations] {
+pub spec fn all_durations(links: [Link?]) -> [Durations] {
   claim every durations in result { durations.fit(links) }
   claim result.size > 0
 
@@ -35,7 +35,7 @@ spec fn all_durations(links: [Link?]) -> [Durations] {
   all_durations(links[..links.size - 1]).flat_map(shorter => extensions(shorter, last))
 }
 
-proof fn none_are_left_out(links: [Link?], durations: Durations) {
+pub proof fn none_are_left_out(links: [Link?], durations: Durations) {
   require durations.fit(links)
   claim all_durations(links).has(durations)
 

@@ -152,3 +152,30 @@ proof fn ordinary_times_fit(rest: Remainder, counting: Counting, no_links: Links
 
   total_is_enough(rest, no_links, counting.gaps, rules)
 }
+
+// Every timetable is round at a step of 1, so the ordinary one is no later than any other.
+pub proof fn soonest_is_rounded_up(rest: Remainder, step: Int) {
+  claim every timetable: Timetable { is_round(timetable, 1) }
+  claim every ordinary: Timetable {
+    every round: Timetable {
+      if is_best_round(rest, 1, ordinary) and is_best_round(rest, step, round) {
+        is_rounded_up(ordinary, step, round)
+      }
+    }
+  } by {
+    prove is_round(round, 1)
+    prove every event: Event {
+      time_in(rest, ordinary, event) <= time_in(rest, round, event)
+    }
+
+    if step == 1 {
+      prove every event: Event {
+        time_in(rest, round, event) <= time_in(rest, ordinary, event)
+      }
+
+      prove every index in 0..round.items.size { round.items[index] == ordinary.items[index] } by {
+        prove round.get(Event(index)) == ordinary.get(Event(index))
+      }
+    }
+  }
+}
