@@ -102,6 +102,27 @@ match recovery.verdict {
   event, a time outside 0 to the present, or a link's end without its start or before it. They also
   refuse a link that's under way and `overdue`, until you give it new bounds.
 
+## Round times
+
+`round_timetable(plan, step)` returns a timetable whose times are multiples of `step`, counted from 0
+on your clock. `round_timetable_after(plan, step, now, history)` does so for what's left of a plan, and
+takes the history as it is, round or not. Say that a roast's timetable is 0, 61 and 76:
+
+```stet
+fives = round_timetable(roast, 5)  // start 0, carve 65, serve 80
+tens = round_timetable(roast, 10)  // 0, 70 and 90, since serving is at least 15 after carving
+left = round_timetable_after(roast, 5, 152, [(start, 103), (roasted, 150)])  // carve 160, serve 175
+```
+
+A round timetable keeps every gap, as the ordinary one does. Each time goes up by as little as that
+allows, which may be further than its next multiple. The calls fail with the first of these that applies:
+
+1. `RoundingError.invalid_step`, for a step outside 1 to 2^61.
+2. The `HistoryError` that `carry_on` would give.
+3. `RoundingError.no_timetable`, if the plan is reactive or impossible, or a time would pass 2^62. A
+   fixed plan gets this too if no round times keep its gaps, as with a gap of 16 to 19 between two
+   actions at a step of 5.
+
 ## What's proved
 
 All of this holds for every plan that can be stated, as long as memory doesn't run out.
@@ -154,8 +175,20 @@ the bounds, in a run that ends by time 2^62.
 - The run stands at the present with just the history recorded. However it goes on, it keeps every gap
   of your plan that wasn't listed as broken, and the rest of "Running it" holds as it stands.
 
-**Also checked on every call.** `check` and `carry_on` test the rules that they derive, and any
-timetable, before they return. It's proved that both tests always pass.
+**Round times**
+
+- Both calls always end. `round_timetable` never panics, and `round_timetable_after` only where
+  `carry_on` may.
+- A round timetable has just the actions that are left, each at a multiple of the step and none before
+  the present. It keeps every gap for all durations, unless both of the gap's events had happened. No
+  other such timetable has any event sooner.
+- There's only a round timetable if there's an ordinary one, and none of its times is earlier than in
+  that. A step of 1 gives exactly the ordinary timetable, whenever there is one.
+- The calls are refused exactly for the reasons above, in that order, and a `HistoryError` is a true
+  one. `no_timetable` means that no round times up to 2^62 would work.
+
+**Also checked on every call.** `check` and `carry_on` test the rules that they derive before they
+return, and every call that finds a timetable tests its times. It's proved that both tests always pass.
 
 **Where the proofs stop.** They take Stet's standard library at its word, and say nothing of how much
 time or memory a call needs. These are only tested:
@@ -167,12 +200,14 @@ time or memory a call needs. These are only tested:
   beyond that can be left with steps that `record` refuses.
 - Carrying on from a run that kept to its instructions, at its last recorded time, finds nothing broken
   and allows exactly the steps that the run allows. That's compared at each step, in plans of up to 40.
+- Of several faults in a history, `round_timetable_after` names the one that `carry_on` does.
 - The reason that `add_gap`, `add_uncertain` or `set_bounds` gives for a refusal, and the wording of
   messages and of `describe`.
 
 In case the definitions are wrong, verdicts and conflicts are also compared with that search, and with
 a second algorithm on plans of up to 40 events that only just pass or only just fail. Carrying on from
-random histories is compared with both too.
+random histories is compared with both too. Timetables, round or not, are compared with putting
+actions off until no combination of durations breaks a gap.
 
 After changing a proof, run `slow/import.sh`, which checks that an importing program can prove it too.
 
@@ -202,6 +237,11 @@ for a conflict of 10,000 constraints in 10,000 events, and 18 s for one of 400 i
 through ten crews' 10,000 events. `minimal_conflict_after` took nearly twice as long as
 `minimal_conflict`.
 
+A round timetable usually takes less time than `check`: 2 ms for ten crews' 10,000 events, and under a
+second for 2 million. It has the same worst case, which a large step can bring on, by forcing many
+events to the same time. With 5,000 events that were each within 3 of the last, and 10,000 more around
+them, a step of 5 took 5 s and 2 GB, where `check` took 0.01 s.
+
 Each step of a run looks at every event and its rules, which took 0.05 to 100 ms in the plans of
 10,000. So that everything fits in 64 bits, the sizes of a plan's bounds may add up to 2^61, and times
-go from 0 to 2^62. The times that you carry on from don't count toward that sum.
+go from 0 to 2^62. A rounding step and the times that you carry on from don't count toward that sum.

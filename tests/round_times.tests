@@ -1,6 +1,7 @@
 // Examples of asking for round times, as a user of the package would.
 import contingent {
-  Event, GapId, Plan, Timetable, carry_on, check, round_timetable, round_timetable_after,
+  Event, GapId, HistoryError, Plan, Timetable, carry_on, check, round_timetable,
+  round_timetable_after,
 }
 
 const start = Event(0)
@@ -80,6 +81,21 @@ test "a bad history is refused for carrying on's reason, even if there's nothing
   expect round_timetable_after(plan, 5, 157, [(start, 103)]) fails :overdue(roasted)
   expect round_timetable_after(plan, 5, -1, [(start, 103)]) fails :invalid_present
   expect round_timetable_after(plan, 5, 150, [(roasted, 150)]) fails :end_without_start(roasted)
+}
+
+test "of several faults in a history, it's refused for the one that carrying on gives" (
+  now: i8,
+  entries: List<(u8, i8)>,
+) {
+  history = entries.map(((index, time)) => (Event(index % 5), Int(time)))
+  _ = carry_on(roast(), now, history) catch HistoryError(reason) {
+    _ = round_timetable_after(roast(), 5, now, history) catch HistoryError(found) {
+      expect found == reason
+      return
+    }
+
+    panic("it should be refused")
+  }
 }
 
 test "there's nothing to round if what's left is reactive or impossible" {
