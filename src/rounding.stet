@@ -54,6 +54,8 @@ pub proof fn steps_keep_alike(
   steps = counted.between(gap.from, gap.to)
   uncounted = past_step(history, step, gap.to) - past_step(history, step, gap.from)
   prove real.between(gap.from, gap.to) == steps * step + uncounted
+
+  // A minimum is rounded up, and a maximum down.
   if gap.min is some(min) { bound_in_steps(min - uncounted, step, steps) }
   if gap.max is some(max) { bound_in_steps(max - uncounted, step, steps) }
 }
@@ -68,7 +70,7 @@ pub spec fn is_counted(
   real.time(event) == counted.time(event) * step + past_step(history, step, event)
 }
 
-pub proof fn bound_in_steps(bound: Int, step: Step, steps: Int) {
+proof fn bound_in_steps(bound: Int, step: Step, steps: Int) {
   claim (bound.ceil_div(step) <= steps) == (bound <= steps * step)
   claim (steps <= bound.floor_div(step)) == (steps * step <= bound)
 }

@@ -11,7 +11,7 @@ import ./proofs/eager { are_checked, is_eager }
 import ./proofs/policies { Durations, all_durations, none_are_left_out }
 import ./propagation { asks_delay, keeps_delays }
 import ./remainders { Remainder, longest_of }
-import ./rounding { Step, bound_in_steps, gap_in_steps, is_counted, past_step, steps_keep_alike }
+import ./rounding { Step, gap_in_steps, is_counted, past_step, steps_keep_alike }
 import ./rules { RuleBook, Rules }
 import ./runs { Time, max_time }
 import ./strategies { covers, is_ranked }
@@ -169,7 +169,6 @@ fn timetable_of(
   items = List<Time?>.filled_by(times.items.size, index => {
     event = Event(index)
     if rest.links[event] is not none or rest.history.time(event) is not none { return none }
-    proof bound_in_steps(max_time, step, origin + times[event])
     (origin + times[event]) * step
   })
 

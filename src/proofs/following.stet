@@ -141,8 +141,6 @@ proof fn following_guarantees(rest: Remainder, timetable: Timetable, named: Sele
       is_from_now(rest, timetable, durations, event)
     }
   }
-
-  prove named.is_guaranteed_by(policy)
 }
 
 pub proof fn timetables_guarantee(rest: Remainder) {

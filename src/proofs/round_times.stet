@@ -50,14 +50,6 @@ proof fn times_are_counted(
   claim is_complete(rest, timetable)
   claim is_round(timetable, step)
   claim has_times_of(rest, step, timetable, counted)
-
-  prove every event: Event {
-    if timetable.get(event) is some(some(time)) { time >= rest.history.now and time % step == 0 }
-  } by {
-    prove counted.time(event) >= counting.history.now
-    bound_in_steps(rest.history.now, step, counted.time(event))
-    index_splits(counted.time(event), 0, step)
-  }
 }
 
 spec fn steps_to(rest: Remainder, step: Step, timetable: Timetable, event: Event) -> Int {
@@ -89,30 +81,9 @@ proof fn steps_keep(rest: Remainder, counting: Counting, timetable: Timetable) {
 
   claim every gap in counting.gaps { counted.keeps(gap) }
 
-  steps_agree(rest, counting.history, step, timetable)
   on_time_keeps(rest, counting.moved, timetable)
   prove every index, gap in counting.gaps { counted.keeps(gap) } by {
     steps_keep_alike(rest.history, step, counting.moved[index], on_time(rest, timetable), counted)
-  }
-}
-
-proof fn steps_agree(rest: Remainder, history: History, step: Step, timetable: Timetable) {
-  spec counted = steps_in(rest, step, timetable)
-
-  require history.is_in_steps(rest.history, step),
-    is_complete(rest, timetable),
-    is_round(timetable, step)
-
-  claim has_times_of(rest, step, timetable, counted)
-  claim counted.agrees_with(history)
-  claim every event: Event { history.origin <= counted.time(event) <= max_time / step }
-
-  origin_is_on_clock(rest.history, history, step)
-  prove every event: Event {
-    if timetable.get(event) is some(some(time)) { history.now <= time / step <= max_time / step }
-  } by {
-    bound_in_steps(rest.history.now, step, counted.time(event))
-    bound_in_steps(max_time, step, counted.time(event))
   }
 }
 
@@ -120,8 +91,6 @@ proof fn steps_agree(rest: Remainder, history: History, step: Step, timetable: T
 proof fn origin_is_on_clock(real: History, history: History, step: Step) {
   require history.is_in_steps(real, step)
   claim history.origin <= history.now <= max_time / step
-
-  bound_in_steps(max_time, step, history.now)
 }
 
 proof fn round_times_are_ceilings(rest: Remainder, counting: Counting, rules: RuleBook) {
@@ -136,7 +105,6 @@ proof fn round_times_are_ceilings(rest: Remainder, counting: Counting, rules: Ru
     }
   } by {
     steps_keep(rest, counting, timetable)
-    prove keeps_delays(rules, steps_in(rest, step, timetable))
   }
 }
 
@@ -146,9 +114,6 @@ proof fn ordinary_times_fit(rest: Remainder, counting: Counting, no_links: Links
   require every gap in counting.gaps { covers(rules, gap) }
   require are_delays_asked_after(counting.history, counting.gaps, rules)
   claim is_ceiling(rules, max_time - counting.history.origin, ceiling_of(rest, rules))
-
-  prove counting.gaps == counting.moved
-  prove counting.history.origin == rest.history.origin and counting.history.now == rest.history.now
 
   total_is_enough(rest, no_links, counting.gaps, rules)
 }
@@ -160,21 +125,6 @@ pub proof fn soonest_is_rounded_up(rest: Remainder, step: Int) {
     every round: Timetable {
       if is_best_round(rest, 1, ordinary) and is_best_round(rest, step, round) {
         is_rounded_up(ordinary, step, round)
-      }
-    }
-  } by {
-    prove is_round(round, 1)
-    prove every event: Event {
-      time_in(rest, ordinary, event) <= time_in(rest, round, event)
-    }
-
-    if step == 1 {
-      prove every event: Event {
-        time_in(rest, round, event) <= time_in(rest, ordinary, event)
-      }
-
-      prove every index in 0..round.items.size { round.items[index] == ordinary.items[index] } by {
-        prove round.get(Event(index)) == ordinary.get(Event(index))
       }
     }
   }

@@ -155,7 +155,6 @@ proof fn times_work(rest: Remainder, counting: Counting, counted: Outcome, timet
     }
   } by {
     prove every index, gap in counting.moved { outcome.keeps(gap) } by {
-      prove counted.keeps(counting.gaps[index])
       steps_keep_alike(rest.history, counting.step, gap, outcome, counted)
     }
   }
@@ -228,7 +227,6 @@ proof fn nothing_is_sooner(
     } by {
       if rest.links.get(event) is some(none) {
         eager_is_soonest(no_links, rules, prompt, counted.later_by(-origin), event)
-        mul_monotonic(prompt.later_by(origin).time(event), counted.time(event), step)
       }
     }
   }
