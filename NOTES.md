@@ -52,8 +52,8 @@
   minimum for one that had run past its own, and waives the gaps whose events had both happened.
 - A round timetable's first action may be put off too, if a deadline is counted from it. Being told
   that there's no round timetable doesn't say which constraints are in the way.
-- If a step could be refused for several reasons, only one is given. If several windows have closed,
-  it names that of the event which was added first.
+- If a run's step could be refused for several reasons, only one is given. If several windows have
+  closed, it names that of the event which was added first.
 - A conflict lists links and then gaps, each in the order added. An uncertain event whose link isn't
   listed counts as one that the user decides. If a plan has several conflicts, only one is named.
 - Names are only labels, and needn't differ. An event is its position in its plan, so one from

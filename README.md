@@ -115,7 +115,8 @@ left = round_timetable_after(roast, 5, 152, [(start, 103), (roasted, 150)])  // 
 ```
 
 A round timetable keeps every gap, as the ordinary one does. Each time goes up by as little as that
-allows, which may be further than its next multiple. The calls fail with the first of these that applies:
+allows, which may be further than its next multiple. The calls fail with the first of these that
+applies:
 
 1. `RoundingError.invalid_step`, for a step outside 1 to 2^61.
 2. The `HistoryError` that `carry_on` would give.
@@ -244,4 +245,5 @@ them, a step of 5 took 5 s and 2 GB, where `check` took 0.01 s.
 
 Each step of a run looks at every event and its rules, which took 0.05 to 100 ms in the plans of
 10,000. So that everything fits in 64 bits, the sizes of a plan's bounds may add up to 2^61, and times
-go from 0 to 2^62. A rounding step and the times that you carry on from don't count toward that sum.
+go from 0 to 2^62. A rounding step and the times that you carry on from don't count toward that
+sum.
