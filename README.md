@@ -238,10 +238,11 @@ for a conflict of 10,000 constraints in 10,000 events, and 18 s for one of 400 i
 through ten crews' 10,000 events. `minimal_conflict_after` took nearly twice as long as
 `minimal_conflict`.
 
-A round timetable usually takes less time than `check`: 2 ms for ten crews' 10,000 events, and under a
-second for 2 million. It has the same worst case, which a large step can bring on, by forcing many
-events to the same time. With 5,000 events that were each within 3 of the last, and 10,000 more around
-them, a step of 5 took 5 s and 2 GB, where `check` took 0.01 s.
+A round timetable usually takes less time than `check`: 2 ms for ten crews' 10,000 events, and about a
+second for 2 million. `round_timetable_after` took nearly twice as long. Both have `check`'s worst
+case, which a large step can bring on, by forcing many events to the same time. With 5,000 events that
+were each within 3 of the last, and 10,000 more around them, a step of 5 took 5 s and 2 GB, where
+`check` took 0.01 s.
 
 Each step of a run looks at every event and its rules, which took 0.05 to 100 ms in the plans of
 10,000. So that everything fits in 64 bits, the sizes of a plan's bounds may add up to 2^61, and times
