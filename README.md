@@ -134,7 +134,7 @@ All of this holds for every plan that can be stated, as long as memory doesn't r
   without `0 <= min <= max`, or bounds that would add up to more than 2^61.
 - Adding to a plan can only panic in making a new id, of which there are 2^32.
 - `set_bounds` changes just that constraint's bounds, and never panics. It refuses exactly an unknown
-  constraint, a link without `0 <= min <= max`, or bounds that would exceed 2^61 without the old ones.
+  constraint, a link without `0 <= min <= max`, or bounds that would take the plan's sum past 2^61.
 - A refused `record`, `add_gap`, `add_uncertain` or `set_bounds` changes nothing.
 
 **Checking it**
@@ -144,16 +144,20 @@ All of this holds for every plan that can be stated, as long as memory doesn't r
 - A conflict's constraints are your own, and nothing could guarantee even just those. It lists each
   once: links and then gaps, in the order added.
 - `minimal_conflict` returns such a conflict exactly when `check` rejects the plan. Without any one of
-  its constraints, the rest of them can be guaranteed.
+  its constraints, the rest of them can be guaranteed, though the plan may have other conflicts.
 - A timetable has a time for each event that you decide and for no other, and keeps every gap for all
   durations. None of its times is before 0, and no other such timetable has any event sooner.
 - A plan is only called reactive if no timetable works.
 
-To *guarantee* constraints is to have some way of acting that keeps the gaps for all durations, in
-which a link's duration changes neither its start nor anything that happens before it could be known.
-[src/guarantees.stet](src/guarantees.stet) has the exact definition.
+To *guarantee* constraints is to have some way of acting that keeps the gaps for all durations within
+their bounds, without knowing a duration before its link ends. That assumes that you can act at the
+very instant you see it end. If a link is left out of a conflict, its end counts as an event that you
+decide. [src/guarantees.stet](src/guarantees.stet) has the exact definition.
 
 **Running it**
+
+This is about a run that you start with the strategy from `check`. `next` *allows* a step if the time
+is in the event's window, and no other window has closed by then.
 
 - However a run goes, every gap of your plan between two recorded events is kept.
 - Until every event has happened, `next` allows some step. None of its windows is empty, or is for an
@@ -168,13 +172,15 @@ the bounds, in a run that ends by time 2^62.
 
 **Carrying on**
 
-- `carry_on` and `minimal_conflict_after` always end, and only panic if a plan has more than 2^32
-  events and gaps together. They're refused exactly for the reasons above, and give a true one.
+- `carry_on` and `minimal_conflict_after` always end, and can only panic in one test of the plan's
+  size. That test allows 2^32 events and gaps together, but the number isn't proved.
+- They're refused exactly for [the reasons above](#carrying-on), and give a true one.
 - `broken` has every broken constraint with its length, and no other: links and then gaps, as added.
 - All that's said above of verdicts, conflicts and timetables holds for what's left, given the history
   and the present time. A timetable has just the actions that are left, none before the present.
 - The run stands at the present with just the history recorded. However it goes on, it keeps every gap
-  of your plan that wasn't listed as broken, and the rest of "Running it" holds as it stands.
+  of your plan that wasn't listed as broken, and the rest of "Running it" holds of it too. That doesn't
+  cover a new run that you start with this one's `strategy`.
 
 **Round times**
 
@@ -185,8 +191,8 @@ the bounds, in a run that ends by time 2^62.
   other such timetable has any event sooner.
 - There's only a round timetable if there's an ordinary one, and none of its times is earlier than in
   that. A step of 1 gives exactly the ordinary timetable, whenever there is one.
-- The calls are refused exactly for the reasons above, in that order, and a `HistoryError` is a true
-  one. `no_timetable` means that no round times up to 2^62 would work.
+- The calls are refused exactly for [the reasons above](#round-times), in that order, and a
+  `HistoryError` is a true one. `no_timetable` means that no round times up to 2^62 would work.
 
 **Also checked on every call.** `check` and `carry_on` test the rules that they derive before they
 return, and every call that finds a timetable tests its times. It's proved that both tests always pass.
