@@ -55,10 +55,10 @@ README.md or NOTES.md names each of these. I tried them, and they could hurt a u
 - **`minimal_conflict` can take minutes to change nothing.** Take one chain of 10,000 tasks of 20 to
   30, due 299,999 after the kickoff. `check` names all 20,001 constraints in 0.04 s, and
   `minimal_conflict` names them all in 156 s. Is that among the accepted costs?
-- **A round timetable can move the event that stands for "now".** Add "now", as README.md suggests, to
-  the roast's start, link and gap A, with carving due at most 62 after it. `check` gives now 0, carve
-  61. A step of 5 gives now 5, carve 65, which is late for someone who takes now to be 0. It takes a
-  gap from now to the start, or now in a history, to hold it at 0. Should README.md warn of that?
+- **A round timetable can put off the event that a deadline is counted from.** Take the roast's start,
+  link and gap A, with carving due at most 62 after an event "now". `check` gives now 0, carve 61. A
+  step of 5 gives now 5, carve 65, which is late for someone who takes now to be 0. It's rightly
+  refused if there's also a gap from now to the start, as README.md advises. Is that advice enough?
 - **`no_timetable` doesn't say why.** A fixed plan with a gap of 16 to 19 gets the same refusal at a
   step of 5 as an impossible plan does, so it doesn't tell a user that a smaller step would help.
 - **A carried-on run's strategy can be started afresh.** Carry the roast on from start 103 and roasted
