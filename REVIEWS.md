@@ -78,3 +78,90 @@ All of it went through programs that import the package by `stet add`.
   bounds, with bad steps and histories.
 - About 25 shapes of plan, of 1,000 to 20,000 events. README.md's slowest `check` took just under 8
   minutes and 2 GB, as it says.
+
+## 2027-01-08, second review, of afeaaeb
+
+The code is the same as above, so that review's bug and questions still stand. I found one more bug,
+which is also slowness, and no wrong answer or panic.
+
+### Bug: on one chain of tasks, gaps that change nothing make `check` take minutes, or 13 GB
+
+**Input.** One crew does tasks of 20 to 30, each at least 5 after the last one ended. The user also
+states something that follows from that: each task ends after the last one started, or the tasks
+start in order. No gap has a maximum, and there's no deadline.
+
+```stet
+type Extra = nothing | starts_in_order | ends_after_last_start
+
+fn chain(tasks: Int, extra: Extra) -> Plan {
+  var plan = Plan.new()
+  var start = plan.add_event("start")
+  var end = plan.add_uncertain("end", start, 20, 30)
+  for _ in 1..tasks {
+    (last_start, last_end) = (start, end)
+    start = plan.add_event("start")
+    end = plan.add_uncertain("end", start, 20, 30)
+    plan.add_gap(last_end, start, min: 5)
+    if extra is :starts_in_order { plan.add_gap(last_start, start, min: 0) }
+    if extra is :ends_after_last_start { plan.add_gap(last_start, end, min: 1) }
+  }
+
+  plan
+}
+```
+
+**The right answer** is fixed, with a task starting every 35, in well under a second. The extra gaps
+rule out nothing, so the plan means just what the plain chain does, and README.md gives 0.2 s for a
+chain of 200,000 events. `round_timetable(plan, 1)` finds that timetable within 0.02 s for both of the
+slow plans below, though with no strategy.
+
+**What it did.** It gave that answer, at these costs. They're single runs of a `stet release` build.
+
+| Plan | Events | `check` | Memory |
+|-|-:|-:|-:|
+| `chain(2000, :nothing)` | 4,000 | 0.003 s | |
+| `chain(1000, :ends_after_last_start)` | 2,000 | 28 s | 0.1 GB |
+| `chain(2000, :ends_after_last_start)` | 4,000 | **222 s** | 0.4 GB |
+| `chain(20000, :nothing)` | 40,000 | 0.04 s | 0.03 GB |
+| `chain(10000, :starts_in_order)` | 20,000 | 9 s | 3.5 GB |
+| `chain(20000, :starts_in_order)` | 40,000 | 38 s | **13 GB** |
+
+`carry_on` took 223 s on the third of these, with just the first start in its history, and that and
+the present at 0. I tried no larger chain. At this rate, README.md's 200,000 events would need over
+300 GB if they were said to start in order.
+
+This is within README.md's worst case, and the owner has accepted "the documented costs of large
+plans". I count it because README.md lists a chain among the quickest plans, and puts its minutes down
+to upper limits between tasks. The first review's plan had those. This one has none, so a fix for
+that plan should be tried on this one too.
+
+### For the owner to decide
+
+README.md names both of these. I tried them, and they could hurt a user.
+
+- **A round timetable can take 55 s where `check` takes 0.014 s.** README.md warns of this, but its
+  example takes 5 s. Take 3,333 tasks of 20 to 30, each with one more action, its "prep". Each task
+  ends at least 2 after the last one starts, and 12 to 120 after the prep of the task two before it.
+  Each prep is 2 to 120 after the last task's start. A step of 5 takes 0.003 s, and a step of 15 takes
+  55 s and 0.9 GB. The owner accepted the costs before there were round times. Is this among them?
+- **A window can end later than any duration would allow.** Take README.md's pie and sauce, and add
+  serving, at least 3 after the sauce and at most 40 after "bake". Carry on from bake 100 at present
+  130. `next` gives the sauce from 130 to 137, though the pie has to be done at 130, and the sauce is
+  then due by 132. A user who asks again after each event is safe, but one who plans on 137 isn't.
+  Should a window's end allow for the links that are under way?
+
+### What I tried
+
+The first review compared small plans with a brute-force search, so I looked elsewhere. All of it went
+through programs that import the package by `stet add`.
+
+- Timings of about 90,000 generated plans of 500 to 1,500 events, each a few events and gaps repeated.
+  I compared `check` with `carry_on` and with round timetables at several steps, and then enlarged the
+  worst. I also timed one chain with all 81 mixes of gaps between neighbors' starts and ends, each
+  left out or with a minimum of 0 or 5. At 500 events, 59 of those got 5,000 rules or more.
+- Most of the small cases in this ticket and in the one on carrying on, including `set_bounds`.
+- An empty plan, odd names, histories that skip ahead of their gaps, and a plan that grows and gets
+  new bounds during a run.
+- Changing or forging a plan, a strategy or a run from outside the package. None of that compiles.
+- `slow/import.sh`, and `stet release` of an importing program. Both pass. One also builds as a
+  JavaScript and a Python library, which I didn't run.
