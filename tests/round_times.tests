@@ -3,24 +3,7 @@ import contingent {
   Event, GapId, HistoryError, Plan, Timetable, carry_on, check, round_timetable,
   round_timetable_after,
 }
-
-const start = Event(0)
-const roasted = Event(1)
-const carve = Event(2)
-const serve = Event(3)
-
-const gap_a = GapId(0)
-const gap_b = GapId(1)
-const gap_c = GapId(2)
-
-fn roast() -> Plan {
-  var plan = Plan.new()
-  _ = plan.add_uncertain("roasted", plan.add_event("start"), 42, 53)
-  plan.add_gap(roasted, plan.add_event("carve"), min: 8)
-  plan.add_gap(carve, plan.add_event("serve"), min: 15)
-  plan.add_gap(start, serve, max: 120)
-  plan
-}
+import ./roast { carve, gap_a, gap_b, gap_c, roast, roasted, serve, start }
 
 fn roast_with(gap: GapId, min: Int? = none, max: Int? = none) -> Plan {
   var plan = roast()
