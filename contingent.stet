@@ -141,6 +141,13 @@ pub fn carry_on(plan: Plan, now: Int, history: [(Event, Int)]) -> Recovery fails
     harms.breaks_no_other_gap(plan, run, result.broken) and harms.awaits_every_duration(plan, run)
   }
 
+  // A run only ever starts from the beginning with the plan's own links and gaps.
+  claim if succeeds and result.verdict is :fixed(_, run) | :reactive(run) {
+    if Run.new(run.strategy) returns fresh {
+      fresh.strategy.links == plan.links and fresh.strategy.gaps == plan.gaps
+    }
+  }
+
   claim if succeeds and result.verdict is :fixed(timetable, _) {
     harms.is_safe_to_follow(plan, Remainder.of(plan, now, history).history, timetable)
   }
