@@ -1,11 +1,7 @@
 # Notes
 
 ## Open questions about the spec
-- Should a round timetable keep the gaps? "Each time goes up to a multiple of the step, by as little
-  as it can" could mean rounding each time by itself. At step 10 that has the roast carved at 70 and
-  served at 80, though serving has to be 15 after carving. Rule 4 forbids that, so a time goes up
-  further if a gap needs it (serve at 90), and if no round times keep the gaps, there's no round
-  timetable, even for a plan that's fixed. Where rounding each time by itself works, that's the answer.
+None.
 
 ## Rules that must always hold
 1. If my plan is accepted and I follow the instructions, every gap is kept, however long each link
@@ -27,6 +23,7 @@
 11. Every time in a round timetable is a multiple of the step, and is no earlier than in the ordinary
     timetable.
 12. A step of 1 gives exactly the ordinary timetable, whenever there is one.
+13. A run only starts from the beginning with a strategy for the whole plan.
 
 ## Other rules
 - The user can react at the instant of an observation. So with "sauce from 5 before baked to 0 after",
@@ -49,7 +46,9 @@
 - What's broken is judged by the plan's present bounds, so new bounds can mend or break a constraint
   whose events have both happened.
 - A carried-on run's `strategy` is for what's left. It lacks the links that had ended, has a higher
-  minimum for one that had run past its own, and waives the gaps whose events had both happened.
+  minimum for one that had run past its own, and waives the gaps whose events had both happened. No
+  new run can be started from it, even if the history was empty.
+- A round timetable keeps the gaps, so a time may go up by more than rounding it alone would take it.
 - A round timetable's first action may be put off too, if a deadline is counted from it. Being told
   that there's no round timetable doesn't say which constraints are in the way.
 - If a run's step could be refused for several reasons, only one is given. If several windows have

@@ -96,6 +96,8 @@ match recovery.verdict {
   doesn't count against the verdict. Every other gap still binds, even if its deadline has passed.
 - The verdict is for what's left. Its timetable has just the actions that are left, on your clock.
   Its run stands at `now`, and `run.history()` lists all that has happened, for carrying on again.
+- That run's `strategy` has the history built in. You can read its `rules`, but `Run.new` refuses it
+  with `StartError.carried_on`. For another day, use the strategy from `check`, as often as you like.
 - `minimal_conflict_after(plan, now, history)` returns a minimal conflict. To give way on one, use
   `set_bounds`, and carry on again.
 - Both calls fail with a `HistoryError` for a present time outside 0 to 2^61, an unknown or repeated
@@ -179,8 +181,8 @@ the bounds, in a run that ends by time 2^62.
 - All that's said above of verdicts, conflicts and timetables holds for what's left, given the history
   and the present time. A timetable has just the actions that are left, none before the present.
 - The run stands at the present with just the history recorded. However it goes on, it keeps every gap
-  of your plan that wasn't listed as broken, and the rest of "Running it" holds of it too. That doesn't
-  cover a new run that you start with this one's `strategy`.
+  of your plan that wasn't listed as broken, and the rest of "Running it" holds of it too.
+- `Run.new` refuses that run's `strategy`, and never one from `check`.
 
 **Round times**
 

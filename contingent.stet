@@ -17,7 +17,7 @@ import ./src/remainders { Remainder }
 import ./src/rounding { Step }
 import ./src/rules
 import ./src/runs
-import ./src/strategies
+import ./src/strategies { strategy_of }
 import ./src/timetables { is_best_round, is_rounded_up }
 
 // What the user states.
@@ -33,6 +33,7 @@ pub type Constraint = plans.Constraint
 // What `check` finds.
 pub type Timetable = timetables.Timetable
 pub type Strategy = strategies.Strategy
+pub type Scope = strategies.Scope
 pub type Rules = rules.Rules
 pub type Conflict = propagation.Conflict
 
@@ -42,6 +43,7 @@ pub type Next = runs.Next
 pub type Window = runs.Window
 pub type Time = runs.Time
 pub type Refusal = runs.Refusal
+pub type StartError = runs.StartError
 
 // Carrying on when reality leaves the plan.
 pub type Broken = histories.Broken
@@ -69,6 +71,8 @@ pub fn check(plan: Plan) -> Verdict {
     strategy.links == plan.links and strategy.gaps == plan.gaps
   }
 
+  claim if result is :fixed(_, strategy) | :reactive(strategy) { Run.new(strategy) succeeds }
+
   claim if result is :fixed(timetable, _) { timetables.always_works(whole, timetable) }
   claim if result is :fixed(timetable, _) { timetables.is_soonest(whole, timetable, 1) }
 
@@ -88,7 +92,8 @@ pub fn check(plan: Plan) -> Verdict {
     return :impossible(conflict)
   }
 
-  strategy = Strategy.of(plan.links, plan.gaps, derived) else panic("derived rules are sound")
+  strategy =
+    strategy_of(:whole_plan, plan.links, plan.gaps, derived) else panic("derived rules are sound")
   if timetables.find_timetable(Remainder.whole(plan)) is some(timetable) {
     :fixed(timetable, strategy)
   } else {
@@ -141,11 +146,9 @@ pub fn carry_on(plan: Plan, now: Int, history: [(Event, Int)]) -> Recovery fails
     harms.breaks_no_other_gap(plan, run, result.broken) and harms.awaits_every_duration(plan, run)
   }
 
-  // A run only ever starts from the beginning with the plan's own links and gaps.
+  // No run starts from the beginning with rules that are only for what's left.
   claim if succeeds and result.verdict is :fixed(_, run) | :reactive(run) {
-    if Run.new(run.strategy) returns fresh {
-      fresh.strategy.links == plan.links and fresh.strategy.gaps == plan.gaps
-    }
+    Run.new(run.strategy) fails :carried_on
   }
 
   claim if succeeds and result.verdict is :fixed(timetable, _) {
@@ -175,7 +178,8 @@ spec fn is_verdict_on(rest: Remainder, verdict: Outlook) -> Bool {
 
 // The claims on a Run are about its strategy's gaps and links, which are those that are left.
 spec fn carries_on(rest: Remainder, run: Run) -> Bool {
-  run.strategy.links == rest.links
+  run.strategy.scope is :rest_of_plan
+    and run.strategy.links == rest.links
     and run.strategy.gaps == rest.gaps()
     and run.times == rest.history.times
     and run.now == rest.history.now
@@ -192,7 +196,8 @@ fn check_rest(rest: Remainder) -> Outlook {
     return :impossible(conflict)
   }
 
-  strategy = Strategy.of(rest.links, gaps, derived) else panic("derived rules are sound")
+  strategy =
+    strategy_of(:rest_of_plan, rest.links, gaps, derived) else panic("derived rules are sound")
   run = runs.resume(strategy, rest.history)
   if timetables.find_timetable(rest) is some(timetable) {
     :fixed(timetable, run)

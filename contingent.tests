@@ -202,6 +202,8 @@ test "failures can be shown to a user" {
   window = Window { event: Event(2), earliest: 25, latest: 30 }
   expect "{PlanError.too_long}" == "the plan's bounds add up to more than 2^61"
   expect "{RoundingError.invalid_step}" == "the step has to be from 1 to 2^61"
+  expect "{StartError.carried_on}"
+    == "a carried-on run's strategy is only for that run, so check the plan again"
   expect "{Refusal.too_early(window)}" == "the event can't happen before 25"
   expect "{Refusal.overdue(window)}" == "event 2 had to happen before that"
 }

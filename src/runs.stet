@@ -55,6 +55,16 @@ Refusal is Shown {
   }
 }
 
+pub type StartError = carried_on
+
+StartError is Shown {
+  fn text(self) -> Text {
+    match self {
+      :carried_on => "a carried-on run's strategy is only for that run, so check the plan again"
+    }
+  }
+}
+
 // `now` is the time of the last event that was recorded.
 pub type Run { pub readonly strategy: Strategy, pub readonly times: Times, pub readonly now: Time }
   // Every gap between two events that have happened was kept.
@@ -68,10 +78,13 @@ pub spec fn is_kept(gap: Gap, times: Times) -> Bool {
   }
 }
 
-pub fn Run.new(take strategy: Strategy) -> Run {
-  claim identical(result.strategy, old strategy) and result.now == 0
-  claim result.times.items.all(time => time is none)
+// Starts a run from the beginning, with a strategy that `check` gave.
+pub fn Run.new(take strategy: Strategy) -> Run fails StartError {
+  claim succeeds == (old strategy.scope is :whole_plan)
+  claim if succeeds { identical(result.strategy, old strategy) and result.now == 0 }
+  claim if succeeds { result.times.items.all(time => time is none) }
 
+  if strategy.scope is :rest_of_plan { fail :carried_on }
   times = Times.with_size(strategy.rules.items.size, none)
   Run { strategy, times, now: 0 }
 }

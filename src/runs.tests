@@ -6,9 +6,13 @@ import ../tests/samples { borderline_plans, random_plan, small_plan }
 import ../tests/steps { accepts, expect_safe_steps, take_any_step }
 import ./plans { Plan }
 import ./propagation { derive }
+import ./strategies { strategy_of }
 
 fn start(plan: Plan) -> Run {
-  Run.new(Strategy.of(plan.links, plan.gaps, derive(plan.links, plan.gaps)) else panic("unsound"))
+  Run.new(
+    strategy_of(:whole_plan, plan.links, plan.gaps, derive(plan.links, plan.gaps))
+      else panic("unsound")
+  )
 }
 
 const bake = Event(0)

@@ -4,20 +4,28 @@
 import ./plans { Event, Gap, Link, Links }
 import ./rules { RuleBook }
 
+// Rules for what's left of a plan have its history built in, so they only suit the run that's
+// carried on from that.
+pub type Scope = whole_plan | rest_of_plan
+
 // How to carry out a plan, whatever its durations turn out to be.
 pub type Strategy {
   pub readonly links: Links,
   pub readonly gaps: List<Gap>,
   pub readonly rules: RuleBook,
+  pub readonly scope: Scope,
 }
   claim is_sound(@links, @gaps, @rules)
 
-// Returns none unless following the rules is sure to keep the gaps.
-pub fn Strategy.of(links: Links, gaps: [Gap], take rules: RuleBook) -> Strategy? {
-  claim if result is some(strategy) { strategy.links == links and strategy.gaps == gaps }
+// Returns none unless following the rules is sure to keep the gaps. It isn't a method, so that
+// users of the package can't give a strategy another scope.
+pub fn strategy_of(scope: Scope, links: Links, gaps: [Gap], take rules: RuleBook) -> Strategy? {
+  claim if result is some(strategy) {
+    strategy.scope == scope and strategy.links == links and strategy.gaps == gaps
+  }
 
   if not is_sound(links, gaps, rules) { return none }
-  Strategy { links, gaps, rules }
+  Strategy { links, gaps, rules, scope }
 }
 
 pub fn is_sound(links: Links, gaps: [Gap], rules: RuleBook) -> Bool {

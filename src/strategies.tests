@@ -10,7 +10,7 @@ test "the rules that are derived pass the check" (seed: u32) {
   for _ in 0..30 {
     plan = random_plan(edit rng, rng.between(2, 20), scale)
     rules = derive(plan.links, plan.gaps) catch _ { continue }
-    expect Strategy.of(plan.links, plan.gaps, rules) is not none
+    expect strategy_of(:whole_plan, plan.links, plan.gaps, rules) is not none
   }
 }
 
@@ -44,5 +44,5 @@ test "the check refuses rules that have been damaged" {
     :extra_event => rules.push(Rules {})
   }
 
-  expect Strategy.of(plan.links, plan.gaps, rules) is none
+  expect strategy_of(:whole_plan, plan.links, plan.gaps, rules) is none
 }

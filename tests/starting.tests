@@ -9,8 +9,8 @@ fn carried_on(history: [(Event, Int)]) -> Run {
 }
 
 test "the next day's run can't be started from one that was carried on" {
-  expect Run.new(carried_on([(start, 103), (roasted, 150)]).strategy) fails
-  expect Run.new(carried_on([(start, 103)]).strategy) fails
+  expect Run.new(carried_on([(start, 103), (roasted, 150)]).strategy) fails :carried_on
+  expect Run.new(carried_on([(start, 103)]).strategy) fails :carried_on
 }
 
 test "a carried-on run's implied edges and waits can be read" {
