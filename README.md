@@ -197,7 +197,7 @@ the bounds, in a run that ends by time 2^62.
   `HistoryError` is a true one. `no_timetable` means that no round times up to 2^62 would work.
 
 **Also checked on every call.** `check` and `carry_on` test the rules that they derive before they
-return, and every call that finds a timetable tests its times. It's proved that both tests always pass.
+return. It's proved that this test always passes.
 
 **Where the proofs stop.** They take Stet's standard library at its word, and say nothing of how much
 time or memory a call needs. These are only tested:
@@ -246,11 +246,9 @@ for a conflict of 10,000 constraints in 10,000 events, and 18 s for one of 400 i
 through ten crews' 10,000 events. `minimal_conflict_after` took nearly twice as long as
 `minimal_conflict`.
 
-A round timetable usually takes less time than `check`: 2 ms for ten crews' 10,000 events, and about a
-second for 2 million. `round_timetable_after` took nearly twice as long. Both have `check`'s worst
-case, which a large step can bring on, by forcing many events to the same time. With 5,000 events that
-were each within 3 of the last, and 10,000 more around them, a step of 5 took 5 s and 2 GB, where
-`check` took 0.01 s.
+A round timetable needs no implied edges, so it takes less time than `check`, and memory in proportion
+to the plan. It took at most 5 ms on hundreds of plans of 10,000 events, at steps from 1 to 60, and
+0.2 s for a chain of 2 million. For n events and m gaps, its worst case is n × m time.
 
 Each step of a run looks at every event and its rules, which took 0.05 to 100 ms in the plans of
 10,000. So that everything fits in 64 bits, the sizes of a plan's bounds may add up to 2^61, and times

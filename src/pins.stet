@@ -9,7 +9,7 @@ import ./outcomes { Outcome }
 import ./plans { Constraint, Event, Gap, Links, are_ordered, is_well_formed }
 import ./proofs/eager { are_checked, is_eager }
 import ./proofs/policies
-import ./propagation { Conflict, asks_delay, derive, keeps_delays }
+import ./propagation { Conflict, derive }
 import ./rules { RuleBook }
 import ./strategies { covers, ensures, ensures_wait, is_closed, is_ranked, is_sound }
 
@@ -23,11 +23,6 @@ pub fn derive_after(history: History, links: Links, gaps: [Gap]) -> RuleBook fai
   }
 
   claim if succeeds { is_possible_after(history, links, gaps) }
-  claim if succeeds { are_delays_asked_after(history, gaps, result) }
-  claim if succeeds and links.items.all(link => link is none) {
-    are_delays_implied_after(history, gaps, result)
-  }
-
   claim if fails conflict {
     is_conflict_after(history, links, gaps, conflict.constraints)
   }
@@ -97,27 +92,6 @@ pub spec fn are_pinned(history: History, links: Links, rules: RuleBook) -> Bool 
     if history.first is some(first) and history.times.get(event) is some(found) {
       ensures(rules, event, first, history.origin - (found else history.now))
         and if found is some(time) { ensures(rules, first, event, time - history.origin) }
-    }
-  }
-}
-
-// Each delay is asked for by a gap, or else is from the first event to no later than the present.
-pub spec fn are_delays_asked_after(history: History, gaps: [Gap], rules: RuleBook) -> Bool {
-  every event: Event {
-    every other: Event {
-      if rules.get(event) is some(own) and own.delays.get(other) is some(delay) {
-        (history.first == other and delay <= history.now - history.origin)
-          or any gap in gaps { asks_delay(gap, other, delay) }
-      }
-    }
-  }
-}
-
-// Whatever agrees with the history and keeps the gaps keeps every delay too.
-pub spec fn are_delays_implied_after(history: History, gaps: [Gap], rules: RuleBook) -> Bool {
-  every outcome: Outcome {
-    if outcome.agrees_with(history) and gaps.all(gap => outcome.keeps(gap)) {
-      keeps_delays(rules, outcome)
     }
   }
 }

@@ -64,8 +64,6 @@ pub fn derive(links: Links, gaps: [Gap]) -> RuleBook fails Conflict {
   claim terminates
   claim if succeeds { is_sound(links, gaps, result) }
   claim if succeeds { is_possible(links, gaps) }
-  claim if succeeds { are_delays_asked(gaps, result) }
-  claim if succeeds and links.items.all(link => link is none) { are_delays_implied(gaps, result) }
   claim if fails conflict { is_conflict(links, gaps, conflict.constraints) }
 
   var graph = Graph.new(links, gaps)
@@ -82,8 +80,6 @@ pub fn derive(links: Links, gaps: [Gap]) -> RuleBook fails Conflict {
   spec searched = graph
   book = graph.into_rules()
   proof rules_pass(searched, gaps, book)
-  proof delays_are_asked(searched, book)
-  proof if links.items.all(link => link is none) { delays_are_implied(searched, book) }
   prove every named: Selection {
     if named.is_part_of(links, gaps) { named.can_be_guaranteed() }
   } by {
@@ -91,37 +87,6 @@ pub fn derive(links: Links, gaps: [Gap]) -> RuleBook fails Conflict {
   }
 
   book
-}
-
-// No event is put off after another for longer than some gap puts an event off after that one.
-pub spec fn are_delays_asked(gaps: [Gap], rules: RuleBook) -> Bool {
-  every event: Event {
-    every other: Event {
-      if rules.get(event) is some(own) and own.delays.get(other) is some(delay) {
-        any gap in gaps { asks_delay(gap, other, delay) }
-      }
-    }
-  }
-}
-
-pub spec fn asks_delay(gap: Gap, after: Event, delay: Int) -> Bool {
-  (gap.from == after and gap.min is some(min) and min >= delay)
-    or (gap.to == after and gap.max is some(max) and -max >= delay)
-}
-
-// Whatever keeps the gaps keeps every delay too.
-pub spec fn are_delays_implied(gaps: [Gap], rules: RuleBook) -> Bool {
-  every outcome: Outcome {
-    if gaps.all(gap => outcome.keeps(gap)) { keeps_delays(rules, outcome) }
-  }
-}
-
-pub spec fn keeps_delays(rules: RuleBook, outcome: Outcome) -> Bool {
-  every event: Event {
-    if rules.get(event) is some(own) {
-      every other, delay in own.delays { outcome.between(other, event) >= delay }
-    }
-  }
 }
 
 fn Graph.new(links: Links, gaps: [Gap]) -> Graph {

@@ -2,19 +2,15 @@
 
 part proofs/following, proofs/round_times, proofs/timetables, proofs/totals
 
+import ./earliest { Range, Ranges, earliest_times, is_no_later, is_solution, is_within, outcome_of }
 import ./guarantees { Policy, Selection, is_possible_after }
 import ./histories { History }
 import ./outcomes { Outcome }
-import ./pins { are_delays_asked_after, are_delays_implied_after, derive_after }
 import ./plans { Event, Gap, Link, Links, Span, are_ordered, max_total, size_of }
-import ./proofs/eager { are_checked, is_eager }
 import ./proofs/policies { Durations, all_durations, none_are_left_out }
-import ./propagation { asks_delay, keeps_delays }
 import ./remainders { Remainder, longest_of }
 import ./rounding { Step, gap_in_steps, is_counted, past_step, steps_keep_alike }
-import ./rules { RuleBook, Rules }
 import ./runs { Time, max_time }
-import ./strategies { covers, is_ranked }
 
 // A time for each event that the user has yet to decide, and none for any other.
 pub type Timetable = SideTable<Event, Time?>
@@ -109,70 +105,80 @@ pub fn find_timetable(rest: Remainder, step: Step = 1) -> Timetable? {
   claim if result is none { none_works(rest, step) }
 
   // Only rounding can take a time past the end of the clock, so that never makes a plan reactive.
-  claim if step == 1 { earliest_times never returned none }
-
-  proof gaps_have_room(rest)
-  spec moved = rest.stated_gaps.map(gap => without_links(rest, rest.gap_left(gap)))
-  gaps = rest.stated_gaps.map(
-    gap => gap_in_steps(rest.history, step, without_links(rest, rest.gap_left(gap)))
-  )
-  prove every index, gap in moved {
-    comes_from(rest.links, gap, rest.gaps()[index]) and is_from_plan(rest, gap)
+  claim if step == 1 and result is none {
+    every late: Outcome { not is_late_solution(rest, moved_gaps(rest), late) }
   }
 
+  moved = moved_gaps(rest)
+  gaps = moved.map(gap => gap_in_steps(rest.history, step, gap))
   history = rest.history.in_steps(step)
   spec counting = Counting { step, moved, history, gaps }
   prove counting.is_of(rest)
-  no_links = Links.with_size(rest.links.items.size, none)
-  rules = derive_after(history, no_links, gaps) catch conflict {
-    proof nothing_works(rest, counting, Selection {
-      links: no_links,
-      gaps,
-      constraints: conflict.constraints,
-    })
+  proof present_is_on_clock(rest.history, history, step)
+  ranges = ranges_of(history, rest.links.items.size, max_time / step)
+  proof round_times_are_solutions(rest, counting, ranges)
+  proof if step == 1 { clock_is_long_enough(rest, counting, ranges) }
+  times = try earliest_times(ranges, gaps)
 
-    return none
-  }
-
-  prove are_checked(no_links, rules)
-  proof origin_is_on_clock(rest.history, history, step)
-  proof if step == 1 { ordinary_times_fit(rest, counting, no_links, rules) }
-  proof round_times_are_ceilings(rest, counting, rules)
-  times = try earliest_times(rules, max_time / step - history.origin, proof_only(no_links))
-  proof eager.keeps_gaps(no_links, gaps, rules, outcome_of(times))
-  prove every gap in gaps { gap.allows(times[gap.to] - times[gap.from]) }
-  if not gaps.all(gap => gap.allows(times[gap.to] - times[gap.from])) {
-    panic("the earliest times keep the gaps that their rules came from")
-  }
-
-  proof pins.eager_agrees(history, no_links, rules, outcome_of(times))
-  timetable = timetable_of(rest, step, history.origin, times)
-  spec counted = outcome_of(times).later_by(history.origin)
-  proof times_are_counted(rest, counting, counted, timetable)
-  proof times_work(rest, counting, counted, timetable)
-  proof nothing_is_sooner(rest, counting, no_links, rules, outcome_of(times), timetable)
+  timetable = timetable_of(rest, step, times)
+  proof times_are_counted(rest, counting, outcome_of(times), timetable)
+  proof times_work(rest, counting, outcome_of(times), timetable)
+  proof nothing_is_sooner(rest, counting, times, timetable)
   timetable
 }
 
-// Puts the actions that are left on the user's clock. The times count steps from `origin`.
-fn timetable_of(
-  rest: Remainder,
-  step: Step,
-  origin: Time,
-  times: SideTable<Event, Time>,
-) -> Timetable {
-  proved require times.items.size == rest.links.items.size
-  proved require every time in times.items { origin + time <= max_time / step }
+// What has happened stays where it is, and the rest may be from the present to `last`.
+fn ranges_of(history: History, size: Size, last: Time) -> Ranges {
+  proved require size <= 1 << 32 and history.now <= last
   claim never panics
-  claim has_steps_of(rest, step, result, outcome_of(times).later_by(origin))
+  claim result.items.size == size and are_ranges_of(history, last, result)
+
+  items = List.filled_by(size, index => {
+    time = history.time(Event(index))
+    Range { soonest: time else history.now, last: time else last }
+  })
+
+  Ranges { items }
+}
+
+// Puts the actions that are left on the user's clock, from times that count steps.
+fn timetable_of(rest: Remainder, step: Step, times: SideTable<Event, Time>) -> Timetable {
+  proved require times.items.size == rest.links.items.size
+  proved require every event: Event {
+    if times.get(event) is some(time) { time <= max_time / step }
+  }
+
+  claim never panics
+  claim has_steps_of(rest, step, result, outcome_of(times))
 
   items = List<Time?>.filled_by(times.items.size, index => {
     event = Event(index)
     if rest.links[event] is not none or rest.history.time(event) is not none { return none }
-    (origin + times[event]) * step
+    times[event] * step
   })
 
   Timetable { items }
+}
+
+// The gaps that are left, between events that have no links.
+fn moved_gaps(rest: Remainder) -> List<Gap> {
+  claim never panics
+  claim terminates
+  claim ask_no_more(rest, result)
+  claim every moved in result { is_from_plan(rest, moved) and has_room(rest.links, moved) }
+  claim every outcome: Outcome {
+    if outcome.fits(rest.links) and result.all(moved => outcome.keeps(moved)) {
+      every gap in rest.gaps() { outcome.keeps(gap) }
+    }
+  }
+
+  proof gaps_have_room(rest)
+  moved = rest.stated_gaps.map(gap => without_links(rest, rest.gap_left(gap)))
+  prove every index, gap in moved {
+    comes_from(rest.links, gap, rest.gaps()[index]) and is_from_plan(rest, gap)
+  }
+
+  moved
 }
 
 // Moves a gap's ends back along their links, and narrows it by all that those may vary. Links that
@@ -246,79 +252,3 @@ spec fn has_no_links(links: Links, gap: Gap) -> Bool {
 }
 
 fn plus(bound: Span?, change: Span) -> Span? { (try bound) + change }
-
-// Returns none if an event would have to be after `last`.
-fn earliest_times(
-  rules: RuleBook,
-  last: Time,
-  no_links: ProofOnly<Links>,
-) -> SideTable<Event, Time>? {
-  proved require are_checked(no_links, rules),
-    are_ordered(no_links),
-    every link in no_links.items { link is none }
-  claim never panics
-  claim if result is some(times) {
-    times.items.size == rules.items.size
-      and is_eager(no_links, rules, outcome_of(times))
-      and every time in times.items { time <= last }
-  }
-
-  claim if result is none {
-    every ceiling: Outcome { not is_ceiling(rules, last, ceiling) }
-  }
-
-  var times = SideTable<Event, Time>.filled(rules.items, 0)
-  events = by_rank(rules)
-  for done, event in events {
-    invariant times.items.size == rules.items.size, every time in times.items { 0 <= time <= last }
-    invariant every ceiling: Outcome {
-      every other: Event {
-        if is_ceiling(rules, last, ceiling) and times.get(other) is some(time) {
-          time <= ceiling.time(other)
-        }
-      }
-    }
-
-    invariant every index in 0..done {
-      is_earliest(rules[events[index]], times, times[events[index]])
-    }
-
-    prove is_ranked(no_links, rules, event)
-    prove every index in 0..=done {
-      is_ranked(no_links, rules, events[index]) and not rules[events[index]].delays.has(event)
-    }
-
-    earliest = earliest_time(rules[event], times)
-    if earliest > last { return none }
-    times[event] = earliest
-  }
-
-  prove every event: Event {
-    if Int(event) < rules.items.size {
-      is_ranked(no_links, rules, event) and is_earliest(rules[event], times, times[event])
-    }
-  }
-
-  times
-}
-
-fn by_rank(rules: RuleBook) -> List<Event> {
-  proved require rules.items.size <= 1 << 32
-  claim never panics
-  claim every event: Event { result.has(event) == (Int(event) < rules.items.size) }
-  claim every j in 0..result.size {
-    every i in 0..j { rules[result[i]].rank <= rules[result[j]].rank }
-  }
-
-  List.filled_by(rules.items.size, index => Event(index)).sorted_by(event => rules[event].rank)
-}
-
-fn earliest_time(own: Rules, times: SideTable<Event, Time>) -> Int {
-  proved require every other, _ in own.delays { Int(other) < times.items.size }
-  claim never panics
-  claim is_earliest(own, times, result)
-
-  var earliest = 0
-  for other, delay in own.delays { earliest = max(earliest, times[other] + delay) }
-  earliest
-}

@@ -57,6 +57,21 @@ fn draw_tie(edit rng: random.Rng, parts: [Part], period: Int) -> Tie {
   }
 }
 
+// Each event of a chain puts off a meeting that as many more follow. The chain is added backward.
+fn chain_with_meeting(size: Int) -> Plan {
+  var plan = Plan.new(), later = plan.add_event("last")
+  meeting = plan.add_event("meeting")
+  for _ in 0..size / 2 {
+    earlier = plan.add_event("earlier")
+    plan.add_gap(earlier, later, min: 3)
+    plan.add_gap(earlier, meeting, min: 1)
+    plan.add_gap(meeting, plan.add_event("afterward"), min: 1)
+    later = earlier
+  }
+
+  plan
+}
+
 fn is_rounded(plan: Plan, step: Int) -> Bool {
   _ = round_timetable(plan, step) catch _ { return false }
   true
@@ -64,7 +79,7 @@ fn is_rounded(plan: Plan, step: Int) -> Bool {
 
 fn main() {
   var rng = random.new(1), rounded = 0, refused = 0, slowest = 0s
-  for _ in 0..100 {
+  for _ in 0..300 {
     plan = repeating_plan(edit rng, 10_000)
     for step in [1, 5, 10, 15, 30, 60] {
       begun = Clock.monotonic()
@@ -76,4 +91,9 @@ fn main() {
 
   Console.print("repeating plans: {rounded} rounded and {refused} refused, in {slowest} at most")
   if rounded < 100 or refused < 100 { panic("both answers should come up often") }
+
+  plan = chain_with_meeting(200_000)
+  begun = Clock.monotonic()
+  if not is_rounded(plan, 5) { panic("the meeting has a round time") }
+  if Clock.monotonic() - begun > 1s { panic("rounding is too slow") }
 }

@@ -259,74 +259,3 @@ proof fn rules_pass(graph: Graph, gaps: [Gap], book: RuleBook) {
     if gap.min is some(min) { rule_is_written(graph, book, gap.to, :event(gap.from), -min) }
   }
 }
-
-// Extending an edge only makes it heavier, so the gap that it began as was at least as light.
-proof fn delay_is_asked(graph: Graph, event: Event, other: Event) {
-  require graph.is_intact()
-  claim if graph.delay(event, other) is some(delay) {
-    any gap in graph.gaps { asks_delay(gap, other, delay) }
-  }
-
-  decreases (
-    max_total + (graph.find(plain(event, other))?.weight else 0),
-    graph.depth_after(plain(event, other)).count,
-  )
-
-  if graph.find(plain(event, other)) is some(edge) and edge.weight < 0 {
-    if edge.reason is :deadline_then(rest) | :link_then(rest) {
-      delay_is_asked(graph, rest.from, other)
-    }
-  }
-}
-
-proof fn delays_are_asked(graph: Graph, book: RuleBook) {
-  require graph.is_intact(), graph.is_source_of(book)
-  claim are_delays_asked(graph.gaps, book)
-
-  prove every event: Event {
-    every other: Event {
-      if graph.delay(event, other) is some(delay) {
-        any gap in graph.gaps { asks_delay(gap, other, delay) }
-      }
-    }
-  } by {
-    delay_is_asked(graph, event, other)
-  }
-}
-
-// Without links, an edge is no lighter than some chain of gaps between its ends.
-proof fn edge_is_implied(graph: Graph, outcome: Outcome, from: Event, to: Event) {
-  require graph.is_intact(), graph.links.items.all(link => link is none)
-  require every gap in graph.gaps { outcome.keeps(gap) }
-  require graph.find(plain(from, to)) is not none
-  claim graph.find(plain(from, to)) is some(edge) and outcome.between(from, to) <= edge.weight
-  decreases (
-    (1 << 56) - graph.level(to),
-    max_total + (graph.find(plain(from, to))?.weight else 0),
-    graph.depth_after(plain(from, to)).count,
-  )
-
-  if graph.find(plain(from, to)) is some(edge) {
-    if edge.reason is :deadline_then(rest) {
-      edge_is_implied(graph, outcome, from, rest.from)
-      edge_is_implied(graph, outcome, rest.from, to)
-    }
-  }
-}
-
-proof fn delays_are_implied(graph: Graph, book: RuleBook) {
-  require graph.is_intact(), graph.is_source_of(book), graph.links.items.all(link => link is none)
-  claim are_delays_implied(graph.gaps, book)
-
-  prove every outcome: Outcome {
-    if graph.gaps.all(gap => outcome.keeps(gap)) { keeps_delays(book, outcome) }
-  } by {
-    prove every event: Event {
-      every other: Event {
-        if graph.delay(event, other) is some(delay) { outcome.between(other, event) >= delay }
-      }
-    } by {
-      edge_is_implied(graph, outcome, event, other)
-    }
-  }
-}

@@ -35,6 +35,27 @@ spec fn has_times_of(rest: Remainder, step: Step, timetable: Timetable, counted:
   }
 }
 
+// What has happened has its time, and the plan's other events are at the present or later.
+spec fn starts_from(rest: Remainder, history: History, outcome: Outcome) -> Bool {
+  every event: Event {
+    if Int(event) < rest.links.items.size {
+      match history.time(event) {
+        some(time) => outcome.time(event) == time
+        none => outcome.time(event) >= history.now
+      }
+    }
+  }
+}
+
+spec fn are_ranges_of(history: History, last: Int, ranges: Ranges) -> Bool {
+  every event: Event {
+    if ranges.get(event) is some(range) {
+      range.soonest == (history.time(event) else history.now)
+        and range.last == (history.time(event) else last)
+    }
+  }
+}
+
 proof fn times_are_counted(
   rest: Remainder,
   counting: Counting,
@@ -43,9 +64,8 @@ proof fn times_are_counted(
 ) {
   spec step = counting.step
 
-  require counting.history.is_in_steps(rest.history, step), counted.agrees_with(counting.history)
-  require has_steps_of(rest, step, timetable, counted),
-    every event: Event { counted.time(event) >= counting.history.origin }
+  require counting.history.is_in_steps(rest.history, step)
+  require has_steps_of(rest, step, timetable, counted), starts_from(rest, counting.history, counted)
 
   claim is_complete(rest, timetable)
   claim is_round(timetable, step)
@@ -74,10 +94,8 @@ proof fn steps_keep(rest: Remainder, counting: Counting, timetable: Timetable) {
   require counting.is_of(rest), always_works(rest, timetable), is_round(timetable, step)
 
   claim has_times_of(rest, step, timetable, counted)
-  claim counted.agrees_with(counting.history)
-  claim every event: Event {
-    counting.history.origin <= counted.time(event) <= max_time / step
-  }
+  claim starts_from(rest, counting.history, counted)
+  claim every event: Event { counted.time(event) <= max_time / step }
 
   claim every gap in counting.gaps { counted.keeps(gap) }
 
@@ -88,34 +106,54 @@ proof fn steps_keep(rest: Remainder, counting: Counting, timetable: Timetable) {
 }
 
 // The present is at most 2^61, and so is the step, so there's a round time after it.
-proof fn origin_is_on_clock(real: History, history: History, step: Step) {
+proof fn present_is_on_clock(real: History, history: History, step: Step) {
   require history.is_in_steps(real, step)
-  claim history.origin <= history.now <= max_time / step
+  claim history.now <= max_time / step
 }
 
-proof fn round_times_are_ceilings(rest: Remainder, counting: Counting, rules: RuleBook) {
+proof fn round_times_are_solutions(rest: Remainder, counting: Counting, ranges: Ranges) {
   spec step = counting.step
-  spec origin = counting.history.origin
 
-  require counting.is_of(rest), are_delays_implied_after(counting.history, counting.gaps, rules)
+  require counting.is_of(rest), ranges.items.size == rest.links.items.size
+  require are_ranges_of(counting.history, max_time / step, ranges)
 
   claim every timetable: Timetable {
     if always_works(rest, timetable) and is_round(timetable, step) {
-      is_ceiling(rules, max_time / step - origin, steps_in(rest, step, timetable).later_by(-origin))
+      is_solution(ranges, counting.gaps, steps_in(rest, step, timetable))
     }
   } by {
     steps_keep(rest, counting, timetable)
   }
 }
 
-proof fn ordinary_times_fit(rest: Remainder, counting: Counting, no_links: Links, rules: RuleBook) {
-  require counting.is_of(rest), counting.step == 1, are_checked(no_links, rules)
-  require every gap in counting.moved { is_from_plan(rest, gap) }
-  require every gap in counting.gaps { covers(rules, gap) }
-  require are_delays_asked_after(counting.history, counting.gaps, rules)
-  claim is_ceiling(rules, max_time - counting.history.origin, ceiling_of(rest, rules))
+proof fn nothing_is_sooner(
+  rest: Remainder,
+  counting: Counting,
+  times: SideTable<Event, Time>,
+  timetable: Timetable,
+) {
+  spec step = counting.step
 
-  total_is_enough(rest, no_links, counting.gaps, rules)
+  require counting.is_of(rest), times.items.size == rest.links.items.size
+  require is_complete(rest, timetable), has_times_of(rest, step, timetable, outcome_of(times))
+  require every other: Timetable {
+    if always_works(rest, other) and is_round(other, step) {
+      is_no_later(times, steps_in(rest, step, other))
+    }
+  }
+
+  claim is_soonest(rest, timetable, step)
+
+  prove every other: Timetable {
+    if always_works(rest, other) and is_round(other, step) {
+      every event: Event {
+        time_in(rest, timetable, event) <= time_in(rest, other, event)
+      }
+    }
+  } by {
+    steps_keep(rest, counting, other)
+    prove is_no_later(times, steps_in(rest, step, other))
+  }
 }
 
 // Every timetable is round at a step of 1, so the ordinary one is no later than any other.

@@ -126,26 +126,6 @@ proof fn on_time_keeps(rest: Remainder, moved: [Gap], timetable: Timetable) {
   prove every gap in moved { outcome.keeps(gap) }
 }
 
-// A round timetable that worked would have an outcome that keeps the gaps in steps, and as they
-// have no links, that one outcome would guarantee them.
-proof fn nothing_works(rest: Remainder, counting: Counting, named: Selection) {
-  require not named.can_be_guaranteed_after(counting.history),
-    every link in named.links.items { link is none }
-  require counting.is_of(rest), named.gaps == counting.gaps
-  claim none_works(rest, counting.step)
-
-  prove every timetable: Timetable {
-    not (always_works(rest, timetable) and is_round(timetable, counting.step))
-  } by {
-    if always_works(rest, timetable) and is_round(timetable, counting.step) {
-      steps_keep(rest, counting, timetable)
-      outcome = steps_in(rest, counting.step, timetable)
-      policy = Policy { outcomes: [outcome] }
-      prove named.is_guaranteed_by(policy) by { unfold named.leaves_nature_free(policy, outcome) }
-    }
-  }
-}
-
 proof fn times_work(rest: Remainder, counting: Counting, counted: Outcome, timetable: Timetable) {
   require counting.is_of(rest), has_times_of(rest, counting.step, timetable, counted)
   require every gap in counting.gaps { counted.keeps(gap) }
@@ -156,78 +136,6 @@ proof fn times_work(rest: Remainder, counting: Counting, counted: Outcome, timet
   } by {
     prove every index, gap in counting.moved { outcome.keeps(gap) } by {
       steps_keep_alike(rest.history, counting.step, gap, outcome, counted)
-    }
-  }
-}
-
-spec fn outcome_of(times: SideTable<Event, Time>) -> Outcome { Outcome { times: times.items } }
-
-// It's the first time from 0 on at which all of these delays are over.
-spec fn is_earliest(own: Rules, times: SideTable<Event, Time>, time: Int) -> Bool {
-  time >= 0
-    and (every other, delay in own.delays { outcome_of(times).time(other) + delay <= time })
-    and (time == 0
-      or any other, delay in own.delays { outcome_of(times).time(other) + delay == time })
-}
-
-// An event that's put off is put off by a delay, which the other outcome keeps too.
-proof fn eager_is_soonest(
-  no_links: Links,
-  rules: RuleBook,
-  prompt: Outcome,
-  other: Outcome,
-  event: Event,
-) {
-  require no_links.items.all(link => link is none), are_checked(no_links, rules)
-  require is_eager(no_links, rules, prompt), Int(event) < rules.items.size
-  require keeps_delays(rules, other), every any_event: Event { other.time(any_event) >= 0 }
-  claim prompt.time(event) <= other.time(event)
-  decreases rules[event].rank
-
-  prove every earlier, _ in rules[event].delays { prompt.time(earlier) <= other.time(earlier) } by {
-    eager_is_soonest(no_links, rules, prompt, other, earlier)
-  }
-}
-
-// A round timetable that works keeps the delays, so it has no event at fewer steps.
-proof fn nothing_is_sooner(
-  rest: Remainder,
-  counting: Counting,
-  no_links: Links,
-  rules: RuleBook,
-  prompt: Outcome,
-  timetable: Timetable,
-) {
-  spec step = counting.step
-  spec origin = counting.history.origin
-
-  require no_links.items.all(link => link is none),
-    are_checked(no_links, rules),
-    rules.items.size == rest.links.items.size
-  require is_eager(no_links, rules, prompt),
-    are_delays_implied_after(counting.history, counting.gaps, rules)
-  require counting.is_of(rest),
-    is_complete(rest, timetable),
-    has_times_of(rest, step, timetable, prompt.later_by(origin))
-
-  claim is_soonest(rest, timetable, step)
-
-  prove every other: Timetable {
-    if always_works(rest, other) and is_round(other, step) {
-      every event: Event {
-        time_in(rest, timetable, event) <= time_in(rest, other, event)
-      }
-    }
-  } by {
-    steps_keep(rest, counting, other)
-    counted = steps_in(rest, step, other)
-    prove keeps_delays(rules, counted)
-    prove every event: Event {
-      time_in(rest, timetable, event) <= time_in(rest, other, event)
-    } by {
-      if rest.links.get(event) is some(none) {
-        eager_is_soonest(no_links, rules, prompt, counted.later_by(-origin), event)
-      }
     }
   }
 }

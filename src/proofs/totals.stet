@@ -1,6 +1,6 @@
 // Why a timetable's arithmetic fits. No bound of the plan is counted twice, either in moving a gap
-// or in putting off an event, so no gap exceeds the plan's total, and no time is more than that
-// after the present.
+// or in putting off an event, so no gap exceeds the plan's total, and no time needs to be more than
+// that after the present.
 part of timetables
 
 // How many of the first links it takes to include this event's.
@@ -66,117 +66,63 @@ spec fn comes_from(links: Links, moved: Gap, gap: Gap) -> Bool {
     }
 }
 
-// Each bound belongs to one root, and this counts it if that has a rank from `low` up to `high`.
-spec fn share(links: Links, rules: RuleBook, low: Int, high: Int, event: Event, bound: Int) -> Int {
-  if rules.get(root(links, event)) is some(own) and low <= own.rank < high { bound } else { 0 }
+// Each bound belongs to one root, and this counts it if that has a time from `low` up to `high`.
+spec fn share(links: Links, late: Outcome, low: Int, high: Int, event: Event, bound: Int) -> Int {
+  if low <= late.time(root(links, event)) < high { bound } else { 0 }
 }
 
-spec fn share_of_links(links: Links, rules: RuleBook, low: Int, high: Int, count: Int) -> Int {
+spec fn share_of_links(links: Links, late: Outcome, low: Int, high: Int, count: Int) -> Int {
   require 0 <= count <= links.items.size <= 1 << 32
   claim 0 <= result <= links.items[..count].sum(link => longest_of(link))
 
   if count == 0 { return 0 }
-  share_of_links(links, rules, low, high, count - 1)
-    + share(links, rules, low, high, Event(count - 1), longest_of(links.items[count - 1]))
+  share_of_links(links, late, low, high, count - 1)
+    + share(links, late, low, high, Event(count - 1), longest_of(links.items[count - 1]))
 }
 
-spec fn share_of_gap(links: Links, rules: RuleBook, low: Int, high: Int, gap: Gap) -> Int {
-  share(links, rules, low, high, gap.from, size_of(gap.min))
-    + share(links, rules, low, high, gap.to, size_of(gap.max))
+spec fn share_of_gap(links: Links, late: Outcome, low: Int, high: Int, gap: Gap) -> Int {
+  share(links, late, low, high, gap.from, size_of(gap.min))
+    + share(links, late, low, high, gap.to, size_of(gap.max))
 }
 
-spec fn share_of_plan(rest: Remainder, rules: RuleBook, low: Int, high: Int) -> Int {
+spec fn share_of_plan(rest: Remainder, late: Outcome, low: Int, high: Int) -> Int {
   claim 0 <= result <= max_total
 
-  share_of_links(rest.links, rules, low, high, rest.links.items.size)
-    + rest.gaps().sum(gap => share_of_gap(rest.links, rules, low, high, gap))
+  share_of_links(rest.links, late, low, high, rest.links.items.size)
+    + rest.gaps().sum(gap => share_of_gap(rest.links, late, low, high, gap))
 }
 
-proof fn link_shares_add_up(links: Links, rules: RuleBook, low: Int, high: Int, count: Int) {
+proof fn link_shares_add_up(links: Links, late: Outcome, low: Int, high: Int, count: Int) {
   require 0 <= count <= links.items.size <= 1 << 32, 0 <= low <= high
-  claim share_of_links(links, rules, 0, low, count) + share_of_links(links, rules, low, high, count)
-    == share_of_links(links, rules, 0, high, count)
+  claim share_of_links(links, late, 0, low, count) + share_of_links(links, late, low, high, count)
+    == share_of_links(links, late, 0, high, count)
 }
 
-proof fn shares_add_up(rest: Remainder, rules: RuleBook, low: Int, high: Int) {
+proof fn shares_add_up(rest: Remainder, late: Outcome, low: Int, high: Int) {
   require 0 <= low <= high
-  claim share_of_plan(rest, rules, 0, low) + share_of_plan(rest, rules, low, high)
-    == share_of_plan(rest, rules, 0, high)
+  claim share_of_plan(rest, late, 0, low) + share_of_plan(rest, late, low, high)
+    == share_of_plan(rest, late, 0, high)
 
-  link_shares_add_up(rest.links, rules, low, high, rest.links.items.size)
+  link_shares_add_up(rest.links, late, low, high, rest.links.items.size)
 }
 
 proof fn reach_is_shared(
   links: Links,
-  rules: RuleBook,
+  late: Outcome,
   low: Int,
   high: Int,
   count: Int,
   event: Event,
 ) {
   require Int(event) < count <= links.items.size <= 1 << 32
-  claim share(links, rules, low, high, event, reach(links, event))
-    <= share_of_links(links, rules, low, high, count)
+  claim share(links, late, low, high, event, reach(links, event))
+    <= share_of_links(links, late, low, high, count)
   decreases count
 
   if Int(event) < count - 1 {
-    reach_is_shared(links, rules, low, high, count - 1, event)
+    reach_is_shared(links, late, low, high, count - 1, event)
   } else if links[event] is some(link) and link.start < event {
-    reach_is_shared(links, rules, low, high, count - 1, link.start)
-  }
-}
-
-// Times from 0 to `last`, by which each event's delays are over.
-spec fn is_ceiling(rules: RuleBook, last: Int, ceiling: Outcome) -> Bool {
-  every event: Event {
-    if rules.get(event) is some(own) {
-      0 <= ceiling.time(event) <= last
-        and every other, delay in own.delays { ceiling.between(other, event) >= delay }
-    }
-  }
-}
-
-// Each event comes after all the bounds that belong to events of a lower rank.
-spec fn ceiling_of(rest: Remainder, rules: RuleBook) -> Outcome {
-  claim every event: Event { rest.history.origin + result.time(event) <= max_time }
-
-  Outcome {
-    times: rules.items.map(
-      own => share_of_plan(rest, rules, 0, own.rank) + share_of_past(rest, rules, own.rank)
-    ),
-  }
-}
-
-// The time that has passed belongs to the first event, and counts if that has a rank below `high`.
-spec fn share_of_past(rest: Remainder, rules: RuleBook, high: Int) -> Int {
-  claim 0 <= result <= rest.history.now - rest.history.origin
-
-  first = rest.history.first else return 0
-  if rules.get(first) is some(own) and own.rank < high {
-    rest.history.now - rest.history.origin
-  } else {
-    0
-  }
-}
-
-proof fn delay_is_shared(
-  rest: Remainder,
-  rules: RuleBook,
-  moved: Gap,
-  other: Event,
-  delay: Int,
-  high: Int,
-) {
-  require is_from_plan(rest, moved),
-    asks_delay(moved, other, delay),
-    rest.links.get(other) is some(none)
-  require rules.get(other) is some(own) and own.rank < high
-  claim delay <= share_of_plan(rest, rules, rules[other].rank, high)
-
-  if rest.gaps().first_where(gap => comes_from(rest.links, moved, gap)) is some(gap) {
-    low = rules[other].rank
-    reach_is_shared(rest.links, rules, low, high, rest.links.items.size, gap.from)
-    reach_is_shared(rest.links, rules, low, high, rest.links.items.size, gap.to)
+    reach_is_shared(links, late, low, high, count - 1, link.start)
   }
 }
 
@@ -184,24 +130,121 @@ spec fn is_from_plan(rest: Remainder, moved: Gap) -> Bool {
   has_no_links(rest.links, moved) and any gap in rest.gaps() { comes_from(rest.links, moved, gap) }
 }
 
-proof fn total_is_enough(rest: Remainder, no_links: Links, gaps: [Gap], rules: RuleBook) {
-  require every moved in gaps { is_from_plan(rest, moved) and covers(rules, moved) }
-  require are_checked(no_links, rules), are_delays_asked_after(rest.history, gaps, rules)
-  claim is_ceiling(rules, max_time - rest.history.origin, ceiling_of(rest, rules))
+// The gap puts an event off for at least this long after the one that's given.
+spec fn asks_delay(gap: Gap, after: Event, delay: Int) -> Bool {
+  (gap.from == after and gap.min is some(min) and min >= delay)
+    or (gap.to == after and gap.max is some(max) and -max >= delay)
+}
 
-  prove every event: Event {
-    if rules.get(event) is some(own) {
-      every other, delay in own.delays { ceiling_of(rest, rules).between(other, event) >= delay }
+proof fn delay_is_shared(rest: Remainder, late: Outcome, moved: Gap, after: Event, delay: Int) {
+  spec low = late.time(after)
+
+  require is_from_plan(rest, moved), asks_delay(moved, after, delay)
+  require rest.links.get(after) is some(none)
+
+  claim delay <= share_of_plan(rest, late, low, low + 1)
+
+  if rest.gaps().first_where(gap => comes_from(rest.links, moved, gap)) is some(gap) {
+    reach_is_shared(rest.links, late, low, low + 1, rest.links.items.size, gap.from)
+    reach_is_shared(rest.links, late, low, low + 1, rest.links.items.size, gap.to)
+  }
+}
+
+// The time on a clock that stops whenever the bounds of all earlier events have been used up.
+spec fn squeezed(rest: Remainder, late: Outcome, time: Int) -> Int {
+  claim min(time, rest.history.now) <= result
+  claim result <= rest.history.now + share_of_plan(rest, late, 0, time)
+  decreases max(time, 0)
+
+  now = rest.history.now
+  if time <= now { return time }
+  min(squeezed(rest, late, time - 1) + 1, now + share_of_plan(rest, late, 0, time))
+}
+
+// That clock never goes back, or runs fast.
+proof fn squeezing_keeps_order(rest: Remainder, late: Outcome, earlier: Int, later: Int) {
+  require earlier <= later
+  claim 0 <= squeezed(rest, late, later) - squeezed(rest, late, earlier) <= later - earlier
+  decreases later - earlier
+
+  if earlier < later {
+    squeezing_keeps_order(rest, late, earlier, later - 1)
+    if later > 0 { shares_add_up(rest, late, later - 1, later) }
+  }
+}
+
+// And it doesn't stop during a delay.
+proof fn squeezing_keeps_delay(rest: Remainder, late: Outcome, start: Int, delay: Int) {
+  require start >= 0, 0 <= delay <= share_of_plan(rest, late, start, start + 1)
+  claim squeezed(rest, late, start + delay) == squeezed(rest, late, start) + delay
+  decreases delay
+
+  if delay > 0 {
+    squeezing_keeps_delay(rest, late, start, delay - 1)
+    shares_add_up(rest, late, start, start + 1)
+    shares_add_up(rest, late, start + 1, start + delay)
+  }
+}
+
+proof fn squeezing_keeps_bound(
+  rest: Remainder,
+  late: Outcome,
+  moved: Gap,
+  from: Event,
+  to: Event,
+  delay: Int,
+) {
+  spec start = late.time(from)
+  spec end = late.time(to)
+
+  require is_from_plan(rest, moved), asks_delay(moved, from, delay), end - start >= delay
+  require rest.links.get(from) is some(none), start >= 0
+
+  claim squeezed(rest, late, end) - squeezed(rest, late, start) >= delay
+
+  squeezing_keeps_order(rest, late, start + delay, end)
+  if delay > 0 {
+    delay_is_shared(rest, late, moved, from, delay)
+    squeezing_keeps_delay(rest, late, start, delay)
+  } else {
+    squeezing_keeps_order(rest, late, start + delay, start)
+  }
+}
+
+spec fn squeezed_outcome(rest: Remainder, late: Outcome) -> Outcome {
+  opaque
+
+  claim every event: Event { result.time(event) == squeezed(rest, late, late.time(event)) }
+
+  Outcome {
+    times: range_list(0, 1 << 32).map(index => squeezed(rest, late, late.time(Event(index)))),
+  }
+}
+
+// It keeps the gaps from the present on, though it may go past the end of the clock.
+spec fn is_late_solution(rest: Remainder, moved: [Gap], late: Outcome) -> Bool {
+  starts_from(rest, rest.history, late) and every gap in moved { late.keeps(gap) }
+}
+
+proof fn clock_is_long_enough(rest: Remainder, counting: Counting, ranges: Ranges) {
+  require counting.is_of(rest), counting.step == 1, ranges.items.size == rest.links.items.size
+  require are_ranges_of(counting.history, max_time, ranges)
+  require every gap in counting.moved { is_from_plan(rest, gap) }
+  claim every late: Outcome {
+    if is_late_solution(rest, counting.moved, late) {
+      is_solution(ranges, counting.gaps, squeezed_outcome(rest, late))
     }
   } by {
-    prove is_ranked(no_links, rules, event)
-    prove every earlier, length in rules[event].delays {
-      ceiling_of(rest, rules).between(earlier, event) >= length
-    } by {
-      prove is_ranked(no_links, rules, earlier)
-      shares_add_up(rest, rules, rules[earlier].rank, rules[event].rank)
-      if gaps.first_where(gap => asks_delay(gap, earlier, length)) is some(moved) {
-        delay_is_shared(rest, rules, moved, earlier, length, rules[event].rank)
+    prove is_within(ranges, squeezed_outcome(rest, late))
+    prove every gap in counting.moved { squeezed_outcome(rest, late).keeps(gap) } by {
+      if gap.from != gap.to {
+        if gap.min is some(min) {
+          squeezing_keeps_bound(rest, late, gap, gap.from, gap.to, min)
+        }
+
+        if gap.max is some(max) {
+          squeezing_keeps_bound(rest, late, gap, gap.to, gap.from, -max)
+        }
       }
     }
   }
