@@ -1,6 +1,7 @@
-// Checks a plan that limits its crews' idle time, as a user of the package would, and fails if
+// Checks plans that limit their crews' idle time, as a user of the package would, and fails if
 // that's slow.
-import contingent { Event, Plan, carry_on, check }
+import contingent { Event, Plan, carry_on, check, minimal_conflict }
+import random
 
 // Each task starts within `idle` of its crew's last one, and not before the next crew's has ended.
 fn crews(size: Size, count: Int, idle: Int) -> Plan {
@@ -38,7 +39,34 @@ fn try_crews(idle: Int, limit: Duration) {
   if taken > limit * 2 { panic("checking and carrying on are too slow") }
 }
 
+// If there's no conflict, looking for one is the whole search and nothing else. Whatever the plan,
+// giving a verdict on it shouldn't add much.
+fn try_drawn_crews() {
+  var rng = random.new(1), searching = 0s, checking = 0s, carrying_on = 0s
+  for _ in 0..8 {
+    size = rng.between(2, 12)
+    plan = crews(size, 500 / size, rng.between(20, 80))
+    searching += time_of(() => { _ = minimal_conflict(plan) })
+    checking += time_of(() => { _ = check(plan) })
+    carrying_on += time_of(() => { _ = carry_on(plan, 0, [(Event(0), 0)]) })
+  }
+
+  Console.print(
+    "drawn: searched in {searching}, checked in {checking}, carried on in {carrying_on}"
+  )
+  if max(checking, carrying_on) > searching * 2 {
+    panic("a verdict costs far more than its search")
+  }
+}
+
+fn time_of<E>(work: fn() fails E) -> Duration fails E {
+  begun = Clock.monotonic()
+  work()
+  Clock.monotonic() - begun
+}
+
 fn main() {
+  try_drawn_crews()
   try_crews(60, 4s)
   try_crews(40, 7s)
 }
