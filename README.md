@@ -196,9 +196,6 @@ the bounds, in a run that ends by time 2^62.
 - The calls are refused exactly for [the reasons above](#round-times), in that order, and a
   `HistoryError` is a true one. `no_timetable` means that no round times up to 2^62 would work.
 
-**Also checked on every call.** `check` and `carry_on` test the rules that they derive before they
-return. It's proved that this test always passes.
-
 **Where the proofs stop.** They take Stet's standard library at its word, and say nothing of how much
 time or memory a call needs. These are only tested:
 

@@ -92,8 +92,7 @@ pub fn check(plan: Plan) -> Verdict {
     return :impossible(conflict)
   }
 
-  strategy =
-    strategy_of(:whole_plan, plan.links, plan.gaps, derived) else panic("derived rules are sound")
+  strategy = strategy_of(:whole_plan, plan.links, plan.gaps, derived)
   if timetables.find_timetable(Remainder.whole(plan)) is some(timetable) {
     :fixed(timetable, strategy)
   } else {
@@ -196,8 +195,7 @@ fn check_rest(rest: Remainder) -> Outlook {
     return :impossible(conflict)
   }
 
-  strategy =
-    strategy_of(:rest_of_plan, rest.links, gaps, derived) else panic("derived rules are sound")
+  strategy = strategy_of(:rest_of_plan, rest.links, gaps, derived)
   run = runs.resume(strategy, rest.history)
   if timetables.find_timetable(rest) is some(timetable) {
     :fixed(timetable, run)

@@ -9,10 +9,7 @@ import ./propagation { derive }
 import ./strategies { strategy_of }
 
 fn start(plan: Plan) -> Run {
-  Run.new(
-    strategy_of(:whole_plan, plan.links, plan.gaps, derive(plan.links, plan.gaps))
-      else panic("unsound")
-  )
+  Run.new(strategy_of(:whole_plan, plan.links, plan.gaps, derive(plan.links, plan.gaps)))
 }
 
 const bake = Event(0)

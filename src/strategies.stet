@@ -1,5 +1,5 @@
-// Rules that have been checked. The check knows nothing of how they were derived, so what's
-// promised of a run doesn't depend on the search being right.
+// Rules that are sound. What that means knows nothing of how they were derived, and is all that the
+// proofs about a run rely on.
 
 import ./plans { Event, Gap, Link, Links }
 import ./rules { RuleBook }
@@ -17,27 +17,25 @@ pub type Strategy {
 }
   claim is_sound(@links, @gaps, @rules)
 
-// Returns none unless following the rules is sure to keep the gaps. It isn't a method, so that
-// users of the package can't give a strategy another scope.
-pub fn strategy_of(scope: Scope, links: Links, gaps: [Gap], take rules: RuleBook) -> Strategy? {
-  claim if result is some(strategy) {
-    strategy.scope == scope and strategy.links == links and strategy.gaps == gaps
-  }
+// It isn't a method, so that users of the package can't give a strategy another scope.
+pub fn strategy_of(scope: Scope, links: Links, gaps: [Gap], take rules: RuleBook) -> Strategy {
+  proved require is_sound(links, gaps, rules)
+  claim result.scope == scope and result.links == links and result.gaps == gaps
 
-  if not is_sound(links, gaps, rules) { return none }
   Strategy { links, gaps, rules, scope }
 }
 
-pub fn is_sound(links: Links, gaps: [Gap], rules: RuleBook) -> Bool {
+// Following the rules is sure to keep the gaps.
+pub spec fn is_sound(links: Links, gaps: [Gap], rules: RuleBook) -> Bool {
   size = links.items.size
-  rules.items.size == size
+  rules.items.size == size <= 1 << 32
     and (every index in 0..size { is_ranked(links, rules, Event(index)) })
     and (every index in 0..size { is_closed(links, rules, Event(index)) })
     and gaps.all(gap => covers(rules, gap))
 }
 
 // The event's rules name events of the plan, and all that it waits for has a lower rank.
-pub fn is_ranked(links: Links, rules: RuleBook, event: Event) -> Bool {
+pub spec fn is_ranked(links: Links, rules: RuleBook, event: Event) -> Bool {
   own = rules[event]
   (every other, limit in own.deadlines { limit >= 0 and Int(other) < rules.items.size })
     and (every other, delay in own.delays { delay > 0 and is_below(rules, other, own.rank) })
@@ -47,18 +45,17 @@ pub fn is_ranked(links: Links, rules: RuleBook, event: Event) -> Bool {
     and if links[event] is some(link) { is_below(rules, link.start, own.rank) } else { true }
 }
 
-pub fn is_below(rules: RuleBook, event: Event, rank: Size) -> Bool {
+pub spec fn is_below(rules: RuleBook, event: Event, rank: Size) -> Bool {
   Int(event) < rules.items.size and rules[event].rank < rank
 }
 
-pub fn is_closed(links: Links, rules: RuleBook, event: Event) -> Bool {
+pub spec fn is_closed(links: Links, rules: RuleBook, event: Event) -> Bool {
   is_free_by_deadlines(links, rules, event)
     and if links[event] is some(link) { suits_nature(links, rules, event, link) } else { true }
 }
 
-// The event's delays and waits are over by each of its deadlines. The deadlines are the inner loop
-// so that it keeps looking in the same map, which is several times faster on a large plan.
-pub fn is_free_by_deadlines(links: Links, rules: RuleBook, event: Event) -> Bool {
+// The event's delays and waits are over by each of its deadlines.
+pub spec fn is_free_by_deadlines(links: Links, rules: RuleBook, event: Event) -> Bool {
   own = rules[event]
   (every other, delay in own.delays {
     every from, limit in own.deadlines { ensures(rules, from, other, limit - delay) }
@@ -70,7 +67,7 @@ pub fn is_free_by_deadlines(links: Links, rules: RuleBook, event: Event) -> Bool
 
 // An uncertain event's delays and waits are over by the soonest that it can happen, and it meets
 // its deadlines even if it takes as long as it can.
-pub fn suits_nature(links: Links, rules: RuleBook, event: Event, link: Link) -> Bool {
+pub spec fn suits_nature(links: Links, rules: RuleBook, event: Event, link: Link) -> Bool {
   own = rules[event]
   (every other, delay in own.delays { ensures(rules, link.start, other, link.min - delay) })
     and (every end, wait in own.waits {
@@ -81,7 +78,7 @@ pub fn suits_nature(links: Links, rules: RuleBook, event: Event, link: Link) -> 
     }
 }
 
-pub fn covers(rules: RuleBook, gap: Gap) -> Bool {
+pub spec fn covers(rules: RuleBook, gap: Gap) -> Bool {
   Int(gap.from) < rules.items.size
     and Int(gap.to) < rules.items.size
     and (if gap.max is some(max) { ensures(rules, gap.from, gap.to, max) } else { true })
@@ -89,14 +86,20 @@ pub fn covers(rules: RuleBook, gap: Gap) -> Bool {
 }
 
 // A single rule ensures that `to` is at most `limit` after `from`.
-pub fn ensures(rules: RuleBook, from: Event, to: Event, limit: Int) -> Bool {
+pub spec fn ensures(rules: RuleBook, from: Event, to: Event, limit: Int) -> Bool {
   (from == to and limit >= 0)
     or (rules[to].deadlines.get(from) is some(deadline) and deadline <= limit)
     or (rules[from].delays.get(to) is some(delay) and -delay <= limit)
 }
 
 // A single rule ensures that `from` waits for `end`, or until `wait` after the start of its link.
-pub fn ensures_wait(links: Links, rules: RuleBook, from: Event, end: Event, wait: Int) -> Bool {
+pub spec fn ensures_wait(
+  links: Links,
+  rules: RuleBook,
+  from: Event,
+  end: Event,
+  wait: Int,
+) -> Bool {
   from == end
     or (links[end] is some(link) and ensures(rules, from, link.start, -wait))
     or (rules[from].waits.get(end) is some(stated) and stated >= wait)

@@ -4,13 +4,13 @@ import ./plans { Plan }
 import ./propagation { derive }
 import ./rules { Rules }
 
-test "the rules that are derived pass the check" (seed: u32) {
+test "the rules that are derived are sound" (seed: u32) {
   scale = each(3, 100)
   var rng = random.new(seed)
   for _ in 0..30 {
     plan = random_plan(edit rng, rng.between(2, 20), scale)
     rules = derive(plan.links, plan.gaps) catch _ { continue }
-    expect strategy_of(:whole_plan, plan.links, plan.gaps, rules) is not none
+    claim is_sound(plan.links, plan.gaps, rules)
   }
 }
 
@@ -23,7 +23,7 @@ type Damage =
   | wrong_rank
   | extra_event
 
-test "the check refuses rules that have been damaged" {
+test "rules that have been damaged aren't sound" {
   var plan = Plan.new()
   bake = plan.add_event("bake")
   baked = plan.add_uncertain("baked", bake, 20, 30)
@@ -33,7 +33,7 @@ test "the check refuses rules that have been damaged" {
   plan.add_gap(table, baked, min: 5)
 
   var rules = derive(plan.links, plan.gaps)
-  expect is_sound(plan.links, plan.gaps, rules)
+  claim is_sound(plan.links, plan.gaps, rules)
   match each(Damage.all) {
     :no_wait => rules[sauce].waits.clear()
     :short_wait => rules[sauce].waits[baked] -= 1
@@ -44,5 +44,5 @@ test "the check refuses rules that have been damaged" {
     :extra_event => rules.push(Rules {})
   }
 
-  expect strategy_of(:whole_plan, plan.links, plan.gaps, rules) is none
+  claim not is_sound(plan.links, plan.gaps, rules)
 }
