@@ -48,6 +48,8 @@ None.
 - A carried-on run's `strategy` is for what's left. It lacks the links that had ended, has a higher
   minimum for one that had run past its own, and waives the gaps whose events had both happened. No
   new run can be started from it, even if the history was empty.
+- A strategy's `rules` may leave out a deadline that's met anyway, because the event that it's counted
+  from can't happen any sooner, and whatever would only follow from that deadline.
 - A round timetable keeps the gaps, so a time may go up by more than rounding it alone would take it.
 - A round timetable's first action may be put off too, if a deadline is counted from it. Being told
   that there's no round timetable doesn't say which constraints are in the way.

@@ -90,8 +90,8 @@ spec fn is_for(history: History, links: Links) -> Bool {
 pub spec fn are_pinned(history: History, links: Links, rules: RuleBook) -> Bool {
   are_checked(links, rules) and is_for(history, links) and every event: Event {
     if history.first is some(first) and history.times.get(event) is some(found) {
-      ensures(rules, event, first, history.origin - (found else history.now))
-        and if found is some(time) { ensures(rules, first, event, time - history.origin) }
+      ensures(links, rules, event, first, history.origin - (found else history.now))
+        and if found is some(time) { ensures(links, rules, first, event, time - history.origin) }
     }
   }
 }

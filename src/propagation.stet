@@ -7,14 +7,17 @@
 // so a search that reaches an event is put aside until that event's own search has finished. If
 // that one is already waiting, some events all have to come after each other, which is impossible.
 
-part proofs/closure, proofs/conflicts, proofs/searches
+part successors, proofs/closure, proofs/conflicts, proofs/searches
 
 import ./guarantees { Policy, Selection, is_conflict, is_in_order, is_possible, is_stated }
 import ./outcomes { Outcome }
 import ./plans { Constraint, Event, Gap, GapId, Links, are_ordered, is_well_formed, max_total }
 import ./proofs/policies { rules_guarantee }
 import ./rules { RuleBook, Rules }
-import ./strategies { covers, ensures, ensures_wait, is_below, is_closed, is_ranked, is_sound }
+import ./strategies {
+  covers, ensures, ensures_wait, follows, has_rule, is_below, is_closed, is_ranked, is_sound,
+  trails,
+}
 
 // Constraints that can't be guaranteed together: the links and then the gaps, as they were added.
 pub data Conflict { constraints: List<Constraint> }
@@ -42,8 +45,10 @@ data Node {
   // The lightest edges to this event, and to the latest start of its link, by where they're from.
   edges: Map<Event, Edge> = Map(),
   waits: Map<Event, Edge> = Map(),
-  // The edges to it that aren't negative, listed once its search has finished.
+  // The edges to it that aren't negative or from its `successors`, listed once its search has
+  // finished.
   deadlines: List<(Event, Int)> = [],
+  successors: ProofOnly<Successors> = proof_only(Map()),
   // The uncertain events whose links start here.
   link_ends: List<Event> = [],
   progress: Progress = :unstarted,
@@ -320,17 +325,22 @@ fn Graph.finish(edit self, event: Event) {
   claim if (old self).is_caught_up(event, []) { @is_caught_up(event, []) }
   claim @is_intact()
 
+  successors = @successors_of(event)
   @unfinished -= 1
   edit node = @nodes[event]
   for from, Edge { weight, .. } in node.edges {
     // Stating this spares the prover a long search.
     invariant every deadline in node.deadlines {
-      node.edges.get(deadline.0) is some(edge) and edge.weight == deadline.1 and edge.weight >= 0
+      node.edges.get(deadline.0) is some(edge)
+        and edge.weight == deadline.1
+        and edge.weight >= 0
+        and not successors.has(deadline.0)
     }
 
-    if weight >= 0 { node.deadlines.push((from, weight)) }
+    if weight >= 0 and not successors.has(from) { node.deadlines.push((from, weight)) }
   }
 
+  node.successors = proof_only(successors)
   node.progress = :finished
   node.rank = @unfinished
 }

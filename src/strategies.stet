@@ -31,7 +31,7 @@ pub spec fn is_sound(links: Links, gaps: [Gap], rules: RuleBook) -> Bool {
   rules.items.size == size <= 1 << 32
     and (every index in 0..size { is_ranked(links, rules, Event(index)) })
     and (every index in 0..size { is_closed(links, rules, Event(index)) })
-    and gaps.all(gap => covers(rules, gap))
+    and gaps.all(gap => covers(links, rules, gap))
 }
 
 // The event's rules name events of the plan, and all that it waits for has a lower rank.
@@ -58,7 +58,7 @@ pub spec fn is_closed(links: Links, rules: RuleBook, event: Event) -> Bool {
 pub spec fn is_free_by_deadlines(links: Links, rules: RuleBook, event: Event) -> Bool {
   own = rules[event]
   (every other, delay in own.delays {
-    every from, limit in own.deadlines { ensures(rules, from, other, limit - delay) }
+    every from, limit in own.deadlines { ensures(links, rules, from, other, limit - delay) }
   })
     and every end, wait in own.waits {
       every from, limit in own.deadlines { ensures_wait(links, rules, from, end, wait - limit) }
@@ -69,7 +69,7 @@ pub spec fn is_free_by_deadlines(links: Links, rules: RuleBook, event: Event) ->
 // its deadlines even if it takes as long as it can.
 pub spec fn suits_nature(links: Links, rules: RuleBook, event: Event, link: Link) -> Bool {
   own = rules[event]
-  (every other, delay in own.delays { ensures(rules, link.start, other, link.min - delay) })
+  (every other, delay in own.delays { ensures(links, rules, link.start, other, link.min - delay) })
     and (every end, wait in own.waits {
       ensures_wait(links, rules, link.start, end, wait - link.min)
     })
@@ -78,21 +78,50 @@ pub spec fn suits_nature(links: Links, rules: RuleBook, event: Event, link: Link
     }
 }
 
-pub spec fn covers(rules: RuleBook, gap: Gap) -> Bool {
+pub spec fn covers(links: Links, rules: RuleBook, gap: Gap) -> Bool {
   Int(gap.from) < rules.items.size
     and Int(gap.to) < rules.items.size
-    and (if gap.max is some(max) { ensures(rules, gap.from, gap.to, max) } else { true })
-    and if gap.min is some(min) { ensures(rules, gap.to, gap.from, -min) } else { true }
+    and (if gap.max is some(max) { ensures(links, rules, gap.from, gap.to, max) } else { true })
+    and if gap.min is some(min) { ensures(links, rules, gap.to, gap.from, -min) } else { true }
 }
 
-// A single rule ensures that `to` is at most `limit` after `from`.
-pub spec fn ensures(rules: RuleBook, from: Event, to: Event, limit: Int) -> Bool {
+// The rules ensure that `to` is at most `limit` after `from`.
+pub spec fn ensures(links: Links, rules: RuleBook, from: Event, to: Event, limit: Int) -> Bool {
+  has_rule(rules, from, to, limit) or (limit >= 0 and trails(links, rules, from, to))
+}
+
+// A single rule ensures it.
+pub spec fn has_rule(rules: RuleBook, from: Event, to: Event, limit: Int) -> Bool {
   (from == to and limit >= 0)
     or (rules[to].deadlines.get(from) is some(deadline) and deadline <= limit)
     or (rules[from].delays.get(to) is some(delay) and -delay <= limit)
 }
 
-// A single rule ensures that `from` waits for `end`, or until `wait` after the start of its link.
+// `from` can't happen until `to` has, or until an event that's no earlier than `to` has.
+pub spec fn trails(links: Links, rules: RuleBook, from: Event, to: Event) -> Bool {
+  decreases rules.get(from)?.rank else 0
+
+  size = rules.items.size
+  Int(to) < size <= 1 << 32 and any index in 0..size {
+    earlier = Event(index)
+    follows(links, rules, from, earlier)
+      and (has_rule(rules, earlier, to, 0) or trails(links, rules, earlier, to))
+  }
+}
+
+// The event's link starts at `earlier`, or else it's an action with a delay or a wait from that.
+pub spec fn follows(links: Links, rules: RuleBook, event: Event, earlier: Event) -> Bool {
+  own = rules.get(event) else return false
+  is_below(rules, earlier, own.rank)
+    and if links.get(event) is some(some(link)) {
+      link.start == earlier
+    } else {
+      own.delays.has(earlier)
+        or any end, _ in own.waits { links.get(end) is some(some(link)) and link.start == earlier }
+    }
+}
+
+// The rules ensure that `from` waits for `end`, or until `wait` after the start of its link.
 pub spec fn ensures_wait(
   links: Links,
   rules: RuleBook,
@@ -101,6 +130,6 @@ pub spec fn ensures_wait(
   wait: Int,
 ) -> Bool {
   from == end
-    or (links[end] is some(link) and ensures(rules, from, link.start, -wait))
+    or (links[end] is some(link) and ensures(links, rules, from, link.start, -wait))
     or (rules[from].waits.get(end) is some(stated) and stated >= wait)
 }

@@ -32,9 +32,7 @@ spec fn Graph.link_ends(self, start: Event) -> [Event] {
 spec fn Graph.is_extended(self, ends: Ends, weight: Int) -> Bool {
   @level(ends.from) > @level(owner(@links, ends.target))
     and (every from: Event {
-      if @find(plain(from, ends.from)) is some(first) and first.weight >= 0 {
-        @implies(from, ends.target, first.weight + weight)
-      }
+      if @deadline(from, ends.from) is some(limit) { @implies(from, ends.target, limit + weight) }
     })
     and if @links.get(ends.from) is some(some(link)) and ends != longest(ends.from) {
       @implies(link.start, ends.target, link.min + weight)
@@ -79,7 +77,12 @@ proof fn work_is_kept(before: Graph, after: Graph, event: Event, other: Event, l
 
 // What the rule book has to say about two events, given the edges from one to the other.
 spec fn Graph.deadline(self, from: Event, to: Event) -> Int? {
+  if @is_successor(from, to) { return none }
   if @find(plain(from, to)) is some(edge) and edge.weight >= 0 { edge.weight } else { none }
+}
+
+spec fn Graph.is_successor(self, from: Event, to: Event) -> Bool {
+  @nodes.get(to) is some(node) and node.successors.has(from)
 }
 
 spec fn Graph.delay(self, from: Event, to: Event) -> Int? {
@@ -147,14 +150,31 @@ spec fn Graph.is_complete(self, book: RuleBook) -> Bool {
   @is_intact() and @is_thorough([]) and @is_written(book, @nodes.items.size) and @is_finished()
 }
 
+// What holds a successor back has a lower rank, and is a successor too or has a rule of its own.
+proof fn successor_trails(graph: Graph, book: RuleBook, from: Event, to: Event) {
+  require graph.is_complete(book), graph.is_successor(from, to)
+  claim trails(graph.links, book, from, to)
+  decreases book.get(from)?.rank else 0
+
+  target = graph.nodes[to].successors[from]
+  earlier = owner(graph.links, target)
+  prove graph.are_successors(graph.nodes[to].successors, to)
+  lead_is_closed(graph, book, Ends { from, target })
+  prove follows(graph.links, book, from, earlier)
+  if graph.is_successor(earlier, to) { successor_trails(graph, book, earlier, to) }
+  prove has_rule(book, earlier, to, 0) or trails(graph.links, book, earlier, to)
+}
+
 proof fn rule_is_written(graph: Graph, book: RuleBook, from: Event, target: Target, weight: Int) {
-  require graph.is_intact(),
-    graph.is_written(book, graph.nodes.items.size),
-    graph.implies(from, target, weight)
+  require graph.is_complete(book), graph.implies(from, target, weight)
   require is_in_range(graph.links, Ends { from, target }, -1), -max_total <= weight <= max_total
   claim match target {
-    :event(to) => ensures(book, from, to, weight)
+    :event(to) => ensures(graph.links, book, from, to, weight)
     :latest_start(end) => ensures_wait(graph.links, book, from, end, -weight)
+  }
+
+  if graph.is_successor(from, owner(graph.links, target)) {
+    successor_trails(graph, book, from, owner(graph.links, target))
   }
 }
 
@@ -179,10 +199,7 @@ proof fn event_passes(graph: Graph, book: RuleBook, event: Event) {
 
   (links, own) = (graph.links, book[event])
   prove every from, limit in own.deadlines {
-    graph.has(from)
-      and limit >= 0
-      and graph.find(plain(from, event)) is some(edge)
-      and edge.weight == limit
+    graph.has(from) and limit >= 0 and graph.deadline(from, event) == limit
   }
 
   prove every other, delay in own.delays {
@@ -201,7 +218,7 @@ proof fn event_passes(graph: Graph, book: RuleBook, event: Event) {
   }
 
   prove every other, delay in own.delays {
-    every from, limit in own.deadlines { ensures(book, from, other, limit - delay) }
+    every from, limit in own.deadlines { ensures(links, book, from, other, limit - delay) }
   } by {
     rule_is_written(graph, book, from, :event(other), limit - delay)
   }
@@ -216,7 +233,7 @@ proof fn event_passes(graph: Graph, book: RuleBook, event: Event) {
     prove graph.has_link(event)
     lead_is_closed(graph, book, longest(event))
     prove every other, delay in own.delays {
-      ensures(book, link.start, other, link.min - delay)
+      ensures(links, book, link.start, other, link.min - delay)
     } by {
       rule_is_written(graph, book, link.start, :event(other), link.min - delay)
     }
@@ -251,7 +268,7 @@ proof fn rules_pass(graph: Graph, gaps: [Gap], book: RuleBook) {
     event_passes(graph, book, Event(index))
   }
 
-  prove every gap in gaps { covers(book, gap) } by {
+  prove every gap in gaps { covers(graph.links, book, gap) } by {
     // A maximum is an edge from the start of the gap to its end.
     if gap.max is some(max) { rule_is_written(graph, book, gap.from, :event(gap.to), max) }
 

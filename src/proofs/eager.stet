@@ -3,7 +3,9 @@
 import ../outcomes { Outcome }
 import ../plans { Event, Gap, Links }
 import ../rules { RuleBook }
-import ../strategies { covers, ensures, ensures_wait, is_closed, is_ranked, is_sound }
+import ../strategies {
+  covers, ensures, ensures_wait, follows, has_rule, is_closed, is_ranked, is_sound, trails,
+}
 
 // When a wait for this uncertain event is over.
 pub spec fn release(links: Links, outcome: Outcome, end: Event, wait: Int) -> Int {
@@ -16,6 +18,15 @@ pub spec fn has_waited(links: Links, rules: RuleBook, outcome: Outcome, event: E
   own = rules.get(event) else return true
   (every other, delay in own.delays { outcome.between(other, event) >= delay })
     and every end, wait in own.waits { outcome.time(event) >= release(links, outcome, end, wait) }
+}
+
+// That's true of each event below this rank.
+spec fn have_waited(links: Links, rules: RuleBook, outcome: Outcome, rank: Int) -> Bool {
+  every event: Event {
+    if rules.get(event) is some(own) and own.rank < rank {
+      has_waited(links, rules, outcome, event)
+    }
+  }
 }
 
 // The event happens at 0, or just as one of its delays or waits is over.
@@ -56,19 +67,29 @@ proof fn meets_deadline(
 ) {
   require are_checked(links, rules),
     is_eager(links, rules, outcome),
-    has_waited(links, rules, outcome, from)
-  require Int(from) < rules.items.size, Int(event) < rules.items.size
-  require -(1 << 62) <= limit <= 1 << 62, ensures(rules, from, event, limit)
+    Int(from) < rules.items.size,
+    Int(event) < rules.items.size
+  require have_waited(links, rules, outcome, rules[from].rank + 1)
+  require -(1 << 62) <= limit <= 1 << 62, ensures(links, rules, from, event, limit)
   claim outcome.between(from, event) <= limit
-  decreases rules[event].rank
+  decreases (rules[event].rank, rules[from].rank)
 
   prove is_ranked(links, rules, event) and is_closed(links, rules, event)
+  prove is_ranked(links, rules, from) and has_waited(links, rules, outcome, from)
 
   own = rules[event]
-  if own.deadlines.get(from) is some(deadline) {
+  if not has_rule(rules, from, event, limit) {
+    prove every earlier: Event {
+      if follows(links, rules, from, earlier) and ensures(links, rules, earlier, event, 0) {
+        outcome.between(from, event) <= 0
+      }
+    } by {
+      meets_deadline(links, rules, outcome, earlier, event, 0)
+    }
+  } else if own.deadlines.get(from) is some(deadline) {
     if links[event] is some(link) {
       prove ensures_wait(links, rules, from, event, link.max - deadline)
-      if ensures(rules, from, link.start, deadline - link.max) {
+      if ensures(links, rules, from, link.start, deadline - link.max) {
         meets_deadline(links, rules, outcome, from, link.start, deadline - link.max)
       }
     } else {
@@ -82,7 +103,7 @@ proof fn meets_deadline(
         release(links, outcome, end, wait) <= outcome.time(from) + deadline
       } by {
         prove ensures_wait(links, rules, from, end, wait - deadline)
-        if links[end] is some(link) and ensures(rules, from, link.start, deadline - wait) {
+        if links[end] is some(link) and ensures(links, rules, from, link.start, deadline - wait) {
           meets_deadline(links, rules, outcome, from, link.start, deadline - wait)
         }
       }
@@ -98,7 +119,14 @@ proof fn waits_long_enough(links: Links, rules: RuleBook, outcome: Outcome, even
 
   own = rules[event]
   if links[event] is some(link) {
-    waits_long_enough(links, rules, outcome, link.start)
+    prove every other: Event {
+      if rules.get(other) is some(lower) and lower.rank < own.rank {
+        has_waited(links, rules, outcome, other)
+      }
+    } by {
+      waits_long_enough(links, rules, outcome, other)
+    }
+
     prove every other, delay in own.delays { outcome.between(other, event) >= delay } by {
       meets_deadline(links, rules, outcome, link.start, other, link.min - delay)
     }
@@ -107,7 +135,7 @@ proof fn waits_long_enough(links: Links, rules: RuleBook, outcome: Outcome, even
       outcome.time(event) >= release(links, outcome, end, wait)
     } by {
       if links[end] is some(awaited)
-          and ensures(rules, link.start, awaited.start, link.min - wait) {
+          and ensures(links, rules, link.start, awaited.start, link.min - wait) {
         meets_deadline(links, rules, outcome, link.start, awaited.start, link.min - wait)
       }
     }
@@ -124,10 +152,15 @@ pub proof fn keeps_bound(
 ) {
   require are_checked(links, rules), is_eager(links, rules, outcome)
   require Int(from) < rules.items.size, Int(to) < rules.items.size
-  require -(1 << 62) <= limit <= 1 << 62, ensures(rules, from, to, limit)
+  require -(1 << 62) <= limit <= 1 << 62, ensures(links, rules, from, to, limit)
   claim outcome.between(from, to) <= limit
 
-  waits_long_enough(links, rules, outcome, from)
+  prove every event: Event {
+    if Int(event) < rules.items.size { has_waited(links, rules, outcome, event) }
+  } by {
+    waits_long_enough(links, rules, outcome, event)
+  }
+
   meets_deadline(links, rules, outcome, from, to, limit)
 }
 

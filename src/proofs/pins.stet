@@ -123,7 +123,7 @@ proof fn rules_are_pinned(
 
   prove every event: Event {
     if Int(event) < pins.size {
-      covers(rules, pins[Int(event)]) and is_pin_of(history, event, pins[Int(event)])
+      covers(links, rules, pins[Int(event)]) and is_pin_of(history, event, pins[Int(event)])
     }
   }
 }

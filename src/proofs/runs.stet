@@ -32,9 +32,21 @@ spec fn obeys(strategy: Strategy, times: Times, now: Int, event: Event) -> Bool 
     and (every other, limit in own.deadlines { holds(times, now, other, event, limit) })
     and (every other, delay in own.delays { holds(times, now, event, other, -delay) })
     and (every end, wait in own.waits { wait_holds(strategy.links, times, now, event, end, wait) })
+    and (every earlier: Event {
+      if follows(strategy.links, strategy.rules, event, earlier) {
+        is_past(times, now, earlier, event)
+      }
+    })
     and if strategy.links.get(event) is some(some(link)) {
       holds(times, now, link.start, event, link.max)
     }
+}
+
+// If the event has happened, the earlier one had by then.
+spec fn is_past(times: Times, now: Int, earlier: Event, event: Event) -> Bool {
+  if is_done(times, event) {
+    is_done(times, earlier) and holds(times, now, event, earlier, 0)
+  }
 }
 
 // No rule has been broken, and no deadline has passed.
@@ -135,13 +147,27 @@ proof fn meets_deadline(
 ) {
   require is_consistent(strategy, times, now), now <= time, no_window_closes(strategy, times, time)
   require Int(event) < strategy.rules.items.size, not is_done(times, event), is_done(times, from)
-  require strategy.rules[event].deadlines.get(from) is some(deadline) and deadline <= limit
+  require ensures(strategy.links, strategy.rules, from, event, limit)
   claim time <= reached(times, now, from) + limit
-  decreases strategy.rules[event].rank
+  decreases (strategy.rules[event].rank, strategy.rules[from].rank)
 
   was_checked(strategy, event)
   was_checked(strategy, from)
   prove obeys(strategy, times, now, from)
+  if not has_rule(strategy.rules, from, event, limit) {
+    prove every earlier: Event {
+      if follows(strategy.links, strategy.rules, from, earlier)
+          and ensures(strategy.links, strategy.rules, earlier, event, 0) {
+        time <= reached(times, now, from)
+      }
+    } by {
+      prove obeys(strategy, times, now, from) and is_past(times, now, earlier, from)
+      meets_deadline(strategy, times, now, time, event, earlier, 0)
+    }
+
+    return
+  }
+
   own = strategy.rules[event]
   deadline = own.deadlines[from]
   if strategy.links[event] is some(link) {
@@ -154,7 +180,7 @@ proof fn meets_deadline(
     }
   } else if time > reached(times, now, from) + limit {
     prove every other, delay in own.delays { is_done(times, other) } by {
-      prove ensures(strategy.rules, from, other, deadline - delay)
+      prove ensures(strategy.links, strategy.rules, from, other, deadline - delay)
       if not is_done(times, other) {
         meets_deadline(strategy, times, now, time, other, from, limit)
       }
@@ -186,8 +212,19 @@ proof fn bound_is_kept(
 ) {
   require is_consistent(strategy, times, now)
   require Int(from) < times.items.size, Int(to) < times.items.size, -max_time <= limit <= max_time
-  require ensures(strategy.rules, from, to, limit)
+  require ensures(strategy.links, strategy.rules, from, to, limit)
   claim holds(times, now, from, to, limit)
+  decreases strategy.rules[from].rank
+
+  prove every earlier: Event {
+    if follows(strategy.links, strategy.rules, from, earlier)
+        and ensures(strategy.links, strategy.rules, earlier, to, 0) {
+      holds(times, now, from, to, 0)
+    }
+  } by {
+    prove obeys(strategy, times, now, from) and is_past(times, now, earlier, from)
+    bound_is_kept(strategy, times, now, earlier, to, 0)
+  }
 }
 
 proof fn wait_is_kept(
@@ -203,6 +240,11 @@ proof fn wait_is_kept(
   require strategy.links.get(end) is some(some(_))
   require ensures_wait(strategy.links, strategy.rules, from, end, wait)
   claim wait_holds(strategy.links, times, now, from, end, wait)
+
+  if strategy.links[end] is some(link)
+      and ensures(strategy.links, strategy.rules, from, link.start, -wait) {
+    bound_is_kept(strategy, times, now, from, link.start, -wait)
+  }
 }
 
 // Time may pass for as long as no window closes.
@@ -237,7 +279,15 @@ proof fn event_may_happen(strategy: Strategy, times: Times, now: Int, event: Eve
 
   was_checked(strategy, event)
   own = strategy.rules[event]
-  prove every other, delay in own.delays { holds(after, now, event, other, -delay) }
+  prove every other, delay in own.delays { holds(after, now, event, other, -delay) } by {
+    if strategy.links[event] is some(link) {
+      bound_is_kept(strategy, times, now, link.start, other, link.min - delay)
+    }
+  }
+
+  prove every earlier: Event {
+    if follows(strategy.links, strategy.rules, event, earlier) { is_done(times, earlier) }
+  }
 
   prove every end, wait in own.waits {
     wait_holds(strategy.links, after, now, event, end, wait)
@@ -287,7 +337,10 @@ proof fn history_is_consistent(strategy: Strategy, history: History) {
 
 proof fn gaps_are_kept(strategy: Strategy, times: Times, now: Int) {
   require is_consistent(strategy, times, now)
-  claim every gap in strategy.gaps { is_kept(gap, times) }
+  claim every gap in strategy.gaps { is_kept(gap, times) } by {
+    if gap.max is some(max) { bound_is_kept(strategy, times, now, gap.from, gap.to, max) }
+    if gap.min is some(min) { bound_is_kept(strategy, times, now, gap.to, gap.from, -min) }
+  }
 }
 
 proof fn allowed_means(

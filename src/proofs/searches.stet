@@ -52,7 +52,35 @@ spec fn is_in_range(links: Links, ends: Ends, weight: Int) -> Bool {
   }
 }
 
-// The node's lists only have edges that are there, and a finished one has all of its deadlines.
+// The other is the event itself, one of these successors, or can't be before the event.
+spec fn Graph.is_no_earlier(self, found: Successors, other: Event, event: Event) -> Bool {
+  other == event or found.has(other) or @bounds(plain(other, event), 0)
+}
+
+spec fn Graph.are_successors(self, found: Successors, event: Event) -> Bool {
+  every from: Event {
+    if found.get(from) is some(target) {
+      @find(Ends { from, target }) is some(edge)
+        and holds_back(@links, Ends { from, target }, edge.weight)
+        and @is_no_earlier(found, owner(@links, target), event)
+    }
+  }
+}
+
+spec fn Graph.is_walked_by(self, walk: Walk, event: Event) -> Bool {
+  walk.event == event
+    and @has(event)
+    and walk.looks >= 0
+    and @are_successors(walk.found, event)
+    and every other in walk.queue.items() {
+      @has(other) and @is_no_earlier(walk.found, other, event)
+    }
+}
+
+spec fn Walk.work(self) -> Int { @looks + @queue.size }
+
+// The node's lists only have edges that are there, and a finished one has all of the deadlines that
+// it needs.
 spec fn Graph.has_listed(self, event: Event) -> Bool {
   node = @nodes.get(event) else return true
   (every deadline in node.deadlines {
@@ -60,12 +88,13 @@ spec fn Graph.has_listed(self, event: Event) -> Bool {
       and @find(plain(deadline.0, event)) is some(edge)
       and edge.weight == deadline.1
       and edge.weight >= 0
+      and not node.successors.has(deadline.0)
   })
     and (every from: Event {
       if node.progress is :finished
           and @find(plain(from, event)) is some(edge)
           and edge.weight >= 0 {
-        node.deadlines.has((from, edge.weight))
+        node.successors.has(from) or node.deadlines.has((from, edge.weight))
       }
     })
     and every end in node.link_ends {
@@ -77,6 +106,9 @@ spec fn Graph.is_intact(self) -> Bool {
   @nodes.items.size == @links.items.size
     and are_ordered(@links)
     and (every event: Event { @has_listed(event) })
+    and (every event: Event {
+      if @nodes.get(event) is some(node) { @are_successors(node.successors, event) }
+    })
     and (every event: Event {
       if @progress(event) is :finished { @level(event) >= @unfinished }
     })
@@ -147,6 +179,7 @@ spec fn Graph.follows(self, before: Graph) -> Bool {
 spec fn Graph.keeps_node(self, before: Graph, event: Event) -> Bool {
   if @nodes.get(event) is some(node) and before.nodes.get(event) is some(was) {
     node.deadlines == was.deadlines
+      and identical(node.successors, was.successors)
       and node.link_ends == was.link_ends
       and node.progress == was.progress
       and node.rank == was.rank
