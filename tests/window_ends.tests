@@ -1,0 +1,90 @@
+// Examples of when an action's window ends, as a user of the package would see it.
+import contingent { Event, Next, Plan, Refusal, Run, Window, carry_on, check }
+import ./dinner { bake, baked, baking, dinner, sauce }
+import ./steps { accepts }
+
+fn run_after(plan: Plan, event: Event, time: Int) -> Run {
+  var run = start(plan)
+  run.record(event, time)
+  run
+}
+
+fn start(plan: Plan) -> Run {
+  match check(plan) {
+    :fixed(_, strategy) | :reactive(strategy) => Run.new(strategy)
+    :impossible(_) => panic("it should be possible")
+  }
+}
+
+fn actions_after_baking(plan: Plan, now: Int) -> List<Window> {
+  match carry_on(plan, now, [(bake, 100)]).verdict {
+    :fixed(_, run) | :reactive(run) => run.next().actions
+    :impossible(_) => panic("it should be possible")
+  }
+}
+
+test "the sauce's window ends 2 after the longest that baking can take" {
+  var run = run_after(dinner(), bake, 100)
+  window = Window { event: sauce, earliest: 125, latest: 132 }
+  expect run.next()
+    == Next { actions: [window], awaited: [Window { event: baked, earliest: 120, latest: 130 }] }
+  expect accepts(run, sauce, 130) and not accepts(run, sauce, 131)
+  expect run.record(sauce, 124) fails Refusal.too_early(window)
+
+  run.record(baked, 122)
+  expect run.next().actions == [Window { event: sauce, earliest: 122, latest: 124 }]
+}
+
+test "so it does after carrying on" {
+  var plan = dinner()
+  expect actions_after_baking(plan, 130) == [Window { event: sauce, earliest: 130, latest: 132 }]
+
+  plan.set_bounds(baking, 20, 42)
+  expect actions_after_baking(plan, 131) == [Window { event: sauce, earliest: 137, latest: 137 }]
+}
+
+test "a window only has no end if nothing limits it" {
+  var plan = Plan.new()
+  _ = plan.add_uncertain("baked", plan.add_event("bake"), 20, 30)
+  plan.add_gap(baked, plan.add_event("sauce"), -5, 2)
+  salad = plan.add_event("salad")
+  plan.add_gap(bake, salad, min: 0)
+
+  expect start(plan).next().actions[0] == Window { event: bake, earliest: 0, latest: none }
+  expect run_after(plan, bake, 0).next().actions == [
+    Window { event: sauce, earliest: 25, latest: 32 },
+    Window { event: salad, earliest: 0, latest: none },
+  ]
+}
+
+test "an action's limit passes to one that has to be near it" {
+  var plan = Plan.new()
+  (kickoff, mix, pour) = (plan.add_event("kickoff"), plan.add_event("mix"), plan.add_event("pour"))
+  plan.add_gap(kickoff, mix, 0, 10)
+  plan.add_gap(mix, pour, -5, 5)
+  expect run_after(plan, kickoff, 0).next().actions == [
+    Window { event: mix, earliest: 0, latest: 10 },
+    Window { event: pour, earliest: 0, latest: 15 },
+  ]
+}
+
+test "all that has to come by an event that has happened is due at once" {
+  var plan = Plan.new()
+  (x, y, z) = (plan.add_event("X"), plan.add_event("Y"), plan.add_event("Z"))
+  plan.add_gap(x, y, min: 0)
+  plan.add_gap(y, z, min: 0)
+
+  var run = run_after(plan, z, 7)
+  first = Window { event: x, earliest: 7, latest: 7 }
+  expect run.next().actions == [first, Window { event: y, earliest: 7, latest: 7 }]
+  expect run.record(y, 8) fails Refusal.overdue(first)
+}
+
+test "the longest plan's windows end past the last time that can be recorded" {
+  var plan = Plan.new()
+  (first, second, third) = (plan.add_event("a"), plan.add_event("b"), plan.add_event("c"))
+  plan.add_gap(first, second, max: 1 << 60)
+  plan.add_gap(second, third, max: 1 << 60)
+  expect run_after(plan, first, 1 << 62).next().actions.map(window => window.latest)
+    == [some(5 << 60), some(6 << 60)]
+}
