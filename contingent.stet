@@ -14,11 +14,20 @@ import ./src/pins
 import ./src/plans
 import ./src/propagation
 import ./src/remainders { Remainder }
-import ./src/rounding { Step }
+import ./src/rounding
 import ./src/rules
 import ./src/runs
 import ./src/strategies { strategy_of }
 import ./src/timetables { is_best_round, is_rounded_up }
+import ./src/outcomes
+
+pub type Step = rounding.Step
+
+pub type Present = histories.Present
+
+pub type History = histories.History
+
+pub type Outcome = outcomes.Outcome
 
 // What the user states.
 pub type Plan = plans.Plan

@@ -8,19 +8,10 @@ import ./remainders { Remainder }
 import ./runs { Run, Window, is_kept }
 import ./timetables { Timetable, always_works }
 
-// This is true of every run that `record` can make from the earlier one.
-spec fn continues(later: Run, earlier: Run) -> Bool {
-  identical(later.strategy, earlier.strategy) and later.now >= earlier.now and every event: Event {
-    if earlier.times.get(event) is some(some(_)) {
-      later.times.get(event) == earlier.times.get(event)
-    }
-  }
-}
-
 pub spec fn breaks_no_other_gap(plan: Plan, run: Run, listed: [Broken]) -> Bool {
   every later: Run {
     every index, gap in plan.gaps {
-      if continues(later, run) and not is_kept(gap, later.times) {
+      if later.continues(run) and not is_kept(gap, later.times) {
         any broken in listed { broken.constraint is :gap(id) and Int(id) == index }
       }
     }
@@ -31,7 +22,7 @@ pub spec fn breaks_no_other_gap(plan: Plan, run: Run, listed: [Broken]) -> Bool 
 pub spec fn awaits_every_duration(plan: Plan, run: Run) -> Bool {
   every later: Run {
     every window: Window {
-      if continues(later, run)
+      if later.continues(run)
           and plan.links.get(window.event) is some(some(link))
           and later.times.get(link.start) is some(some(start))
           and later.times.get(window.event) is some(none) {
@@ -73,7 +64,7 @@ pub proof fn run_is_safe(plan: Plan, rest: Remainder, run: Run, listed: [Broken]
 
   prove every later: Run {
     every index, gap in plan.gaps {
-      if continues(later, run) and not is_kept(gap, later.times) {
+      if later.continues(run) and not is_kept(gap, later.times) {
         any broken in listed { broken.constraint is :gap(id) and Int(id) == index }
       }
     }

@@ -4,6 +4,7 @@
 part proofs/runs
 
 import ./histories { History }
+import ./outcomes { Outcome }
 import ./pins { are_pinned }
 import ./plans { Event, Gap, Links, are_ordered, max_total }
 import ./proofs/eager { keeps_bound }
@@ -146,6 +147,10 @@ pub fn Run.next(self) -> Next {
     }
   }
 
+  // An action's window only offers times that it could have, and leaves out none that a run can
+  // reach.
+  claim every window in result.actions { @could_last(window) and @is_never_outlasted(window) }
+
   claim lists_windows(@strategy, @times, @now, result, @times.items.size)
 
   var next = Next { actions: [], awaited: [] }
@@ -160,6 +165,50 @@ pub fn Run.next(self) -> Next {
 
   proof something_can_happen(@strategy, @times, @now, next)
   next
+}
+
+// For any time up to the window's end, some durations and times that keep every gap have its event
+// then or later.
+pub spec fn Run.could_last(self, window: Window) -> Bool {
+  opaque
+
+  every time: Time {
+    if time <= (window.latest else time) {
+      any outcome: Outcome { @could_lead_to(outcome) and outcome.time(window.event) >= time }
+    }
+  }
+}
+
+// What has happened has its time, and the rest is from now on, within the bounds of its links.
+pub spec fn Run.could_lead_to(self, outcome: Outcome) -> Bool {
+  (every gap in @strategy.gaps { outcome.keeps(gap) }) and every event: Event {
+    match @times.get(event) {
+      some(some(time)) => outcome.time(event) == time
+      some(none) => outcome.time(event) >= @now
+        and if @strategy.links.get(event) is some(some(link)) {
+          link.min <= outcome.between(link.start, event) <= link.max
+        }
+      none => true
+    }
+  }
+}
+
+// However the run goes on, the event doesn't happen after its window's end.
+pub spec fn Run.is_never_outlasted(self, window: Window) -> Bool {
+  opaque
+
+  every later: Run {
+    if later.continues(self) and later.times.get(window.event) is some(some(time)) {
+      time <= (window.latest else time)
+    }
+  }
+}
+
+// This is true of every run that `record` can make from the earlier one.
+pub spec fn Run.continues(self, earlier: Run) -> Bool {
+  identical(@strategy, earlier.strategy) and @now >= earlier.now and every event: Event {
+    if earlier.times.get(event) is some(some(_)) { @times.get(event) == earlier.times.get(event) }
+  }
 }
 
 // The event's link has started, and hasn't ended.
