@@ -24,11 +24,13 @@ None.
     timetable.
 12. A step of 1 gives exactly the ordinary timetable, whenever there is one.
 13. A run only starts from the beginning with a strategy for the whole plan.
+14. A window never ends before a time at which some run could still do the action, or after the last
+    time that the luckiest durations would allow.
 
 ## Other rules
 - The user can react at the instant of an observation. So with "sauce from 5 before baked to 0 after",
   a pie that's baked at 22 leaves the window 22 to 22.
-- A window with no deadline has no end, though times stop at 2^62.
+- A window that nothing limits has no end, though times stop at 2^62.
 - A link needs `0 <= min <= max`, or it's refused when it's added. A gap whose minimum is above its
   maximum is accepted, and makes the plan impossible.
 - A link may start at an uncertain event, and several may start at the same event.

@@ -25,7 +25,7 @@ fn main() {
     :reactive(strategy) => {
       var run = Run.new(strategy)
       run.record(bake, 0)
-      show(plan, run)  // sauce from 25
+      show(plan, run)  // sauce from 25 to 32
       run.record(baked, 22)
       show(plan, run)  // sauce from 22 to 24
     }
@@ -68,6 +68,11 @@ event that's `awaited`. Until `run.is_finished()`:
 - Do any action at any time in its window, and don't let an action's window close.
 - Call `run.record(event, time)` for each action as you do it, and each uncertain event as it happens.
 - Then ask `next()` again, since any window may have changed.
+
+An action's window ends at the last time at which any run could still do it, and has no end if nothing
+limits it. So an end is never later than some run could reach, unless it's past 2^62. But it may take
+every link running to its longest, and other actions being put off too, so a window can shrink as
+events happen.
 
 `record` refuses a step that the windows don't allow, and says why. A run never reads a clock, and
 knows only the times that you've recorded, so its instructions can't depend on anything else.
@@ -166,6 +171,8 @@ is in the event's window, and no other window has closed by then.
   event that has happened.
 - `next` never tells you to make an uncertain event happen. It awaits each link that's under way for
   all that's left of its stated bounds.
+- No run does an action after the end of its window. And for any time up to that end, or up to 2^62 if
+  there's none, some durations and times that keep every gap have the action then or later.
 - `record` accepts exactly the steps that `next` allows, up to time 2^62. Neither can panic or hang.
 - The reason that `record` gives for a refusal is true, and any window in it is one that `next` gives.
 
@@ -202,6 +209,8 @@ time or memory a call needs. These are only tested:
 - A run only refuses a step that's impossible or could lead to a broken gap. That's compared with a
   search of every move that you and nature could make, in random plans of up to 6 events, and with a
   second algorithm at the edges of windows, in plans of up to 40.
+- A run can reach the very end of each window by following its instructions. That's tried at each
+  step, in plans of up to 40.
 - A run ends by time 2^62 if, from 2^61 on, you do each action as soon as you may. One that dawdles
   beyond that can be left with steps that `record` refuses.
 - Carrying on from a run that kept to its instructions, at its last recorded time, finds nothing broken

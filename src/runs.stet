@@ -1,12 +1,12 @@
 // Carries out a strategy. A run knows only the times that it has been told, so no instruction can
 // depend on an event that hasn't been observed.
 
-part proofs/runs
+part latest, proofs/ends, proofs/latest, proofs/runs
 
 import ./histories { History }
 import ./outcomes { Outcome }
 import ./pins { are_pinned }
-import ./plans { Event, Gap, Links, are_ordered, max_total }
+import ./plans { Event, Gap, Links, Span, are_ordered, max_total }
 import ./proofs/eager { keeps_bound }
 import ./proofs/policies
 import ./strategies { Strategy, ensures, ensures_wait, follows, has_rule, is_closed, is_ranked }
@@ -151,20 +151,59 @@ pub fn Run.next(self) -> Next {
   // reach.
   claim every window in result.actions { @could_last(window) and @is_never_outlasted(window) }
 
-  claim lists_windows(@strategy, @times, @now, result, @times.items.size)
+  claim lists_windows(@strategy, @times, @now, result.actions + result.awaited)
 
-  var next = Next { actions: [], awaited: [] }
-  for index in 0..@times.items.size {
-    window = @window(Event(index)) else continue
-    if @strategy.links[window.event] is none {
-      next.actions.push(window)
-    } else {
-      next.awaited.push(window)
-    }
+  windows = @windows()
+  next = Next {
+    actions: windows.filter(window => @strategy.links[window.event] is none),
+    awaited: windows.filter(window => @strategy.links[window.event] is not none),
   }
 
+  prove lists_windows(@strategy, @times, @now, next.actions + next.awaited)
   proof something_can_happen(@strategy, @times, @now, next)
+  prove every window in next.actions { @could_last(window) and @is_never_outlasted(window) } by {
+    end_is_reached_and_kept(self, window)
+  }
+
   next
+}
+
+// The windows that `next` gives, in the order that their events were added.
+fn Run.windows(self) -> List<Window> {
+  claim never panics
+  claim terminates
+  claim lists_windows(@strategy, @times, @now, result)
+  claim every window in result { @strategy.links[window.event] is none or @is_stated(window) }
+
+  var windows = List<Window>(), actions = List<Event>()
+  for index in 0..@times.items.size {
+    invariant every event in actions { Int(event) < @times.items.size }
+    invariant every window in windows {
+      is_ready(@strategy, @times, window.event)
+        and is_exact(@strategy, @times, @now, window)
+        and if @strategy.links[window.event] is none {
+          actions.has(window.event)
+        } else {
+          @is_stated(window)
+        }
+    }
+
+    invariant every event: Event {
+      if Int(event) < index and is_ready(@strategy, @times, event) {
+        any window in windows { window.event == event }
+      }
+    }
+
+    window = @own_window(Event(index)) else continue
+    windows.push(window)
+    if @strategy.links[window.event] is none { actions.push(window.event) }
+  }
+
+  latest = latest_times(@strategy, @times, actions)
+  windows.map(window => {
+    if @strategy.links[window.event] is not none { return window }
+    Window { ..window, latest: latest.get(window.event) }
+  })
 }
 
 // For any time up to the window's end, some durations and times that keep every gap have its event
@@ -174,7 +213,9 @@ pub spec fn Run.could_last(self, window: Window) -> Bool {
 
   every time: Time {
     if time <= (window.latest else time) {
-      any outcome: Outcome { @could_lead_to(outcome) and outcome.time(window.event) >= time }
+      any outcome: Outcome {
+        @could_lead_to(outcome) and outcome.time(window.event) >= time
+      }
     }
   }
 }
@@ -246,17 +287,25 @@ pub fn Run.record(edit self, event: Event, at: Int) fails Refusal {
       and @times.items == (old @times.items).with_item_at(Int(event), some(@now))
   }
 
-  proof exact_windows_are_listed(@strategy, @times, @now, @next())
+  proof given_windows_are_listed(@strategy, @times, @now, @next())
   proof if Time.of(at) is some(valid) {
     allowed_means(@strategy, @times, @now, @next(), event, valid)
+    closed_is_listed(@strategy, @times, @now, @windows(), valid)
   }
 
   if Int(event) >= @times.items.size { fail :unknown_event }
   time = Time.of(at) else fail :invalid_time
   if @times[event] is not none { fail :already_happened }
-  window = @window(event) else fail :not_ready
-  if time < window.earliest { fail :too_early(window) }
-  if @closed_before(time) is some(missed) { fail :overdue(missed) }
+  window = @own_window(event) else fail :not_ready
+  if time < window.earliest {
+    fail :too_early(@windows().first_where(given => given.event == event) else panic("it's ready"))
+  }
+
+  if @is_overdue(time) {
+    missed = @windows().first_where(given => (given.latest else time) < time)
+    fail :overdue(missed else panic("a window ends no later than its event's own"))
+  }
+
   spec before = @times
   proof time_may_pass(@strategy, @times, @now, time)
   @times[event] = time
@@ -279,25 +328,21 @@ pub spec fn Run.is_true_reason(self, refusal: Refusal, next: Next, event: Event,
   }
 }
 
-fn Run.closed_before(self, time: Time) -> Window? {
-  claim (result is none) == no_window_closes(@strategy, @times, time)
-  claim if result is some(window) {
-    is_ready(@strategy, @times, window.event)
-      and is_exact(@strategy, @times, @now, window)
-      and window.latest is some(latest)
-      and latest < time
-  }
+fn Run.is_overdue(self, time: Time) -> Bool {
+  claim result == not no_window_closes(@strategy, @times, time)
 
   for index in 0..@times.items.size {
-    window = @window(Event(index)) else continue
-    if window.latest is some(latest) and latest < time { return window }
+    window = @own_window(Event(index)) else continue
+    if window.latest is some(latest) and latest < time { return true }
   }
 
-  none
+  false
 }
 
-// Returns none if the event has happened, or has to wait for another one.
-fn Run.window(self, event: Event) -> Window? {
+// Returns none if the event has happened, or has to wait for another one. An action's window only
+// ends here by its deadlines from events that have happened. That's enough to tell which steps are
+// allowed, since any chain of limits begins with one of those or with a link that's under way.
+fn Run.own_window(self, event: Event) -> Window? {
   require Int(event) < @times.items.size
   claim (result is not none) == is_ready(@strategy, @times, event)
   claim if result is some(window) {

@@ -33,7 +33,7 @@ fn dinner_in_the_oven() -> Run {
 test "a wait ends when its time is up" {
   var run = dinner_in_the_oven()
   expect run.next() == Next {
-    actions: [Window { event: sauce, earliest: 125, latest: none }],
+    actions: [Window { event: sauce, earliest: 125, latest: 132 }],
     awaited: [Window { event: baked, earliest: 120, latest: 130 }],
   }
 

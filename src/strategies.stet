@@ -1,7 +1,7 @@
 // Rules that are sound. What that means knows nothing of how they were derived, and is all that the
 // proofs about a run rely on.
 
-import ./plans { Event, Gap, Link, Links }
+import ./plans { Event, Gap, Link, Links, are_ordered }
 import ./rules { RuleBook }
 
 // Rules for what's left of a plan have its history built in, so they only suit the run that's
@@ -15,11 +15,11 @@ pub type Strategy {
   pub readonly rules: RuleBook,
   pub readonly scope: Scope,
 }
-  claim is_sound(@links, @gaps, @rules)
+  claim are_ordered(@links) and is_sound(@links, @gaps, @rules)
 
 // It isn't a method, so that users of the package can't give a strategy another scope.
 pub fn strategy_of(scope: Scope, links: Links, gaps: [Gap], take rules: RuleBook) -> Strategy {
-  proved require is_sound(links, gaps, rules)
+  proved require are_ordered(links) and is_sound(links, gaps, rules)
   claim result.scope == scope and result.links == links and result.gaps == gaps
 
   Strategy { links, gaps, rules, scope }
@@ -40,7 +40,9 @@ pub spec fn is_ranked(links: Links, rules: RuleBook, event: Event) -> Bool {
   (every other, limit in own.deadlines { limit >= 0 and Int(other) < rules.items.size })
     and (every other, delay in own.delays { delay > 0 and is_below(rules, other, own.rank) })
     and (every end, wait in own.waits {
-      wait > 0 and links.get(end) is some(some(link)) and is_below(rules, link.start, own.rank)
+      links.get(end) is some(some(link))
+        and 0 < wait <= link.max
+        and is_below(rules, link.start, own.rank)
     })
     and if links[event] is some(link) { is_below(rules, link.start, own.rank) } else { true }
 }

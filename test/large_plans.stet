@@ -1,6 +1,6 @@
 // Checks and carries out large plans, as a user of the package would, and prints how long that
 // takes.
-import contingent { Broken, Event, Plan, Run }
+import contingent { Broken, Event, Plan, Run, Window }
 import random
 
 // Crews that each do one task after another. Every task takes an uncertain time, the next has to
@@ -162,6 +162,36 @@ fn try_overrun() {
   carry_out(plan, run)
 }
 
+// Ten crews do 500 tasks each, all with deadlines, and ask what's next after the kickoff.
+fn try_first_windows() {
+  var plan = Plan.new(), expected = List<Window>()
+  kickoff = plan.add_event("kickoff")
+  for crew in 0..10 {
+    var previous = kickoff
+    for task in 1..=500 {
+      start = plan.add_event("start {crew}.{task}")
+      plan.add_gap(previous, start, min: 0)
+      previous = plan.add_uncertain("end {crew}.{task}", start, 20, 30)
+      plan.add_gap(kickoff, previous, max: 31 * task)
+      if task == 1 {
+        expected.push(Window { event: start, earliest: 0, latest: 1 })
+      }
+    }
+  }
+
+  :fixed(_, strategy) = contingent.check(plan) else panic("the verdict is wrong")
+  var run = Run.new(strategy)
+  run.record(kickoff, 0)
+  begun = Clock.monotonic()
+  for _ in 0..100 {
+    if run.next().actions != expected { panic("the windows are wrong") }
+  }
+
+  taken = (Clock.monotonic() - begun) / 100
+  Console.print("first windows: {plan.names.size} events, each answer in {taken}")
+  if taken > 3ms { panic("asking what's next is too slow") }
+}
+
 // Ten crews do 500 tasks each, from 2 after the kickoff, and want their times in fives.
 fn try_round_times() {
   var plan = Plan.new()
@@ -206,6 +236,7 @@ fn main() {
   try_plan("milestones", project_with_milestones(10, 100), "reactive")
   try_plan("dense", dense(300), "fixed")
   try_overrun()
+  try_first_windows()
   try_round_times()
 
   // A run looks at every event in each step, so this one is only checked.

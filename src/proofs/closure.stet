@@ -192,6 +192,24 @@ proof fn lead_is_closed(graph: Graph, book: RuleBook, ends: Ends) {
   }
 }
 
+// Extending an edge only makes it heavier, and each wait began as its link's longest duration.
+proof fn wait_is_within_link(graph: Graph, from: Event, end: Event) {
+  spec ends = Ends { from, target: :latest_start(end) }
+
+  require graph.is_intact()
+
+  claim if graph.find(ends) is some(edge) {
+    graph.links.get(end) is some(some(link)) and -edge.weight <= link.max
+  }
+
+  decreases (max_total + (graph.find(ends)?.weight else 0), graph.depth_after(ends).count)
+
+  if graph.find(Ends { from, target: :latest_start(end) }) is some(edge)
+      and edge.reason is :deadline_then(rest) | :link_then(rest) {
+    wait_is_within_link(graph, rest.from, end)
+  }
+}
+
 proof fn event_passes(graph: Graph, book: RuleBook, event: Event) {
   require graph.is_complete(book), graph.has(event)
   claim is_ranked(graph.links, book, event)
@@ -209,12 +227,13 @@ proof fn event_passes(graph: Graph, book: RuleBook, event: Event) {
   }
 
   prove every end, wait in own.waits {
-    wait > 0
-      and links.get(end) is some(some(link))
+    links.get(end) is some(some(link))
+      and 0 < wait <= link.max
       and is_below(book, link.start, own.rank)
       and graph.is_extended(Ends { from: event, target: :latest_start(end) }, -wait)
   } by {
     lead_is_closed(graph, book, Ends { from: event, target: :latest_start(end) })
+    wait_is_within_link(graph, event, end)
   }
 
   prove every other, delay in own.delays {

@@ -98,24 +98,28 @@ spec fn is_soon_enough(strategy: Strategy, times: Times, event: Event, time: Int
   every other, limit in own.deadlines { holds(times, time, other, event, limit) }
 }
 
-spec fn is_exact(strategy: Strategy, times: Times, now: Int, window: Window) -> Bool {
-  (every time: Int {
+spec fn opens_exactly(strategy: Strategy, times: Times, now: Int, window: Window) -> Bool {
+  every time: Int {
     (window.earliest <= time) == is_late_enough(strategy, times, now, window.event, time)
-  })
+  }
+}
+
+// It's the event's own window.
+spec fn is_exact(strategy: Strategy, times: Times, now: Int, window: Window) -> Bool {
+  opens_exactly(strategy, times, now, window)
     and (window.latest else 0) <= max_time + max_total
     and every time: Int {
       (time <= (window.latest else time)) == is_soon_enough(strategy, times, window.event, time)
     }
 }
 
-// `next` has the window of each event that's ready, among the first `count`, and no others.
-spec fn lists_windows(strategy: Strategy, times: Times, now: Int, next: Next, count: Int) -> Bool {
-  windows = next.actions + next.awaited
+// It has the window of each event that's ready, and no others.
+spec fn lists_windows(strategy: Strategy, times: Times, now: Int, windows: [Window]) -> Bool {
   (every window in windows {
-    is_ready(strategy, times, window.event) and is_exact(strategy, times, now, window)
+    is_ready(strategy, times, window.event) and is_given(strategy, times, now, window)
   })
     and every event: Event {
-      if Int(event) < count and is_ready(strategy, times, event) {
+      if is_ready(strategy, times, event) {
         any window in windows { window.event == event }
       }
     }
@@ -343,28 +347,56 @@ proof fn gaps_are_kept(strategy: Strategy, times: Times, now: Int) {
   }
 }
 
+// A window that's given has closed just if some event's own window has.
+proof fn closed_is_listed(
+  strategy: Strategy,
+  times: Times,
+  now: Time,
+  windows: [Window],
+  time: Time,
+) {
+  require is_consistent(strategy, times, now), lists_windows(strategy, times, now, windows)
+  claim if now <= time {
+    no_window_closes(strategy, times, time)
+      == every window in windows { time <= (window.latest else time) }
+  }
+
+  prove every window in windows {
+    (if time <= (window.latest else time) { is_soon_enough(strategy, times, window.event, time) })
+      and if now <= time and no_window_closes(strategy, times, time) {
+        time <= (window.latest else time)
+      }
+  } by {
+    if strategy.links.get(window.event) is some(none) { end_is_right(strategy, times, now, window) }
+  }
+}
+
 proof fn allowed_means(
   strategy: Strategy,
   times: Times,
-  now: Int,
+  now: Time,
   next: Next,
   event: Event,
   time: Time,
 ) {
-  require lists_windows(strategy, times, now, next, strategy.rules.items.size)
+  require is_consistent(strategy, times, now)
+  require lists_windows(strategy, times, now, next.actions + next.awaited)
   claim next.allows(event, time)
     == (is_ready(strategy, times, event)
       and is_late_enough(strategy, times, now, event, time)
       and no_window_closes(strategy, times, time))
+
+  closed_is_listed(strategy, times, now, next.actions + next.awaited, time)
 }
 
 proof fn window_is_unique(strategy: Strategy, times: Times, now: Int, one: Window, other: Window) {
-  require is_exact(strategy, times, now, one), is_exact(strategy, times, now, other)
+  require is_given(strategy, times, now, one), is_given(strategy, times, now, other)
   require one.event == other.event
   claim one == other
 
   prove is_late_enough(strategy, times, now, one.event, min(one.earliest, other.earliest))
 
+  if strategy.links.get(one.event) is some(none) { return }
   if one.latest is some(latest) {
     prove not is_soon_enough(strategy, times, one.event, latest + 1)
   }
@@ -374,13 +406,13 @@ proof fn window_is_unique(strategy: Strategy, times: Times, now: Int, one: Windo
   }
 }
 
-proof fn exact_windows_are_listed(strategy: Strategy, times: Times, now: Int, next: Next) {
+proof fn given_windows_are_listed(strategy: Strategy, times: Times, now: Int, next: Next) {
   spec windows = next.actions + next.awaited
 
-  require lists_windows(strategy, times, now, next, strategy.rules.items.size)
+  require lists_windows(strategy, times, now, windows)
 
   claim every window: Window {
-    if is_ready(strategy, times, window.event) and is_exact(strategy, times, now, window) {
+    if is_ready(strategy, times, window.event) and is_given(strategy, times, now, window) {
       windows.has(window)
     }
   } by {
@@ -418,44 +450,23 @@ proof fn something_is_ready(strategy: Strategy, times: Times, event: Event) {
 
 proof fn window_is_not_empty(strategy: Strategy, times: Times, now: Time, window: Window) {
   require is_consistent(strategy, times, now)
-  require is_ready(strategy, times, window.event), is_exact(strategy, times, now, window)
+  require is_ready(strategy, times, window.event), is_given(strategy, times, now, window)
   claim now <= window.earliest <= (window.latest else window.earliest)
 
   event = window.event
   was_checked(strategy, event)
-  own = strategy.rules[event]
   if strategy.links[event] is some(link) {
     prove is_late_enough(strategy, times, now, event, reached(times, now, link.start) + link.max)
+    prove is_soon_enough(strategy, times, event, window.earliest)
   } else {
-    prove every from, limit in own.deadlines {
-      holds(times, window.earliest, from, event, limit)
-    } by {
-      if is_done(times, from) {
-        deadline = reached(times, now, from) + limit
-        prove every other, delay in own.delays {
-          reached(times, now, other) + delay <= deadline
-        } by {
-          bound_is_kept(strategy, times, now, from, other, limit - delay)
-        }
-
-        prove every end, wait in own.waits {
-          wait_holds(strategy.links, times, now, from, end, wait - limit)
-        } by {
-          wait_is_kept(strategy, times, now, from, end, wait - limit)
-        }
-
-        prove is_late_enough(strategy, times, now, event, deadline)
-      }
-    }
+    end_is_right(strategy, times, now, window)
   }
-
-  prove is_soon_enough(strategy, times, event, window.earliest)
 }
 
 // The window that opens first does so before any closes.
 proof fn something_can_happen(strategy: Strategy, times: Times, now: Time, next: Next) {
   require is_consistent(strategy, times, now)
-  require lists_windows(strategy, times, now, next, times.items.size)
+  require lists_windows(strategy, times, now, next.actions + next.awaited)
   claim every window in next.actions + next.awaited {
     now <= window.earliest <= (window.latest else window.earliest)
   }
