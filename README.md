@@ -235,28 +235,36 @@ and where many events follow many uncertain ones, each has to wait for each. On 
 
 | Plan | Events | Gaps | `check` |
 |-|-:|-:|-:|
-| One chain of tasks | 200,000 | 100,000 | 0.2 s |
+| One chain of tasks | 200,000 | 100,000 | 0.04 s |
+| The same, but each also starts and ends after the last one started | 200,000 | 300,000 | 0.07 s |
 | Ten crews with one deadline | 10,000 | 9,500 | 0.01 s |
 | Ten crews, with a deadline from the kickoff on every task | 10,000 | 14,500 | 0.01 s |
-| Ten crews, with a limit from each task to the third after it | 2,000 | 2,900 | 1 s |
-| The same limits between tasks, in a longer plan | 10,000 | 14,500 | 4 to 8 minutes, 2 GB |
-| 5,000 tasks, then a meeting, then 5,000 more events | 10,000 | 10,000 | 8 s, 2 GB |
-| 5,000 tasks that each start shortly before one event, and end by it | 10,000 | 10,000 | 5 s, 3.5 GB |
-| Links that each start as the last ends, with a deadline on each | 40,000 | 40,000 | 3 s |
-| A gap between every two events | 1,000 | 500,000 | 9 s |
+| Ten crews that wait for each other, and may stand idle for 40 or for 60 at most | 2,000 | 2,000 | 0.4 s, 0.1 GB |
+| The same limits on idle time, in a longer plan | 4,000 | 4,000 | 2 to 3 s, 0.4 GB |
+| Ten crews, with a limit from each task to the third after it | 2,000 | 2,900 | 0.3 s |
+| The same limits between tasks, in a longer plan | 10,000 | 14,500 | 40 s, 2 GB |
+| 3,300 tasks, then a meeting, then 3,300 more events | 10,000 | 6,700 | 1 s, 0.8 GB |
+| 5,000 tasks that each start shortly before one event, and end by it | 10,000 | 10,000 | 1 s, 2 GB |
+| Links that each start as the last ends, with a deadline on each | 40,000 | 40,000 | 2 s |
+| A gap between every two events | 1,000 | 500,000 | 2 s |
+
+A gap between neighboring tasks that only restates their order adds next to nothing. One between tasks
+that are further apart can still give most pairs of events a rule.
 
 `minimal_conflict` goes over every event once for each constraint in `check`'s conflict. That took 25 s
 for a conflict of 10,000 constraints in 10,000 events, and 18 s for one of 400 in 200,000 events.
 
-`carry_on` took up to three times as long as `check` on the plans that were tried, and 3 ms halfway
-through ten crews' 10,000 events. `minimal_conflict_after` took nearly twice as long as
-`minimal_conflict`.
+`carry_on` took up to three times as long as `check` on the plans that were tried, and as long on the
+crews with limited idle time. It took 3 ms halfway through ten crews' 10,000 events.
+`minimal_conflict_after` took nearly twice as long as `minimal_conflict`.
 
 A round timetable needs no implied edges, so it takes less time than `check`, and memory in proportion
 to the plan. It took at most 5 ms on hundreds of plans of 10,000 events, at steps from 1 to 60, and
 0.2 s for a chain of 2 million. For n events and m gaps, its worst case is n × m time.
 
-Each step of a run looks at every event and its rules, which took 0.05 to 100 ms in the plans of
-10,000. So that everything fits in 64 bits, the sizes of a plan's bounds may add up to 2^61, and times
-go from 0 to 2^62. A rounding step and the times that you carry on from don't count toward that
-sum.
+Each step of a run looks at every event and its rules. `next` also follows deadlines back from the
+actions, to find where their windows end. It took 0.02 ms for ten crews' 10,000 events with a deadline
+on every task, and 10 to 30 ms in plans with millions of rules.
+
+So that everything fits in 64 bits, the sizes of a plan's bounds may add up to 2^61, and times go from
+0 to 2^62. A rounding step and the times that you carry on from don't count toward that sum.
