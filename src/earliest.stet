@@ -18,8 +18,8 @@ pub spec fn is_solution(ranges: Ranges, gaps: [Gap], outcome: Outcome) -> Bool {
 }
 
 pub spec fn is_within(ranges: Ranges, outcome: Outcome) -> Bool {
-  every event: Event {
-    if ranges.get(event) is some(range) { range.soonest <= outcome.time(event) <= range.last }
+  ranges.items.size <= 1 << 32 and every index, range in ranges.items {
+    range.soonest <= outcome.time(Event(index)) <= range.last
   }
 }
 

@@ -15,8 +15,8 @@ spec fn Network.is_valid(self) -> Bool {
 }
 
 spec fn Network.is_met_by(self, outcome: Outcome) -> Bool {
-  every push: Push {
-    if @lists(push) { outcome.between(push.from, push.to) >= push.length }
+  every pushes in @pushes.items {
+    every push in pushes { outcome.between(push.from, push.to) >= push.length }
   }
 }
 
