@@ -95,7 +95,6 @@ fn Network.of(take ranges: Ranges, gaps: [Gap]) -> Network {
 
   var network = Network { pushes: SideTable.filled(ranges.items, []), ranges }
   for done, Gap { from, to, min, max } in gaps {
-    invariant network.is_valid() and identical(network.ranges, old ranges)
     invariant every outcome: Outcome {
       network.is_met_by(outcome) == gaps[..done].all(gap => outcome.keeps(gap))
     }
@@ -133,7 +132,6 @@ fn solve(network: Network) -> SideTable<Event, Time> fails NoSolution {
   }
 
   loop {
-    invariant search.is_of(network)
     decreases search.room()
 
     search.empty_queue(network)
@@ -233,7 +231,6 @@ fn Search.mark_stale(edit self, network: Network, cause: Push) fails NoSolution 
     applied = replace(edit @statuses[event].applied, 0)
     spec waiting = pending.size
     for done, push in network.pushes[event][..applied] {
-      invariant every other in pending { network.drags(@times, cause.to, other) }
       invariant pending.size <= waiting + done
 
       prove network.lists(push)

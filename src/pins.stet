@@ -49,6 +49,8 @@ pub fn derive_after(history: History, links: Links, gaps: [Gap]) -> RuleBook fai
 
   // The rules cover the pins, so following them agrees with the history.
   proof rules_are_pinned(history, links, gaps, pins, all, rules)
+
+  // And so they guarantee what's left.
   proof pinned_rules_guarantee(history, links, gaps, rules)
   rules
 }

@@ -203,6 +203,9 @@ fn Graph.search_from(edit self, root: Event) {
     needed = awaited else continue
     stack.push(search)
     prove @is_consistent(stack)
+
+    // An importer doesn't get proofs/found/, so this spares it a long search.
+    prove every waiting in stack { waiting.leads.size > 0 } by { all_are_waiting(self, stack) }
     if @nodes[needed].progress is :searching { fail @conflict_of(circle_from(stack, needed)) }
     spec advanced = self
     next = @begin(needed)
@@ -431,6 +434,7 @@ fn Graph.conflict_of(self, take pending: List<Ends>) -> Conflict {
 
     prove every done in seen { @is_traced(done, constraints.keys(), seen, pending + [ends]) }
     prove @find(ends) is some(edge) and @explains(ends, edge)
+    spec (noted, visited, waiting) = (constraints.keys(), seen, pending + [ends])
     if not seen.add(ends) { continue }
     match @edge(ends).reason {
       :stated(constraint) => constraints.add(constraint)
@@ -441,6 +445,16 @@ fn Graph.conflict_of(self, take pending: List<Ends>) -> Conflict {
         pending.push(rest)
       }
     }
+
+    // An importer doesn't get proofs/found/, so these spare it a long search.
+    prove every done in visited { @is_traced(done, constraints.keys(), seen, pending) } by {
+      prove every constraint in noted { constraints.keys().has(constraint) }
+      prove every other: Ends {
+        if is_noted(other, visited, waiting) { is_noted(other, seen, pending) }
+      }
+    }
+
+    prove @is_traced(ends, constraints.keys(), seen, pending)
   }
 
   listed = constraints.keys().sorted_by(listing_order)

@@ -53,6 +53,8 @@ pub proof fn steps_keep_alike(
 
   steps = counted.between(gap.from, gap.to)
   uncounted = past_step(history, step, gap.to) - past_step(history, step, gap.from)
+
+  // The real length is the whole steps, and what they leave out.
   prove real.between(gap.from, gap.to) == steps * step + uncounted
 
   // A minimum is rounded up, and a maximum down.

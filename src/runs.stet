@@ -159,7 +159,6 @@ pub fn Run.next(self) -> Next {
     awaited: windows.filter(window => @strategy.links[window.event] is not none),
   }
 
-  prove lists_windows(@strategy, @times, @now, next.actions + next.awaited)
   proof something_can_happen(@strategy, @times, @now, next)
   prove every window in next.actions { @could_last(window) and @is_never_outlasted(window) } by {
     end_is_reached_and_kept(self, window)

@@ -66,7 +66,6 @@ fn Graph.look_at(self, edit walk: Walk, target: Target) {
 
   for from, Edge { weight, .. } in @edges_to(target) {
     invariant @is_walked_by(walk, old walk.event) and walk.work() <= (old walk).work()
-    invariant every event: Event { walk.found.has(event) or not (old walk.found).has(event) }
 
     if walk.is_over() { return }
     if not @look_along(edit walk, Ends { from, target }, weight) { continue }

@@ -113,17 +113,13 @@ pub fn find_timetable(rest: Remainder, step: Step = 1) -> Timetable? {
   gaps = moved.map(gap => gap_in_steps(rest.history, step, gap))
   history = rest.history.in_steps(step)
   spec counting = Counting { step, moved, history, gaps }
-  prove counting.is_of(rest)
-  proof present_is_on_clock(rest.history, history, step)
   ranges = ranges_of(history, rest.links.items.size, max_time / step)
   proof round_times_are_solutions(rest, counting, ranges)
   proof if step == 1 { clock_is_long_enough(rest, counting, ranges) }
   times = try earliest_times(ranges, gaps)
 
   timetable = timetable_of(rest, step, times)
-  proof times_are_counted(rest, counting, outcome_of(times), timetable)
   proof times_work(rest, counting, outcome_of(times), timetable)
-  proof nothing_is_sooner(rest, counting, times, timetable)
   timetable
 }
 
@@ -174,9 +170,6 @@ fn moved_gaps(rest: Remainder) -> List<Gap> {
 
   proof gaps_have_room(rest)
   moved = rest.stated_gaps.map(gap => without_links(rest, rest.gap_left(gap)))
-  prove every index, gap in moved {
-    comes_from(rest.links, gap, rest.gaps()[index]) and is_from_plan(rest, gap)
-  }
 
   moved
 }

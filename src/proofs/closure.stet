@@ -187,6 +187,7 @@ proof fn lead_is_closed(graph: Graph, book: RuleBook, ends: Ends) {
       and is_below(book, owner(graph.links, ends.target), book[ends.from].rank)
   }
 
+  // The edge's own search has finished with no leads left.
   if graph.find(ends) is not none {
     prove graph.is_caught_up(owner(graph.links, ends.target), [])
   }
@@ -236,12 +237,14 @@ proof fn event_passes(graph: Graph, book: RuleBook, event: Event) {
     wait_is_within_link(graph, event, end)
   }
 
+  // Each deadline was put in front of each delay.
   prove every other, delay in own.delays {
     every from, limit in own.deadlines { ensures(links, book, from, other, limit - delay) }
   } by {
     rule_is_written(graph, book, from, :event(other), limit - delay)
   }
 
+  // And in front of each wait.
   prove every end, wait in own.waits {
     every from, limit in own.deadlines { ensures_wait(links, book, from, end, wait - limit) }
   } by {
@@ -251,12 +254,15 @@ proof fn event_passes(graph: Graph, book: RuleBook, event: Event) {
   if links[event] is some(link) {
     prove graph.has_link(event)
     lead_is_closed(graph, book, longest(event))
+
+    // So was the link, in front of each delay.
     prove every other, delay in own.delays {
       ensures(links, book, link.start, other, link.min - delay)
     } by {
       rule_is_written(graph, book, link.start, :event(other), link.min - delay)
     }
 
+    // And in front of each wait.
     prove every end, wait in own.waits {
       ensures_wait(links, book, link.start, end, wait - link.min)
     } by {

@@ -88,7 +88,6 @@ proof fn meets_deadline(
     }
   } else if own.deadlines.get(from) is some(deadline) {
     if links[event] is some(link) {
-      prove ensures_wait(links, rules, from, event, link.max - deadline)
       if ensures(links, rules, from, link.start, deadline - link.max) {
         meets_deadline(links, rules, outcome, from, link.start, deadline - link.max)
       }

@@ -64,7 +64,6 @@ proof fn chain_is_kept(
   decreases max(hops, 0)
 
   if not is_done(times, event) {
-    prove obeys(strategy, later, now, event)
     prove every limit: Limit {
       if limit.to == event
           and is_limit(strategy, limit)
@@ -72,7 +71,6 @@ proof fn chain_is_kept(
         reached(later, now, event) <= time
       }
     } by {
-      limit_is_checked(strategy, limit)
       chain_is_kept(strategy, times, later, now, limit.from, time - limit.length, hops - 1)
     }
   }
@@ -137,11 +135,7 @@ proof fn way_is_clear(
   claim is_way_clear(strategy, times, event, time, hops)
   decreases (hops, 0, 0)
 
-  if is_done(times, event) {
-    was_checked(strategy, event)
-    prove obeys(strategy, times, now, event)
-    return
-  }
+  if is_done(times, event) { return }
 
   prove every limit: Limit {
     if limit.to == event
@@ -150,7 +144,6 @@ proof fn way_is_clear(
       is_way_clear(strategy, times, event, time, hops)
     }
   } by {
-    limit_is_checked(strategy, limit)
     was_checked(strategy, event)
     own = strategy.rules[event]
     (from, due) = (limit.from, time - limit.length)
@@ -189,11 +182,9 @@ proof fn earlier_is_due(
   decreases (hops, 1, 0)
 
   chain_is_kept(strategy, times, times, now, event, time, hops)
-  prove obeys(strategy, times, now, event) and obeys(strategy, times, now, earlier)
   if is_done(times, earlier) { return }
 
   way_is_clear(strategy, times, now, event, time, hops)
-  was_checked(strategy, event)
   own = strategy.rules[event]
   if strategy.links[event] is some(link) {
     more_is_enough(strategy, times, earlier, time - link.max, hops, time, hops)
@@ -205,9 +196,6 @@ proof fn earlier_is_due(
         is_due_within(strategy, times, earlier, time, hops)
       }
     } by {
-      was_checked(strategy, end)
-      prove follows(strategy.links, strategy.rules, end, earlier)
-        and obeys(strategy, times, now, end)
       more_is_enough(strategy, times, earlier, time - wait, hops, time, hops)
     }
   }
@@ -274,7 +262,6 @@ proof fn wait_is_due(
   claim is_start_due(strategy, times, end, wait, time, hops + 1)
   decreases (hops, 3, 0)
 
-  was_checked(strategy, end)
   way_is_clear(strategy, times, now, from, time, hops)
   if strategy.links[end] is some(link) and not is_done(times, end) {
     if ensures(strategy.links, strategy.rules, from, link.start, -wait) {
@@ -310,7 +297,6 @@ proof fn end_is_right(strategy: Strategy, times: Times, now: Time, window: Windo
       window.latest is some(latest) and latest <= reached(times, 0, from) + length
     }
   } by {
-    done_is_due(strategy, times, from)
     limit_makes_due(strategy, times, Limit { from, to: event, length }, reached(times, 0, from))
   }
 
@@ -367,7 +353,6 @@ proof fn put_off_is_by_then(
   before = put_off(strategy, times, far).time(event) - 1
   if time <= before {
     more_is_enough(strategy, times, event, time, hops, before, hops)
-    is_due_by_hops(strategy, times, event, before, Hops { count: hops })
   }
 }
 
@@ -414,7 +399,6 @@ proof fn put_off_keeps_link(strategy: Strategy, times: Times, now: Time, far: Ou
       }
     } by {
       longest = Limit { from: link.start, to: end, length: link.max }
-      prove is_limit(strategy, longest)
       put_off_is_by_then(strategy, times, now, far, end, started + longest.length, hops.count + 1)
     }
 
@@ -470,10 +454,6 @@ proof fn put_off_could_happen(run: Run, far: Outcome) {
     if is_due_by(strategy, times, event, late.time(event)) {
       due_is_kept(strategy, times, times, now, event, late.time(event))
     }
-
-    if is_done(times, event) {
-      put_off_is_by_then(strategy, times, now, far, event, reached(times, now, event), 0)
-    }
   }
 
   prove every end: Event {
@@ -487,12 +467,7 @@ proof fn put_off_could_happen(run: Run, far: Outcome) {
 
 proof fn end_is_reached_and_kept(run: Run, window: Window) {
   require is_latest(run.strategy, run.times, window.event, window.latest)
-  claim run.could_last(window) by {
-    late = put_off(run.strategy, run.times, far_outcome(run.strategy))
-    put_off_could_happen(run, far_outcome(run.strategy))
-    prove late.time(window.event) >= (window.latest else max_end)
-    unfold run.could_last(window)
-  }
+  claim run.could_last(window) by { put_off_could_happen(run, far_outcome(run.strategy)) }
 
   claim run.is_never_outlasted(window) by {
     prove every later: Run {
@@ -509,7 +484,5 @@ proof fn end_is_reached_and_kept(run: Run, window: Window) {
         window.latest else 0,
       )
     }
-
-    unfold run.is_never_outlasted(window)
   }
 }

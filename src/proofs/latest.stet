@@ -116,8 +116,6 @@ proof fn is_due_by_hops(strategy: Strategy, times: Times, event: Event, time: In
 proof fn done_is_due(strategy: Strategy, times: Times, event: Event) {
   require is_done(times, event)
   claim is_due_by(strategy, times, event, reached(times, 0, event))
-
-  is_due_by_hops(strategy, times, event, reached(times, 0, event), Hops { count: 0 })
 }
 
 proof fn limit_makes_due(strategy: Strategy, times: Times, limit: Limit, time: Int) {
@@ -138,8 +136,6 @@ proof fn limit_is_checked(strategy: Strategy, limit: Limit) {
   require is_limit(strategy, limit)
   claim limit.length >= 0
   claim Int(limit.from) < strategy.rules.items.size and Int(limit.to) < strategy.rules.items.size
-
-  was_checked(strategy, limit.to)
 }
 
 spec fn is_settled(
@@ -175,8 +171,6 @@ proof fn chain_is_found(
         latest.get(event) is some(found) and found <= time
       }
     } by {
-      limit_is_checked(strategy, limit)
-      prove lists(limits, limit)
       chain_is_found(strategy, times, limits, latest, limit.from, time - limit.length, hops - 1)
     }
   }

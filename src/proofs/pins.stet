@@ -43,6 +43,7 @@ proof fn first_is_free(
   } else if own.waits.entry_list().first() is some(wait) and links[wait.key] is some(link) {
     first_is_free(history, links, rules, first, link.start)
   } else if event != first {
+    // This event waits for nothing, yet its pin would pass on to it all that the first waited for.
     prove every other: Event { not rules[first].delays.has(other) }
 
     prove every end: Event { not rules[first].waits.has(end) } by {
@@ -121,6 +122,7 @@ proof fn rules_are_pinned(
   claim is_sound(links, gaps, rules)
   claim are_pinned(history, links, rules)
 
+  // Each pin is a gap that the rules cover.
   prove every event: Event {
     if Int(event) < pins.size {
       covers(links, rules, pins[Int(event)]) and is_pin_of(history, event, pins[Int(event)])
@@ -160,6 +162,8 @@ proof fn pins_are_given(history: History, pins: [Gap], pinned: Selection, named:
   claim if named.can_be_guaranteed_after(history) { pinned.can_be_guaranteed() }
 
   prove every end: Event { named.link(end) == pinned.link(end) }
+
+  // An outcome that agrees with the history keeps each pin.
   prove every policy: Policy {
     if named.is_guaranteed_by(policy)
         and (every outcome in policy.outcomes { outcome.agrees_with(history) }) {

@@ -56,22 +56,6 @@ spec fn are_ranges_of(history: History, last: Int, ranges: Ranges) -> Bool {
   }
 }
 
-proof fn times_are_counted(
-  rest: Remainder,
-  counting: Counting,
-  counted: Outcome,
-  timetable: Timetable,
-) {
-  spec step = counting.step
-
-  require counting.history.is_in_steps(rest.history, step)
-  require has_steps_of(rest, step, timetable, counted), starts_from(rest, counting.history, counted)
-
-  claim is_complete(rest, timetable)
-  claim is_round(timetable, step)
-  claim has_times_of(rest, step, timetable, counted)
-}
-
 spec fn steps_to(rest: Remainder, step: Step, timetable: Timetable, event: Event) -> Int {
   if timetable.get(event) is some(some(time)) { return time / step }
   if rest.history.time(event) is some(time) { time / step } else { rest.history.now.ceil_div(step) }
@@ -105,12 +89,6 @@ proof fn steps_keep(rest: Remainder, counting: Counting, timetable: Timetable) {
   }
 }
 
-// The present is at most 2^61, and so is the step, so there's a round time after it.
-proof fn present_is_on_clock(real: History, history: History, step: Step) {
-  require history.is_in_steps(real, step)
-  claim history.now <= max_time / step
-}
-
 proof fn round_times_are_solutions(rest: Remainder, counting: Counting, ranges: Ranges) {
   spec step = counting.step
 
@@ -123,36 +101,6 @@ proof fn round_times_are_solutions(rest: Remainder, counting: Counting, ranges: 
     }
   } by {
     steps_keep(rest, counting, timetable)
-  }
-}
-
-proof fn nothing_is_sooner(
-  rest: Remainder,
-  counting: Counting,
-  times: SideTable<Event, Time>,
-  timetable: Timetable,
-) {
-  spec step = counting.step
-
-  require counting.is_of(rest), times.items.size == rest.links.items.size
-  require is_complete(rest, timetable), has_times_of(rest, step, timetable, outcome_of(times))
-  require every other: Timetable {
-    if always_works(rest, other) and is_round(other, step) {
-      is_no_later(times, steps_in(rest, step, other))
-    }
-  }
-
-  claim is_soonest(rest, timetable, step)
-
-  prove every other: Timetable {
-    if always_works(rest, other) and is_round(other, step) {
-      every event: Event {
-        time_in(rest, timetable, event) <= time_in(rest, other, event)
-      }
-    }
-  } by {
-    steps_keep(rest, counting, other)
-    prove is_no_later(times, steps_in(rest, step, other))
   }
 }
 

@@ -165,7 +165,6 @@ proof fn meets_deadline(
         time <= reached(times, now, from)
       }
     } by {
-      prove obeys(strategy, times, now, from) and is_past(times, now, earlier, from)
       meets_deadline(strategy, times, now, time, event, earlier, 0)
     }
 
@@ -177,14 +176,12 @@ proof fn meets_deadline(
   if strategy.links[event] is some(link) {
     prove ensures_wait(strategy.links, strategy.rules, from, event, link.max - deadline)
     if is_done(times, link.start) {
-      prove is_ready(strategy, times, event)
       wait_is_kept(strategy, times, now, from, event, link.max - deadline)
     } else {
       meets_deadline(strategy, times, now, time, link.start, from, limit)
     }
   } else if time > reached(times, now, from) + limit {
     prove every other, delay in own.delays { is_done(times, other) } by {
-      prove ensures(strategy.links, strategy.rules, from, other, deadline - delay)
       if not is_done(times, other) {
         meets_deadline(strategy, times, now, time, other, from, limit)
       }
@@ -201,8 +198,6 @@ proof fn meets_deadline(
         meets_deadline(strategy, times, now, time, link.start, from, limit)
       }
     }
-
-    prove is_ready(strategy, times, event)
   }
 }
 
@@ -226,7 +221,6 @@ proof fn bound_is_kept(
       holds(times, now, from, to, 0)
     }
   } by {
-    prove obeys(strategy, times, now, from) and is_past(times, now, earlier, from)
     bound_is_kept(strategy, times, now, earlier, to, 0)
   }
 }
@@ -289,20 +283,12 @@ proof fn event_may_happen(strategy: Strategy, times: Times, now: Int, event: Eve
     }
   }
 
-  prove every earlier: Event {
-    if follows(strategy.links, strategy.rules, event, earlier) { is_done(times, earlier) }
-  }
-
   prove every end, wait in own.waits {
     wait_holds(strategy.links, after, now, event, end, wait)
   } by {
     if strategy.links[event] is some(link) {
       wait_is_kept(strategy, times, now, link.start, end, wait - link.min)
     }
-  }
-
-  prove every other: Event { obeys(strategy, after, now, other) } by {
-    if Int(other) < strategy.rules.items.size { was_checked(strategy, other) }
   }
 }
 
@@ -454,7 +440,6 @@ proof fn window_is_not_empty(strategy: Strategy, times: Times, now: Time, window
   claim now <= window.earliest <= (window.latest else window.earliest)
 
   event = window.event
-  was_checked(strategy, event)
   if strategy.links[event] is some(link) {
     prove is_late_enough(strategy, times, now, event, reached(times, now, link.start) + link.max)
     prove is_soon_enough(strategy, times, event, window.earliest)

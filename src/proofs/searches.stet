@@ -305,3 +305,11 @@ proof fn search_has_advanced(
 
   others_are_kept(before, after, search.event, stack)
 }
+
+// Each search but the last is waiting at a lead for the next one.
+proof fn all_are_waiting(graph: Graph, stack: [Search]) {
+  require graph.is_stack(stack), stack.last() is some(top) and top.leads.size > 0
+  claim every index, search in stack { search.leads.size > 0 } by {
+    if index + 1 < stack.size { prove search.is_waiting_for(stack[index + 1].event) }
+  }
+}

@@ -181,7 +181,6 @@ proof fn squeezing_keeps_delay(rest: Remainder, late: Outcome, start: Int, delay
 
   if delay > 0 {
     squeezing_keeps_delay(rest, late, start, delay - 1)
-    shares_add_up(rest, late, start, start + 1)
     shares_add_up(rest, late, start + 1, start + delay)
   }
 }
@@ -235,7 +234,6 @@ proof fn clock_is_long_enough(rest: Remainder, counting: Counting, ranges: Range
       is_solution(ranges, counting.gaps, squeezed_outcome(rest, late))
     }
   } by {
-    prove is_within(ranges, squeezed_outcome(rest, late))
     prove every gap in counting.moved { squeezed_outcome(rest, late).keeps(gap) } by {
       if gap.from != gap.to {
         if gap.min is some(min) {
