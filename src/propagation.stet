@@ -53,6 +53,8 @@ data Node {
   link_ends: List<Event> = [],
   progress: Progress = :unstarted,
   rank: Size = 0,
+  // The highest rank of this event and all that its search had to wait for, directly or not.
+  top_rank: Size = 0,
 }
 
 type Graph {
@@ -328,7 +330,8 @@ fn Graph.finish(edit self, event: Event) {
   claim if (old self).is_caught_up(event, []) { @is_caught_up(event, []) }
   claim @is_intact()
 
-  successors = @successors_of(event)
+  top_rank = @top_rank_of(event)
+  successors = @successors_of(event, top_rank)
   @unfinished -= 1
   edit node = @nodes[event]
   for from, Edge { weight, .. } in node.edges {
@@ -346,6 +349,7 @@ fn Graph.finish(edit self, event: Event) {
   node.successors = proof_only(successors)
   node.progress = :finished
   node.rank = @unfinished
+  node.top_rank = top_rank
 }
 
 fn Graph.extend(edit self, edit search: Search, lead: Lead) {

@@ -13,23 +13,30 @@ const looks_per_deadline = 64
 
 // A breadth-first search for an event's successors. It ends when it has found all of the deadlines
 // that are `wanted`, or has looked at as many edges as it may.
-data Walk { event: Event, found: Successors, queue: Deque<Event>, wanted: Size, looks: Int }
+data Walk {
+  event: Event,
+  top_rank: Size,
+  found: Successors,
+  queue: Deque<Event>,
+  wanted: Size,
+  looks: Int,
+}
 
 fn Walk.is_over(self) -> Bool { @wanted == 0 or @looks <= 0 }
 
 // Returns some of the event's successors, and nothing else.
-fn Graph.successors_of(self, event: Event) -> Successors {
+fn Graph.successors_of(self, event: Event, top_rank: Size) -> Successors {
   proved require @is_intact() and @has(event)
   claim never panics
   claim terminates
   claim @are_successors(result, event)
 
   edges = @nodes[event].edges
-  wanted = edges.count((from, _) => @is_worth_a_look(from, event))
+  wanted = edges.count((from, _) => @is_worth_a_look(from, event, top_rank))
   if wanted == 0 { return Map() }
 
   looks = wanted * looks_per_deadline
-  var walk = Walk { event, found: Map(), queue: Deque.of([event]), wanted, looks }
+  var walk = Walk { event, top_rank, found: Map(), queue: Deque.of([event]), wanted, looks }
   for from, Edge { weight, .. } in edges {
     invariant @is_walked_by(walk, event)
 
@@ -98,7 +105,7 @@ fn Graph.look_along(self, edit walk: Walk, ends: Ends, weight: Int) -> ignorable
   if not holds_back(@links, ends, weight) or walk.found.has(ends.from) { return false }
   walk.found[ends.from] = ends.target
   walk.queue.push_back(ends.from)
-  if @is_worth_a_look(ends.from, walk.event) { walk.wanted -= 1 }
+  if @is_worth_a_look(ends.from, walk.event, walk.top_rank) { walk.wanted -= 1 }
   true
 }
 
@@ -108,13 +115,42 @@ fn holds_back(links: Links, ends: Ends, weight: Int) -> Bool {
 }
 
 // The event has a deadline from one that's likely to be a successor. Those have mostly finished
-// their searches, which leaves out the usual deadline from an earlier event.
-fn Graph.is_worth_a_look(self, from: Event, event: Event) -> Bool {
+// their searches, and no sooner than the first that this one had to wait for. That leaves out the
+// usual deadline from an earlier event.
+fn Graph.is_worth_a_look(self, from: Event, event: Event, top_rank: Size) -> Bool {
   proved require @is_intact() and @has(event)
   claim never panics
 
   edges = @nodes[event].edges
   if not (edges.get(from) is some(edge) and edge.weight >= 0) { return false }
   prove @find(plain(from, event)) is not none
-  @nodes[from].progress is :finished or (@links[from] is some(link) and edges.has(link.start))
+  (@nodes[from].progress is :finished and @nodes[from].rank <= top_rank)
+    or (@links[from] is some(link) and edges.has(link.start))
+}
+
+// This is for the event whose search is about to finish.
+fn Graph.top_rank_of(self, event: Event) -> Size {
+  proved require @is_intact() and @has(event) and @unfinished > 0
+  claim never panics
+
+  var top_rank = @top_rank_behind(:event(event))
+  for end in @nodes[event].link_ends {
+    top_rank = max(top_rank, @top_rank_behind(:latest_start(end)))
+  }
+
+  top_rank
+}
+
+fn Graph.top_rank_behind(self, target: Target) -> Size {
+  proved require @is_intact() and @unfinished > 0
+  proved require target is :event(event) | :latest_start(event) and @has(event)
+  claim never panics
+
+  var top_rank: Size = @unfinished - 1
+  for from, Edge { weight, .. } in @edges_to(target) {
+    prove @find(Ends { from, target }) is not none
+    if weight < 0 { top_rank = max(top_rank, @nodes[from].top_rank) }
+  }
+
+  top_rank
 }
