@@ -264,7 +264,7 @@ to the plan. It took at most 5 ms on hundreds of plans of 10,000 events, at step
 
 Each step of a run looks at every event and its rules. `next` also follows deadlines back from the
 actions, to find where their windows end. It took 0.02 ms for ten crews' 10,000 events with a deadline
-on every task, and 10 to 30 ms in plans with millions of rules.
+on every task, 10 to 30 ms in plans with a few million rules, and 0.2 s in the slowest plan above.
 
 So that everything fits in 64 bits, the sizes of a plan's bounds may add up to 2^61, and times go from
 0 to 2^62. A rounding step and the times that you carry on from don't count toward that sum.
