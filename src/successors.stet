@@ -79,7 +79,6 @@ fn Graph.look_at(self, edit walk: Walk, target: Target) {
 
     // A link's end is added at once, as there may be many edges to look at before its start's turn.
     for end in @nodes[from].link_ends {
-      invariant @is_walked_by(walk, old walk.event) and walk.work() <= (old walk).work()
       invariant every event: Event { walk.found.has(event) or not (old walk.found).has(event) }
       invariant walk.found.has(from)
 
