@@ -50,8 +50,8 @@ Build it with `stet build demo/main.stet -o tmp/demo`.
 | `plan.add_event(name)` | Adds an event whose time you decide. |
 | `plan.add_uncertain(name, start, min, max)` | Adds an event that happens by itself, `min` to `max` after `start`. That's its *link*. |
 | `plan.add_gap(from, to, min, max)` | Requires `to` to be `min` to `max` after `from`. Either bound may be negative or left out. |
-| `plan.set_bounds(constraint, min, max)` | Replaces both bounds of `:link(event)` or `:gap(id)`. Leaving out both of a gap's waives it. Earlier verdicts and runs are unaffected. |
-| `check(plan)` | Returns `:fixed(timetable, strategy)`, `:reactive(strategy)` or `:impossible(conflict)`. |
+| `plan.set_bounds(constraint, min, max)` | Replaces both bounds of `:link(event)` or `:gap(id)`. A gap's bound that's left out no longer applies, so leaving out both waives it. A link needs both, or it's refused as an `invalid_duration`. Earlier verdicts and runs are unaffected. |
+| `check(plan)` | Returns `:fixed(timetable, strategy)`, `:reactive(strategy)` or `:impossible(conflict)`. If the plan has several conflicts, it names one. |
 | `minimal_conflict(plan)` | Returns a conflict that dropping any one constraint would resolve. It can be [much slower](#size) than `check`. |
 | `plan.describe(constraint)` | Puts one of a conflict's constraints into words. |
 | `strategy.rules[event]` | Has the event's implied edges (`deadlines` and `delays`) and its conditional `waits`. |
@@ -74,7 +74,9 @@ limits it. So an end is never later than some run could reach, unless it's past 
 every link running to its longest, and other actions being put off too, so a window can shrink as
 events happen.
 
-`record` refuses a step that the windows don't allow, and says why. A run never reads a clock, and
+`record` refuses a step that the windows don't allow, and says why. That includes an event that's
+reported after a later one, an observation outside its link's bounds, and any step after a window has
+closed. You can then [carry on](#carrying-on) from what really happened. A run never reads a clock, and
 knows only the times that you've recorded, so its instructions can't depend on anything else.
 
 ## Carrying on
@@ -102,7 +104,8 @@ match recovery.verdict {
 - The verdict is for what's left. Its timetable has just the actions that are left, on your clock.
   Its run stands at `now`, and `run.history()` lists all that has happened, for carrying on again.
 - That run's `strategy` has the history built in. You can read its `rules`, but `Run.new` refuses it
-  with `StartError.carried_on`. For another day, use the strategy from `check`, as often as you like.
+  with `StartError.carried_on`, even if the history was empty. For another day, use the strategy from
+  `check`, as often as you like.
 - `minimal_conflict_after(plan, now, history)` returns a minimal conflict. To give way on one, use
   `set_bounds`, and carry on again.
 - Both calls fail with a `HistoryError` for a present time outside 0 to 2^61, an unknown or repeated
@@ -122,14 +125,14 @@ left = round_timetable_after(roast, 5, 152, [(start, 103), (roasted, 150)])  // 
 ```
 
 A round timetable keeps every gap, as the ordinary one does. Each time goes up by as little as that
-allows, which may be further than its next multiple. The calls fail with the first of these that
-applies:
+allows, which may be further than its next multiple. Even the first action may be put off, if a
+deadline is counted from it. The calls fail with the first of these that applies:
 
 1. `RoundingError.invalid_step`, for a step outside 1 to 2^61.
 2. The `HistoryError` that `carry_on` would give.
 3. `RoundingError.no_timetable`, if the plan is reactive or impossible, or a time would pass 2^62. A
    fixed plan gets this too if no round times keep its gaps, as with a gap of 16 to 19 between two
-   actions at a step of 5.
+   actions at a step of 5. The error doesn't say which constraints are in the way.
 
 ## What's proved
 
