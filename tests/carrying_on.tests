@@ -134,3 +134,31 @@ test "the longest plan can be carried on at the last present time, however old i
   run.record(deliver, 1 << 62)
   expect run.is_finished()
 }
+
+test "what's broken is judged by the plan's present bounds" {
+  var plan = dinner()
+  history = [(bake, 100), (baked, 133)]
+
+  plan.set_bounds(baking, 20, 35)
+  mended = carry_on(plan, 133, history)
+  expect mended.broken.is_empty()
+  expect fixed_at(mended.verdict, 133, 136).now == 133
+
+  plan.set_bounds(baking, 34, 35)
+  too_short = carry_on(plan, 133, history)
+  expect too_short.broken == [Broken { constraint: baking, length: 33 }]
+  expect fixed_at(too_short.verdict, 133, 136).now == 133
+}
+
+test "of the links that are overdue, the one that was added first is named" {
+  var plan = Plan.new()
+  wash = plan.add_event("wash")
+  washed = plan.add_uncertain("washed", wash, 10, 50)
+  boil = plan.add_event("boil")
+  boiled = plan.add_uncertain("boiled", boil, 5, 10)
+
+  history = [(boil, 0), (wash, 0)]
+  expect carry_on(plan, 10, history).verdict is :fixed(_, _)
+  expect carry_on(plan, each(11, 50), history) fails :overdue(boiled)
+  expect carry_on(plan, 51, history) fails :overdue(washed)
+}

@@ -1,5 +1,5 @@
 // Examples of starting a new run from a strategy, as a user of the package would.
-import contingent { Event, Run, Window, carry_on, check }
+import contingent { Event, Gap, Link, Run, Window, carry_on, check }
 import ./dinner { bake, baked, dinner, sauce, serve }
 import ./roast { roast, roasted, start }
 
@@ -29,4 +29,37 @@ test "any number of runs can be started from an ordinary check" {
     expect run.next().awaited == [Window { event: roasted, earliest: 42, latest: 53 }]
     run.record(roasted, 45)
   }
+}
+
+test "a carried-on run's strategy has the links and gaps that are left" {
+  plan = dinner()
+  :fixed(_, baking) = carry_on(plan, 124, [(bake, 100)]).verdict else panic("it should be fixed")
+  expect baking.strategy.links[baked] == Link { start: bake, min: 24, max: 30 }
+  expect baking.strategy.gaps == plan.gaps
+
+  history = [(bake, 100), (baked, 124), (sauce, 125)]
+  :fixed(_, serving) = carry_on(plan, 126, history).verdict else panic("it should be fixed")
+  waived = Gap { from: baked, to: sauce, min: none, max: none }
+  expect serving.strategy.links[baked] is none
+  expect serving.strategy.gaps == [waived, plan.gaps[1], plan.gaps[2]]
+}
+
+test "no run starts from a carried-on run's strategy, even if the history was empty" {
+  :reactive(run) = carry_on(dinner(), 0, []).verdict else panic("it should be reactive")
+  expect Run.new(run.strategy) fails :carried_on
+}
+
+test "a run keeps to the plan as it was checked, though that grows afterward" {
+  var plan = dinner()
+  :reactive(strategy) = check(plan) else panic("it should be reactive")
+  var run = Run.new(strategy)
+  run.record(bake, 100)
+
+  coffee = plan.add_event("coffee")
+  plan.add_gap(bake, sauce, min: 50)
+  expect check(plan) is :impossible(_)
+
+  expect run.next().actions == [Window { event: sauce, earliest: 125, latest: 132 }]
+  expect run.record(coffee, 110) fails :unknown_event
+  expect run.record(sauce, 125) succeeds
 }

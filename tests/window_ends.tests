@@ -88,3 +88,65 @@ test "the longest plan's windows end past the last time that can be recorded" {
   expect run_after(plan, first, 1 << 62).next().actions.map(window => window.latest)
     == [some(5 << 60), some(6 << 60)]
 }
+
+test "of the windows that have closed, a refusal names that of the event that was added first" {
+  var plan = Plan.new()
+  kickoff = plan.add_event("kickoff")
+  (paint, sweep) = (plan.add_event("paint"), plan.add_event("sweep"))
+  plan.add_gap(kickoff, paint, 0, 20)
+  plan.add_gap(kickoff, sweep, 0, 10)
+
+  var run = run_after(plan, kickoff, 0)
+  expect accepts(run, paint, 10)
+  expect run.record(paint, 15) fails Refusal.overdue(Window {
+    event: sweep,
+    earliest: 0,
+    latest: 10,
+  })
+
+  expect run.record(sweep, 25) fails Refusal.overdue(Window {
+    event: paint,
+    earliest: 0,
+    latest: 20,
+  })
+}
+
+test "a window's end is counted through two links, and comes nearer as each ends" {
+  var plan = Plan.new()
+  _ = plan.add_uncertain("baked", plan.add_event("bake"), 20, 30)
+  cooled = plan.add_uncertain("cooled", baked, 5, 10)
+  glaze = plan.add_event("glaze")
+  plan.add_gap(bake, glaze, min: 0)
+  plan.add_gap(cooled, glaze, max: 3)
+
+  var run = run_after(plan, bake, 0)
+  expect run.next() == Next {
+    actions: [Window { event: glaze, earliest: 0, latest: 43 }],
+    awaited: [Window { event: baked, earliest: 20, latest: 30 }],
+  }
+
+  run.record(baked, 22)
+  expect run.next() == Next {
+    actions: [Window { event: glaze, earliest: 22, latest: 35 }],
+    awaited: [Window { event: cooled, earliest: 27, latest: 32 }],
+  }
+
+  run.record(cooled, 28)
+  expect run.next()
+    == Next { actions: [Window { event: glaze, earliest: 28, latest: 31 }], awaited: [] }
+}
+
+test "a link that takes no time ends just as it starts, and is recorded after its start" {
+  var plan = Plan.new()
+  press = plan.add_event("press")
+  lit = plan.add_uncertain("lit", press, 0, 0)
+
+  var run = start(plan)
+  expect run.record(lit, 5) fails :not_ready
+  run.record(press, 5)
+  window = Window { event: lit, earliest: 5, latest: 5 }
+  expect run.next() == Next { actions: [], awaited: [window] }
+  expect run.record(lit, 6) fails Refusal.overdue(window)
+  run.record(lit, 5)
+  expect run.is_finished()
+}
