@@ -20,6 +20,7 @@ pub type Time = Int where 0 <= it <= max_time
 pub type Times = SideTable<Event, Time?>
 
 // When an event may happen, with both ends included, unless something else is recorded first.
+// `latest` is the last time at which any run could still have it, or none if nothing limits that.
 pub data Window { event: Event, earliest: Int, latest: Int? }
 
 // What may happen next. The user may do any of the actions within its window, and mustn't let one's
@@ -66,7 +67,8 @@ StartError is Shown {
   }
 }
 
-// `now` is the time of the last event that was recorded.
+// Nothing more can happen before `now`. That starts as 0, or as the present in a run that was
+// carried on, and `record` moves it to the time of each step.
 pub type Run { pub readonly strategy: Strategy, pub readonly times: Times, pub readonly now: Time }
   // Every gap between two events that have happened was kept.
   claim every gap in @strategy.gaps { is_kept(gap, @times) }
@@ -167,41 +169,46 @@ pub fn Run.next(self) -> Next {
   next
 }
 
-// The windows that `next` gives, in the order that their events were added.
+// An event that's ready, and the time at which its window opens.
+data Opening { event: Event, earliest: Int }
+
+// The windows that a user gets, from `next` or in a refusal, in the order that their events were
+// added. An action's ends when it's due through any chain of limits, which takes a search to find.
 fn Run.windows(self) -> List<Window> {
   claim never panics
   claim terminates
   claim lists_windows(@strategy, @times, @now, result)
   claim every window in result { @strategy.links[window.event] is none or @is_stated(window) }
 
-  var windows = List<Window>(), actions = List<Event>()
+  var openings = List<Opening>(), actions = List<Event>()
   for index in 0..@times.items.size {
     invariant every event in actions { Int(event) < @times.items.size }
-    invariant every window in windows {
-      is_ready(@strategy, @times, window.event)
-        and is_exact(@strategy, @times, @now, window)
-        and if @strategy.links[window.event] is none {
-          actions.has(window.event)
+    invariant every opening in openings {
+      is_ready(@strategy, @times, opening.event)
+        and opens_at(@strategy, @times, @now, opening.event, opening.earliest)
+        and if @strategy.links[opening.event] is some(link) {
+          opening.earliest == max(@now, reached(@times, @now, link.start) + link.min)
         } else {
-          @is_stated(window)
+          actions.has(opening.event)
         }
     }
 
     invariant every event: Event {
       if Int(event) < index and is_ready(@strategy, @times, event) {
-        any window in windows { window.event == event }
+        any opening in openings { opening.event == event }
       }
     }
 
-    window = @own_window(Event(index)) else continue
-    windows.push(window)
-    if @strategy.links[window.event] is none { actions.push(window.event) }
+    event = Event(index)
+    openings.push(Opening { event, earliest: @earliest(event) else continue })
+    if @strategy.links[event] is none { actions.push(event) }
   }
 
-  latest = latest_times(@strategy, @times, actions)
-  windows.map(window => {
-    if @strategy.links[window.event] is not none { return window }
-    Window { ..window, latest: latest.get(window.event) }
+  due = latest_times(@strategy, @times, actions)
+  openings.map(opening => {
+    Opening { event, earliest } = opening
+    latest = if @strategy.links[event] is none { due.get(event) } else { @direct_deadline(event) }
+    Window { event, earliest, latest }
   })
 }
 
@@ -286,23 +293,27 @@ pub fn Run.record(edit self, event: Event, at: Int) fails Refusal {
       and @times.items == (old @times.items).with_item_at(Int(event), some(@now))
   }
 
-  proof given_windows_are_listed(@strategy, @times, @now, @next())
+  proof windows_are_listed(@strategy, @times, @now, @next())
   proof if Time.of(at) is some(valid) {
     allowed_means(@strategy, @times, @now, @next(), event, valid)
-    closed_is_listed(@strategy, @times, @now, @windows(), valid)
+    direct_deadlines_suffice(@strategy, @times, @now, @windows(), valid)
   }
 
   if Int(event) >= @times.items.size { fail :unknown_event }
   time = Time.of(at) else fail :invalid_time
   if @times[event] is not none { fail :already_happened }
-  window = @own_window(event) else fail :not_ready
-  if time < window.earliest {
-    fail :too_early(@windows().first_where(given => given.event == event) else panic("it's ready"))
+  earliest = @earliest(event) else fail :not_ready
+
+  // A step is judged without the search for the windows' ends. Only a refusal needs those, to show.
+  if time < earliest {
+    fail :too_early(
+      @windows().first_where(window => window.event == event) else panic("it's ready")
+    )
   }
 
   if @is_overdue(time) {
-    missed = @windows().first_where(given => (given.latest else time) < time)
-    fail :overdue(missed else panic("a window ends no later than its event's own"))
+    closed = @windows().first_where(window => (window.latest else time) < time)
+    fail :overdue(closed else panic("a window ends by its event's direct deadline"))
   }
 
   spec before = @times
@@ -327,47 +338,30 @@ pub spec fn Run.is_true_reason(self, refusal: Refusal, next: Next, event: Event,
   }
 }
 
+// Whether some window has closed by this time. Direct deadlines are enough to tell, although a
+// window may end before its own event's. The chain of limits that ends it begins at an event that
+// has happened, and so gives some other event a direct deadline that's no later.
 fn Run.is_overdue(self, time: Time) -> Bool {
-  claim result == not no_window_closes(@strategy, @times, time)
+  claim result == not meets_all_direct_deadlines(@strategy, @times, time)
 
   for index in 0..@times.items.size {
-    window = @own_window(Event(index)) else continue
-    if window.latest is some(latest) and latest < time { return true }
+    event = Event(index)
+    if @earliest(event) is none { continue }
+    if @direct_deadline(event) is some(deadline) and deadline < time { return true }
   }
 
   false
 }
 
-// Returns none if the event has happened, or has to wait for another one. An action's window only
-// ends here by its deadlines from events that have happened. That's enough to tell which steps are
-// allowed, since any chain of limits begins with one of those or with a link that's under way.
-fn Run.own_window(self, event: Event) -> Window? {
-  require Int(event) < @times.items.size
+// When the event's window opens. Returns none if it isn't ready, because it has happened or has to
+// wait for another one.
+fn Run.earliest(self, event: Event) -> Int? {
+  proved require Int(event) < @times.items.size
   claim (result is not none) == is_ready(@strategy, @times, event)
-  claim if result is some(window) {
-    window.event == event and is_exact(@strategy, @times, @now, window)
-  }
-
-  claim if result is some(window) and @strategy.links[event] is not none { @is_stated(window) }
+  claim if result is some(earliest) { opens_at(@strategy, @times, @now, event, earliest) }
 
   if @times[event] is not none { return none }
-  if @strategy.links[event] is some(link) {
-    start = try @times[link.start]
-    return Window { event, earliest: max(@now, start + link.min), latest: start + link.max }
-  }
-
-  Window { event, earliest: try @earliest(event), latest: @latest(event) }
-}
-
-fn Run.earliest(self, event: Event) -> Int? {
-  proved require Int(event) < @times.items.size and not is_done(@times, event)
-  proved require @strategy.links.get(event) is some(none)
-  claim (result is not none) == is_ready(@strategy, @times, event)
-  claim if result is some(earliest) {
-    every time: Int {
-      (earliest <= time) == is_late_enough(@strategy, @times, @now, event, time)
-    }
-  }
+  if @strategy.links[event] is some(link) { return max(@now, (try @times[link.start]) + link.min) }
 
   rules = @strategy.rules[event]
   var earliest: Int = @now
@@ -381,19 +375,27 @@ fn Run.earliest(self, event: Event) -> Int? {
   earliest
 }
 
-fn Run.latest(self, event: Event) -> Int? {
-  proved require Int(event) < @times.items.size and not is_done(@times, event)
-  proved require @strategy.links.get(event) is some(none)
+// A *direct deadline* is counted straight from an event that has happened. An uncertain event's is
+// the latest end of its link, and ends its window. An action's is the first of its rules' deadlines
+// from such events, and isn't for users, since a chain of limits may end its window sooner.
+fn Run.direct_deadline(self, event: Event) -> Int? {
+  proved require Int(event) < @times.items.size and is_ready(@strategy, @times, event)
   claim (result else 0) <= max_time + max_total
   claim every time: Int {
-    (time <= (result else time)) == is_soon_enough(@strategy, @times, event, time)
+    (time <= (result else time)) == meets_direct_deadline(@strategy, @times, event, time)
   }
 
-  var latest: Int? = none
+  claim if @strategy.links[event] is some(link) {
+    result == reached(@times, @now, link.start) + link.max
+  }
+
+  if @strategy.links[event] is some(link) { return (try @times[link.start]) + link.max }
+
+  var first: Int? = none
   for other, limit in @strategy.rules[event].deadlines {
     deadline = (@times[other] else continue) + limit
-    latest = min(latest else deadline, deadline)
+    first = min(first else deadline, deadline)
   }
 
-  latest
+  first
 }

@@ -2,16 +2,6 @@
 // with every event as late as it's due, all the gaps are kept.
 part of runs
 
-// The window that `next` gives: an action's ends when it's due, through any chain of limits.
-spec fn is_given(strategy: Strategy, times: Times, now: Int, window: Window) -> Bool {
-  if strategy.links.get(window.event) is some(none) {
-    opens_exactly(strategy, times, now, window)
-      and is_latest(strategy, times, window.event, window.latest)
-  } else {
-    is_exact(strategy, times, now, window)
-  }
-}
-
 proof fn more_is_enough(
   strategy: Strategy,
   times: Times,
@@ -273,20 +263,23 @@ proof fn wait_is_due(
   }
 }
 
-// An action's window isn't empty, ends by each of its own deadlines, and doesn't close first.
+// An action's window isn't empty, and ends by its direct deadline, but not before some event's has
+// come.
 proof fn end_is_right(strategy: Strategy, times: Times, now: Time, window: Window) {
   spec event = window.event
 
   require is_consistent(strategy, times, now), strategy.links.get(event) is some(none)
-  require is_ready(strategy, times, event), is_given(strategy, times, now, window)
+  require is_ready(strategy, times, event), is_window(strategy, times, now, window)
 
   claim window.earliest <= (window.latest else window.earliest)
   claim every time: Int {
-    if time <= (window.latest else time) { is_soon_enough(strategy, times, event, time) }
+    if time <= (window.latest else time) { meets_direct_deadline(strategy, times, event, time) }
   }
 
   claim every time: Time {
-    if now <= time and no_window_closes(strategy, times, time) { time <= (window.latest else time) }
+    if now <= time and meets_all_direct_deadlines(strategy, times, time) {
+      time <= (window.latest else time)
+    }
   } by {
     time_may_pass(strategy, times, now, time)
     if window.latest is some(latest) { due_is_kept(strategy, times, times, time, event, latest) }

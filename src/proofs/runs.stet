@@ -88,8 +88,8 @@ spec fn is_late_enough(
     }
 }
 
-// For an event that's ready, this time isn't after its window.
-spec fn is_soon_enough(strategy: Strategy, times: Times, event: Event, time: Int) -> Bool {
+// For an event that's ready, this time isn't after its direct deadline.
+spec fn meets_direct_deadline(strategy: Strategy, times: Times, event: Event, time: Int) -> Bool {
   own = strategy.rules.get(event) else return false
   if strategy.links.get(event) is some(some(link)) {
     return holds(times, time, link.start, event, link.max)
@@ -98,25 +98,33 @@ spec fn is_soon_enough(strategy: Strategy, times: Times, event: Event, time: Int
   every other, limit in own.deadlines { holds(times, time, other, event, limit) }
 }
 
-spec fn opens_exactly(strategy: Strategy, times: Times, now: Int, window: Window) -> Bool {
+spec fn opens_at(strategy: Strategy, times: Times, now: Int, event: Event, earliest: Int) -> Bool {
   every time: Int {
-    (window.earliest <= time) == is_late_enough(strategy, times, now, window.event, time)
+    (earliest <= time) == is_late_enough(strategy, times, now, event, time)
   }
 }
 
-// It's the event's own window.
-spec fn is_exact(strategy: Strategy, times: Times, now: Int, window: Window) -> Bool {
-  opens_exactly(strategy, times, now, window)
-    and (window.latest else 0) <= max_time + max_total
-    and every time: Int {
-      (time <= (window.latest else time)) == is_soon_enough(strategy, times, window.event, time)
+spec fn is_direct_deadline(strategy: Strategy, times: Times, event: Event, deadline: Int?) -> Bool {
+  (deadline else 0) <= max_time + max_total and every time: Int {
+    (time <= (deadline else time)) == meets_direct_deadline(strategy, times, event, time)
+  }
+}
+
+// It's the window that a user gets. An action's ends when it's due through any chain of limits, and
+// an uncertain event's at its direct deadline.
+spec fn is_window(strategy: Strategy, times: Times, now: Int, window: Window) -> Bool {
+  opens_at(strategy, times, now, window.event, window.earliest)
+    and if strategy.links.get(window.event) is some(none) {
+      is_latest(strategy, times, window.event, window.latest)
+    } else {
+      is_direct_deadline(strategy, times, window.event, window.latest)
     }
 }
 
 // It has the window of each event that's ready, and no others.
 spec fn lists_windows(strategy: Strategy, times: Times, now: Int, windows: [Window]) -> Bool {
   (every window in windows {
-    is_ready(strategy, times, window.event) and is_given(strategy, times, now, window)
+    is_ready(strategy, times, window.event) and is_window(strategy, times, now, window)
   })
     and every event: Event {
       if is_ready(strategy, times, event) {
@@ -125,9 +133,9 @@ spec fn lists_windows(strategy: Strategy, times: Times, now: Int, windows: [Wind
     }
 }
 
-spec fn no_window_closes(strategy: Strategy, times: Times, time: Int) -> Bool {
+spec fn meets_all_direct_deadlines(strategy: Strategy, times: Times, time: Int) -> Bool {
   every event: Event {
-    if is_ready(strategy, times, event) { is_soon_enough(strategy, times, event, time) }
+    if is_ready(strategy, times, event) { meets_direct_deadline(strategy, times, event, time) }
   }
 }
 
@@ -138,8 +146,8 @@ proof fn was_checked(strategy: Strategy, event: Event) {
   claim is_closed(strategy.links, strategy.rules, event)
 }
 
-// An event that isn't ready needs no window, since what it waits for has the same deadline or a
-// sooner one.
+// An event that isn't ready needs no direct deadline, since what it waits for has the same deadline
+// or a sooner one.
 proof fn meets_deadline(
   strategy: Strategy,
   times: Times,
@@ -149,7 +157,9 @@ proof fn meets_deadline(
   from: Event,
   limit: Int,
 ) {
-  require is_consistent(strategy, times, now), now <= time, no_window_closes(strategy, times, time)
+  require is_consistent(strategy, times, now),
+    now <= time,
+    meets_all_direct_deadlines(strategy, times, time)
   require Int(event) < strategy.rules.items.size, not is_done(times, event), is_done(times, from)
   require ensures(strategy.links, strategy.rules, from, event, limit)
   claim time <= reached(times, now, from) + limit
@@ -245,9 +255,11 @@ proof fn wait_is_kept(
   }
 }
 
-// Time may pass for as long as no window closes.
+// Time may pass for as long as no direct deadline does.
 proof fn time_may_pass(strategy: Strategy, times: Times, now: Int, time: Int) {
-  require is_consistent(strategy, times, now), now <= time, no_window_closes(strategy, times, time)
+  require is_consistent(strategy, times, now),
+    now <= time,
+    meets_all_direct_deadlines(strategy, times, time)
   claim is_consistent(strategy, times, time)
 
   prove every event: Event { obeys(strategy, times, time, event) } by {
@@ -333,8 +345,8 @@ proof fn gaps_are_kept(strategy: Strategy, times: Times, now: Int) {
   }
 }
 
-// A window that's given has closed just if some event's own window has.
-proof fn closed_is_listed(
+// Why `record` needs only direct deadlines: a window has closed just if one of those has passed.
+proof fn direct_deadlines_suffice(
   strategy: Strategy,
   times: Times,
   now: Time,
@@ -343,13 +355,15 @@ proof fn closed_is_listed(
 ) {
   require is_consistent(strategy, times, now), lists_windows(strategy, times, now, windows)
   claim if now <= time {
-    no_window_closes(strategy, times, time)
+    meets_all_direct_deadlines(strategy, times, time)
       == every window in windows { time <= (window.latest else time) }
   }
 
   prove every window in windows {
-    (if time <= (window.latest else time) { is_soon_enough(strategy, times, window.event, time) })
-      and if now <= time and no_window_closes(strategy, times, time) {
+    (if time <= (window.latest else time) {
+      meets_direct_deadline(strategy, times, window.event, time)
+    })
+      and if now <= time and meets_all_direct_deadlines(strategy, times, time) {
         time <= (window.latest else time)
       }
   } by {
@@ -370,13 +384,13 @@ proof fn allowed_means(
   claim next.allows(event, time)
     == (is_ready(strategy, times, event)
       and is_late_enough(strategy, times, now, event, time)
-      and no_window_closes(strategy, times, time))
+      and meets_all_direct_deadlines(strategy, times, time))
 
-  closed_is_listed(strategy, times, now, next.actions + next.awaited, time)
+  direct_deadlines_suffice(strategy, times, now, next.actions + next.awaited, time)
 }
 
 proof fn window_is_unique(strategy: Strategy, times: Times, now: Int, one: Window, other: Window) {
-  require is_given(strategy, times, now, one), is_given(strategy, times, now, other)
+  require is_window(strategy, times, now, one), is_window(strategy, times, now, other)
   require one.event == other.event
   claim one == other
 
@@ -384,21 +398,21 @@ proof fn window_is_unique(strategy: Strategy, times: Times, now: Int, one: Windo
 
   if strategy.links.get(one.event) is some(none) { return }
   if one.latest is some(latest) {
-    prove not is_soon_enough(strategy, times, one.event, latest + 1)
+    prove not meets_direct_deadline(strategy, times, one.event, latest + 1)
   }
 
   if other.latest is some(latest) {
-    prove not is_soon_enough(strategy, times, one.event, latest + 1)
+    prove not meets_direct_deadline(strategy, times, one.event, latest + 1)
   }
 }
 
-proof fn given_windows_are_listed(strategy: Strategy, times: Times, now: Int, next: Next) {
+proof fn windows_are_listed(strategy: Strategy, times: Times, now: Int, next: Next) {
   spec windows = next.actions + next.awaited
 
   require lists_windows(strategy, times, now, windows)
 
   claim every window: Window {
-    if is_ready(strategy, times, window.event) and is_given(strategy, times, now, window) {
+    if is_ready(strategy, times, window.event) and is_window(strategy, times, now, window) {
       windows.has(window)
     }
   } by {
@@ -436,13 +450,13 @@ proof fn something_is_ready(strategy: Strategy, times: Times, event: Event) {
 
 proof fn window_is_not_empty(strategy: Strategy, times: Times, now: Time, window: Window) {
   require is_consistent(strategy, times, now)
-  require is_ready(strategy, times, window.event), is_given(strategy, times, now, window)
+  require is_ready(strategy, times, window.event), is_window(strategy, times, now, window)
   claim now <= window.earliest <= (window.latest else window.earliest)
 
   event = window.event
   if strategy.links[event] is some(link) {
     prove is_late_enough(strategy, times, now, event, reached(times, now, link.start) + link.max)
-    prove is_soon_enough(strategy, times, event, window.earliest)
+    prove meets_direct_deadline(strategy, times, event, window.earliest)
   } else {
     end_is_right(strategy, times, now, window)
   }
