@@ -7,7 +7,7 @@ import ./guarantees { Policy, Selection, is_conflict_after, is_possible_after }
 import ./histories { History }
 import ./outcomes { Outcome }
 import ./plans { Constraint, Event, Gap, Links, are_ordered, is_well_formed }
-import ./proofs/eager { are_checked, is_eager }
+import ./proofs/eager { are_ranked_and_closed, is_eager }
 import ./proofs/policies
 import ./propagation { Conflict, derive }
 import ./rules { RuleBook }
@@ -90,7 +90,7 @@ spec fn is_for(history: History, links: Links) -> Bool {
 
 // The rules hold each event that has happened to its time, and the others to the present or later.
 pub spec fn are_pinned(history: History, links: Links, rules: RuleBook) -> Bool {
-  are_checked(links, rules) and is_for(history, links) and every event: Event {
+  are_ranked_and_closed(links, rules) and is_for(history, links) and every event: Event {
     if history.first is some(first) and history.times.get(event) is some(found) {
       ensures(links, rules, event, first, history.origin - (found else history.now))
         and if found is some(time) { ensures(links, rules, first, event, time - history.origin) }

@@ -15,8 +15,8 @@ import ./plans { Constraint, Event, Gap, GapId, Links, are_ordered, is_well_form
 import ./proofs/policies { rules_guarantee }
 import ./rules { RuleBook, Rules }
 import ./strategies {
-  covers, ensures, ensures_wait, follows, has_rule, is_below, is_closed, is_ranked, is_sound,
-  trails,
+  covers, ensures, ensures_wait, has_rule, is_below, is_closed, is_held_back_by, is_ranked,
+  is_sound, trails,
 }
 
 // Constraints that can't be guaranteed together: the links and then the gaps, as they were added.
@@ -86,7 +86,7 @@ pub fn derive(links: Links, gaps: [Gap]) -> RuleBook fails Conflict {
 
   spec searched = graph
   book = graph.into_rules()
-  proof rules_pass(searched, gaps, book)
+  proof derived_rules_are_sound(searched, gaps, book)
   prove every named: Selection {
     if named.is_part_of(links, gaps) { named.can_be_guaranteed() }
   } by {
@@ -188,14 +188,16 @@ fn Graph.search_from(edit self, root: Event) {
   proved require @is_consistent([]) and @has(root)
   claim never panics
   claim terminates
-  claim @follows(old self)
+  claim @keeps_progress(old self)
   claim if succeeds { @is_consistent([]) and @progress(root) is :finished }
   claim if fails conflict { is_conflict(@links, @gaps, conflict.constraints) }
 
   if @nodes[root].progress is :finished { return }
   var stack: List<Search> = [@begin(root)]
   while stack.pop() is some(popped) {
-    invariant @is_consistent(stack) and @follows(old self) and @progress(root) is not :unstarted
+    invariant @is_consistent(stack)
+      and @keeps_progress(old self)
+      and @progress(root) is not :unstarted
     decreases @unfinished + @unstarted()
 
     var search = popped

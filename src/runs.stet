@@ -9,7 +9,9 @@ import ./pins { are_pinned }
 import ./plans { Event, Gap, Links, Span, are_ordered, max_total }
 import ./proofs/eager { keeps_bound }
 import ./proofs/policies
-import ./strategies { Strategy, ensures, ensures_wait, follows, has_rule, is_closed, is_ranked }
+import ./strategies {
+  Strategy, ensures, ensures_wait, has_rule, is_closed, is_held_back_by, is_ranked,
+}
 
 // This leaves room in 64 bits to add any of a plan's bounds.
 pub const max_time = 2 * max_total

@@ -106,13 +106,13 @@ pub spec fn trails(links: Links, rules: RuleBook, from: Event, to: Event) -> Boo
   size = rules.items.size
   Int(to) < size <= 1 << 32 and any index in 0..size {
     earlier = Event(index)
-    follows(links, rules, from, earlier)
+    is_held_back_by(links, rules, from, earlier)
       and (has_rule(rules, earlier, to, 0) or trails(links, rules, earlier, to))
   }
 }
 
 // The event's link starts at `earlier`, or else it's an action with a delay or a wait from that.
-pub spec fn follows(links: Links, rules: RuleBook, event: Event, earlier: Event) -> Bool {
+pub spec fn is_held_back_by(links: Links, rules: RuleBook, event: Event, earlier: Event) -> Bool {
   own = rules.get(event) else return false
   is_below(rules, earlier, own.rank)
     and if links.get(event) is some(some(link)) {

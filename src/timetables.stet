@@ -72,7 +72,9 @@ spec fn time_in(rest: Remainder, timetable: Timetable, event: Event) -> Int {
 
 spec fn always_keeps(rest: Remainder, timetable: Timetable, gap: Gap) -> Bool {
   every outcome: Outcome {
-    if follows(rest, timetable, outcome) and outcome.fits(rest.links) { outcome.keeps(gap) }
+    if keeps_to_timetable(rest, timetable, outcome) and outcome.fits(rest.links) {
+      outcome.keeps(gap)
+    }
   }
 }
 
@@ -87,7 +89,7 @@ spec fn is_complete(rest: Remainder, timetable: Timetable) -> Bool {
   }
 }
 
-spec fn follows(rest: Remainder, timetable: Timetable, outcome: Outcome) -> Bool {
+spec fn keeps_to_timetable(rest: Remainder, timetable: Timetable, outcome: Outcome) -> Bool {
   every event: Event {
     if rest.links.get(event) is some(none) {
       outcome.time(event) == time_in(rest, timetable, event)

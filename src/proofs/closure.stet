@@ -1,5 +1,6 @@
-// Why the rules that are derived always pass the strategy's check. A search only finishes once each
-// of its leads has been extended in every way, and that's just what the check looks for.
+// Why the rules that are derived are always sound, so that nothing has to test them at run time. A
+// search only finishes once each of its leads has been extended in every way, and that's just what
+// `is_closed` asks for.
 part of propagation
 
 // The graph has this edge or a lighter one, unless it says nothing.
@@ -160,7 +161,7 @@ proof fn successor_trails(graph: Graph, book: RuleBook, from: Event, to: Event) 
   earlier = owner(graph.links, target)
   prove graph.are_successors(graph.nodes[to].successors, to)
   lead_is_closed(graph, book, Ends { from, target })
-  prove follows(graph.links, book, from, earlier)
+  prove is_held_back_by(graph.links, book, from, earlier)
   if graph.is_successor(earlier, to) { successor_trails(graph, book, earlier, to) }
   prove has_rule(book, earlier, to, 0) or trails(graph.links, book, earlier, to)
 }
@@ -178,7 +179,7 @@ proof fn rule_is_written(graph: Graph, book: RuleBook, from: Event, target: Targ
   }
 }
 
-// All that the check asks about one edge that makes an event wait.
+// All that `is_sound` asks of one edge that makes an event wait.
 proof fn lead_is_closed(graph: Graph, book: RuleBook, ends: Ends) {
   require graph.is_complete(book)
   claim if graph.find(ends) is some(edge) and is_lead(ends, edge.weight) {
@@ -211,7 +212,7 @@ proof fn wait_is_within_link(graph: Graph, from: Event, end: Event) {
   }
 }
 
-proof fn event_passes(graph: Graph, book: RuleBook, event: Event) {
+proof fn event_is_ranked_and_closed(graph: Graph, book: RuleBook, event: Event) {
   require graph.is_complete(book), graph.has(event)
   claim is_ranked(graph.links, book, event)
   claim is_closed(graph.links, book, event)
@@ -283,14 +284,14 @@ proof fn event_passes(graph: Graph, book: RuleBook, event: Event) {
   }
 }
 
-proof fn rules_pass(graph: Graph, gaps: [Gap], book: RuleBook) {
+proof fn derived_rules_are_sound(graph: Graph, gaps: [Gap], book: RuleBook) {
   require graph.is_complete(book), graph.gaps == gaps, is_well_formed(graph.links, gaps)
   claim is_sound(graph.links, gaps, book)
 
   prove every index in 0..book.items.size {
     is_ranked(graph.links, book, Event(index)) and is_closed(graph.links, book, Event(index))
   } by {
-    event_passes(graph, book, Event(index))
+    event_is_ranked_and_closed(graph, book, Event(index))
   }
 
   prove every gap in gaps { covers(graph.links, book, gap) } by {

@@ -4,7 +4,7 @@ import ../outcomes { Outcome }
 import ../plans { Event, Gap, Links }
 import ../rules { RuleBook }
 import ../strategies {
-  covers, ensures, ensures_wait, follows, has_rule, is_closed, is_ranked, is_sound, trails,
+  covers, ensures, ensures_wait, has_rule, is_closed, is_held_back_by, is_ranked, is_sound, trails,
 }
 
 // When a wait for this uncertain event is over.
@@ -47,7 +47,7 @@ pub spec fn is_eager(links: Links, rules: RuleBook, outcome: Outcome) -> Bool {
 }
 
 // The part of `is_sound` that doesn't depend on the gaps.
-pub spec fn are_checked(links: Links, rules: RuleBook) -> Bool {
+pub spec fn are_ranked_and_closed(links: Links, rules: RuleBook) -> Bool {
   links.items.size == rules.items.size and every event: Event {
     if Int(event) < rules.items.size {
       is_ranked(links, rules, event) and is_closed(links, rules, event)
@@ -65,7 +65,7 @@ proof fn meets_deadline(
   event: Event,
   limit: Int,
 ) {
-  require are_checked(links, rules),
+  require are_ranked_and_closed(links, rules),
     is_eager(links, rules, outcome),
     Int(from) < rules.items.size,
     Int(event) < rules.items.size
@@ -80,7 +80,7 @@ proof fn meets_deadline(
   own = rules[event]
   if not has_rule(rules, from, event, limit) {
     prove every earlier: Event {
-      if follows(links, rules, from, earlier) and ensures(links, rules, earlier, event, 0) {
+      if is_held_back_by(links, rules, from, earlier) and ensures(links, rules, earlier, event, 0) {
         outcome.between(from, event) <= 0
       }
     } by {
@@ -112,7 +112,9 @@ proof fn meets_deadline(
 
 // An uncertain event has waited too, since its link's start has waited for it.
 proof fn waits_long_enough(links: Links, rules: RuleBook, outcome: Outcome, event: Event) {
-  require are_checked(links, rules), is_eager(links, rules, outcome), Int(event) < rules.items.size
+  require are_ranked_and_closed(links, rules),
+    is_eager(links, rules, outcome),
+    Int(event) < rules.items.size
   claim has_waited(links, rules, outcome, event)
   decreases rules[event].rank
 
@@ -149,7 +151,7 @@ pub proof fn keeps_bound(
   to: Event,
   limit: Int,
 ) {
-  require are_checked(links, rules), is_eager(links, rules, outcome)
+  require are_ranked_and_closed(links, rules), is_eager(links, rules, outcome)
   require Int(from) < rules.items.size, Int(to) < rules.items.size
   require -(1 << 62) <= limit <= 1 << 62, ensures(links, rules, from, to, limit)
   claim outcome.between(from, to) <= limit

@@ -134,7 +134,7 @@ proof fn way_is_clear(
       is_way_clear(strategy, times, event, time, hops)
     }
   } by {
-    was_checked(strategy, event)
+    event_has_sound_rules(strategy, event)
     own = strategy.rules[event]
     (from, due) = (limit.from, time - limit.length)
     prove every other, delay in own.delays {
@@ -167,7 +167,7 @@ proof fn earlier_is_due(
   earlier: Event,
 ) {
   require is_consistent(strategy, times, now), is_due_within(strategy, times, event, time, hops)
-  require hops >= 0, follows(strategy.links, strategy.rules, event, earlier)
+  require hops >= 0, is_held_back_by(strategy.links, strategy.rules, event, earlier)
   claim is_due_within(strategy, times, earlier, time, hops)
   decreases (hops, 1, 0)
 
@@ -212,7 +212,7 @@ proof fn bound_is_due(
     more_is_enough(strategy, times, to, time, hops, time + limit, hops + 1)
   } else if strategy.rules[to].deadlines.get(from) is some(length) and length <= limit {
     deadline = Limit { from, to, length }
-    limit_is_checked(strategy, deadline)
+    limit_is_in_range(strategy, deadline)
     chain_is_kept(strategy, times, times, now, from, time, hops)
     prove obeys(strategy, times, now, to)
     prove is_due_within(strategy, times, deadline.to, time + deadline.length, hops + 1)
@@ -222,7 +222,7 @@ proof fn bound_is_due(
     more_is_enough(strategy, times, to, time - delay, hops, time + limit, hops + 1)
   } else {
     prove every earlier: Event {
-      if follows(strategy.links, strategy.rules, from, earlier)
+      if is_held_back_by(strategy.links, strategy.rules, from, earlier)
           and ensures(strategy.links, strategy.rules, earlier, to, 0) {
         is_due_within(strategy, times, to, time, hops + 1)
       }

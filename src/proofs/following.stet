@@ -133,7 +133,7 @@ proof fn following_guarantees(rest: Remainder, timetable: Timetable, named: Sele
       and outcome.agrees_with(rest.history)
   } by {
     durations = all_durations(rest.links.items)[index]
-    prove follows(rest, timetable, outcome) and outcome.fits(rest.links)
+    prove keeps_to_timetable(rest, timetable, outcome) and outcome.fits(rest.links)
     following_leaves_nature_free(rest, timetable, named, durations)
     prove every event: Event {
       outcome.time(event) >= (rest.history.time(event) else rest.history.now)

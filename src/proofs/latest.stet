@@ -132,7 +132,7 @@ proof fn limit_makes_due(strategy: Strategy, times: Times, limit: Limit, time: I
   }
 }
 
-proof fn limit_is_checked(strategy: Strategy, limit: Limit) {
+proof fn limit_is_in_range(strategy: Strategy, limit: Limit) {
   require is_limit(strategy, limit)
   claim limit.length >= 0
   claim Int(limit.from) < strategy.rules.items.size and Int(limit.to) < strategy.rules.items.size

@@ -7,7 +7,7 @@ import ../outcomes { Outcome }
 import ../plans { Event, Gap, Link, Links, are_ordered }
 import ../rules { RuleBook }
 import ../strategies { is_ranked, is_sound }
-import ./eager { are_checked, is_eager, keeps_gaps }
+import ./eager { are_ranked_and_closed, is_eager, keeps_gaps }
 
 // How long the link to each event takes, or 0 if it has none.
 pub spec data Durations { lengths: List<Int> }
@@ -51,7 +51,7 @@ pub proof fn none_are_left_out(links: [Link?], durations: Durations) {
 spec data Scenario { links: Links, rules: RuleBook, durations: Durations }
 
 spec fn Scenario.is_valid(self) -> Bool {
-  are_ordered(@links) and are_checked(@links, @rules) and @durations.fit(@links.items)
+  are_ordered(@links) and are_ranked_and_closed(@links, @rules) and @durations.fit(@links.items)
 }
 
 // When a wait is over. It doesn't ask when the link ends, since that may have a higher rank.
@@ -257,7 +257,7 @@ pub spec fn eager_policy(links: Links, rules: RuleBook) -> Policy {
 }
 
 pub proof fn policy_is_eager(links: Links, rules: RuleBook) {
-  require are_ordered(links), are_checked(links, rules)
+  require are_ordered(links), are_ranked_and_closed(links, rules)
   claim every index, outcome in eager_policy(links, rules).outcomes {
     is_eager(links, rules, outcome)
   } by {

@@ -1,5 +1,5 @@
-// Why a run keeps its gaps and is never stuck. Each step keeps every rule, because the strategy's
-// check has shown that an event which is forced to happen never has anything left to wait for.
+// Why a run keeps its gaps and is never stuck. Each step keeps every rule, because a strategy's
+// rules are sound: an event that's forced to happen never has anything left to wait for.
 part of runs
 
 spec fn is_done(times: Times, event: Event) -> Bool { times.get(event) is some(some(_)) }
@@ -33,7 +33,7 @@ spec fn obeys(strategy: Strategy, times: Times, now: Int, event: Event) -> Bool 
     and (every other, delay in own.delays { holds(times, now, event, other, -delay) })
     and (every end, wait in own.waits { wait_holds(strategy.links, times, now, event, end, wait) })
     and (every earlier: Event {
-      if follows(strategy.links, strategy.rules, event, earlier) {
+      if is_held_back_by(strategy.links, strategy.rules, event, earlier) {
         is_past(times, now, earlier, event)
       }
     })
@@ -139,7 +139,8 @@ spec fn meets_all_direct_deadlines(strategy: Strategy, times: Times, time: Int) 
   }
 }
 
-proof fn was_checked(strategy: Strategy, event: Event) {
+// What the claim on a Strategy says of one event.
+proof fn event_has_sound_rules(strategy: Strategy, event: Event) {
   require Int(event) < strategy.rules.items.size
   claim strategy.links.items.size == strategy.rules.items.size
   claim is_ranked(strategy.links, strategy.rules, event)
@@ -165,12 +166,12 @@ proof fn meets_deadline(
   claim time <= reached(times, now, from) + limit
   decreases (strategy.rules[event].rank, strategy.rules[from].rank)
 
-  was_checked(strategy, event)
-  was_checked(strategy, from)
+  event_has_sound_rules(strategy, event)
+  event_has_sound_rules(strategy, from)
   prove obeys(strategy, times, now, from)
   if not has_rule(strategy.rules, from, event, limit) {
     prove every earlier: Event {
-      if follows(strategy.links, strategy.rules, from, earlier)
+      if is_held_back_by(strategy.links, strategy.rules, from, earlier)
           and ensures(strategy.links, strategy.rules, earlier, event, 0) {
         time <= reached(times, now, from)
       }
@@ -226,7 +227,7 @@ proof fn bound_is_kept(
   decreases strategy.rules[from].rank
 
   prove every earlier: Event {
-    if follows(strategy.links, strategy.rules, from, earlier)
+    if is_held_back_by(strategy.links, strategy.rules, from, earlier)
         and ensures(strategy.links, strategy.rules, earlier, to, 0) {
       holds(times, now, from, to, 0)
     }
@@ -287,7 +288,7 @@ proof fn event_may_happen(strategy: Strategy, times: Times, now: Int, event: Eve
   require every other: Event { reached(after, now, other) == reached(times, now, other) }
   claim is_consistent(strategy, after, now)
 
-  was_checked(strategy, event)
+  event_has_sound_rules(strategy, event)
   own = strategy.rules[event]
   prove every other, delay in own.delays { holds(after, now, event, other, -delay) } by {
     if strategy.links[event] is some(link) {

@@ -169,7 +169,7 @@ spec fn Graph.is_fresh(self, links: Links, gaps: [Gap]) -> Bool {
 }
 
 // It's for the same plan, and no search that had finished has started again.
-spec fn Graph.follows(self, before: Graph) -> Bool {
+spec fn Graph.keeps_progress(self, before: Graph) -> Bool {
   identical(@links, before.links) and @gaps == before.gaps and every event: Event {
     if before.progress(event) is :finished { @progress(event) is :finished }
   }
@@ -261,7 +261,7 @@ proof fn others_are_kept(before: Graph, after: Graph, event: Event, others: [Sea
     other == event or after.progress(other) == before.progress(other)
   }
 
-  claim after.follows(before) and after.has_stated()
+  claim after.keeps_progress(before) and after.has_stated()
   claim every search in others { after.is_under_way(search) }
   claim every search in others { after.is_caught_up(search.event, search.leads.items()) } by {
     work_is_kept(before, after, event, search.event, search.leads.items())
@@ -277,7 +277,7 @@ proof fn search_has_begun(before: Graph, after: Graph, stack: [Search], search: 
   require if stack.last() is some(waiting) { waiting.is_waiting_for(search.event) }
   require after.is_intact(), after.only_changes(before, search.event)
   require after.is_under_way(search), after.is_caught_up(search.event, search.leads.items())
-  claim after.follows(before)
+  claim after.keeps_progress(before)
   claim after.is_stack(stack + [search])
   claim after.is_thorough(stack + [search])
 
@@ -299,7 +299,7 @@ proof fn search_has_advanced(
   require after.is_caught_up(search.event, search.leads.items())
   require if is_finished { search.leads.size == 0 } else { after.is_under_way(search) }
 
-  claim after.follows(before)
+  claim after.keeps_progress(before)
   claim after.is_stack(left)
   claim after.is_thorough(left)
 

@@ -43,10 +43,10 @@ proof fn link_may_vary(
   spec links = rest.links
   spec varied = with_duration(links, outcome, Int(end), duration)
 
-  require follows(rest, timetable, outcome), outcome.fits(links)
+  require keeps_to_timetable(rest, timetable, outcome), outcome.fits(links)
   require links.get(end) is some(some(link)) and link.min <= duration <= link.max
 
-  claim follows(rest, timetable, varied) and varied.fits(links)
+  claim keeps_to_timetable(rest, timetable, varied) and varied.fits(links)
   claim links.get(end) is some(some(link))
     and varied.time(end) == outcome.time(link.start) + duration
   claim every other: Event {
@@ -89,7 +89,9 @@ proof fn moving_asks_no_more(rest: Remainder, gap: Gap, moved: Gap) {
   } by {
     end = if moved.from == gap.from { gap.to } else { gap.from }
     prove every outcome: Outcome {
-      if follows(rest, timetable, outcome) and outcome.fits(rest.links) { outcome.keeps(moved) }
+      if keeps_to_timetable(rest, timetable, outcome) and outcome.fits(rest.links) {
+        outcome.keeps(moved)
+      }
     } by {
       if rest.links[end] is some(link) {
         link_may_vary(rest, timetable, outcome, end, link.min)
@@ -122,7 +124,7 @@ proof fn on_time_keeps(rest: Remainder, moved: [Gap], timetable: Timetable) {
   claim every gap in moved { on_time(rest, timetable).keeps(gap) }
 
   outcome = with_duration(rest.links, on_time(rest, timetable), -1, 0)
-  prove follows(rest, timetable, outcome) and outcome.fits(rest.links)
+  prove keeps_to_timetable(rest, timetable, outcome) and outcome.fits(rest.links)
   prove every gap in moved { outcome.keeps(gap) }
 }
 
@@ -130,7 +132,7 @@ proof fn times_work(rest: Remainder, counting: Counting, counted: Outcome, timet
   require counting.is_of(rest), has_times_of(rest, counting.step, timetable, counted)
   require every gap in counting.gaps { counted.keeps(gap) }
   claim every outcome: Outcome {
-    if follows(rest, timetable, outcome) {
+    if keeps_to_timetable(rest, timetable, outcome) {
       every gap in counting.moved { outcome.keeps(gap) }
     }
   } by {
