@@ -1,8 +1,8 @@
 import random
-import ./tests/closure { is_controllable }
-import ./tests/game { game_of, game_of_only }
-import ./tests/samples { borderline_plans, small_plan }
-import ./tests/steps { random_past }
+import ./tests/helpers/drawn_histories { random_past }
+import ./tests/helpers/drawn_plans { borderline_plans, small_plan }
+import ./tests/models/closure { is_controllable }
+import ./tests/models/game { game_of, game_of_only }
 
 // Serving has to come from `min` to `max` after a dish that takes 20 to 30 is baked.
 fn verdict_on_serving(min: Int, max: Int) -> Verdict {

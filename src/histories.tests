@@ -1,4 +1,4 @@
-import ../tests/dinner { bake, baked, baking, dinner, gap_a, gap_b, gap_c, sauce, serve }
+import ../tests/helpers/dinner { bake, baked, baking, dinner, gap_a, gap_b, gap_c, sauce, serve }
 
 test "a history is taken in any order, even where a run would refuse it" {
   history = History.of(dinner(), 133, [(baked, 133), (serve, 0), (bake, 100)])

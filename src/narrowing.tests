@@ -1,7 +1,7 @@
 import random
-import ../tests/game { game_of, game_of_only }
-import ../tests/samples { small_plan }
-import ../tests/steps { random_past }
+import ../tests/helpers/drawn_histories { random_past }
+import ../tests/helpers/drawn_plans { small_plan }
+import ../tests/models/game { game_of, game_of_only }
 import ./propagation { derive }
 
 test "a minimal conflict can't be won, and can without any one of its constraints" (seed: u32) {

@@ -1,8 +1,8 @@
 import random
-import ../tests/dinner { bake, baked, dinner, gap_a }
-import ../tests/game { game_of, game_of_only }
-import ../tests/samples { small_plan }
-import ../tests/steps { random_past }
+import ../tests/helpers/dinner { bake, baked, dinner, gap_a }
+import ../tests/helpers/drawn_histories { random_past }
+import ../tests/helpers/drawn_plans { small_plan }
+import ../tests/models/game { game_of, game_of_only }
 import ./remainders { Remainder }
 
 test "a deadline that has passed is a conflict by itself" {

@@ -1,6 +1,6 @@
 import random
-import ../tests/game { game_of, game_of_only }
-import ../tests/samples { small_plan }
+import ../tests/helpers/drawn_plans { small_plan }
+import ../tests/models/game { game_of, game_of_only }
 import ./plans { Plan }
 
 test "an event that has to come close to an uncertain one gets a wait" {

@@ -1,4 +1,4 @@
-import ../tests/dinner { bake, baked, dinner, sauce, serve }
+import ../tests/helpers/dinner { bake, baked, dinner, sauce, serve }
 
 test "counting in steps rounds the past down and the present up" {
   history = History.of(dinner(), 126, [(bake, 103), (baked, 125)]).in_steps(5)

@@ -1,9 +1,9 @@
 import random
 import ../contingent { check }
-import ../tests/closure { is_controllable }
-import ../tests/game { game_of, keeps_gaps, nature_allows, rest_of }
-import ../tests/samples { borderline_plans, random_plan, small_plan }
-import ../tests/steps { accepts, expect_safe_steps, take_any_step }
+import ../tests/helpers/drawn_plans { borderline_plans, random_plan, small_plan }
+import ../tests/helpers/steps { accepts, expect_safe_steps, take_any_step }
+import ../tests/models/closure { is_controllable }
+import ../tests/models/game { game_of, keeps_gaps, nature_allows, rest_of }
 import ./plans { Plan }
 import ./propagation { derive }
 import ./strategies { strategy_of }

@@ -1,5 +1,5 @@
 import random
-import ../tests/samples { random_plan }
+import ../tests/helpers/drawn_plans { random_plan }
 import ./plans { Plan }
 import ./propagation { derive }
 import ./rules { Rules }

@@ -1,9 +1,9 @@
 import random
 import ../contingent { check }
-import ../tests/dinner
-import ../tests/game { keeps_gaps, still_binds }
-import ../tests/samples { borderline_plans, small_plan }
-import ../tests/steps { Past, random_past }
+import ../tests/helpers/dinner
+import ../tests/helpers/drawn_histories { Past, random_past }
+import ../tests/helpers/drawn_plans { borderline_plans, small_plan }
+import ../tests/models/game { keeps_gaps, still_binds }
 import ./plans { Plan }
 
 test "a timetable leaves room for the longest duration and the shortest" {

@@ -2,8 +2,8 @@
 import contingent {
   Broken, Event, Next, Outlook, Plan, Run, Window, carry_on, minimal_conflict_after,
 }
-import ./dinner { bake, baked, baking, dinner, gap_a, gap_b, gap_c, sauce, serve }
-import ./steps { accepts }
+import ./helpers/dinner { bake, baked, baking, dinner, gap_a, gap_b, gap_c, sauce, serve }
+import ./helpers/steps { accepts }
 
 // Returns the verdict's run, if it's fixed with just these times.
 fn fixed_at(verdict: Outlook, sauce_time: Int?, serve_time: Int?) -> Run {

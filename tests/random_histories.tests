@@ -1,10 +1,11 @@
 // Carrying on from random histories, compared with models that share no code with the package.
 import contingent { Broken, Event, GapId, Plan, Run, carry_on, check }
 import random
-import ./closure { is_controllable }
-import ./game { game_of, keeps_gaps, rest_of, still_binds }
-import ./samples { borderline_plans, random_plan, small_plan }
-import ./steps { expect_safe_steps, random_past, take_any_step }
+import ./helpers/drawn_histories { random_past }
+import ./helpers/drawn_plans { borderline_plans, random_plan, small_plan }
+import ./helpers/steps { expect_safe_steps, take_any_step }
+import ./models/closure { is_controllable }
+import ./models/game { game_of, keeps_gaps, rest_of, still_binds }
 
 fn times_of(run: Run) -> List<Int?> { run.times.items.map(time => time.map(at => Int(at))) }
 

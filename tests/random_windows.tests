@@ -2,9 +2,10 @@
 // with a run that puts everything off.
 import contingent { Plan, Run, carry_on, check }
 import random
-import ./game { still_binds }
-import ./samples { borderline_plans, random_plan }
-import ./steps { random_past, take_any_step }
+import ./helpers/drawn_histories { random_past }
+import ./helpers/drawn_plans { borderline_plans, random_plan }
+import ./helpers/steps { take_any_step }
+import ./models/game { still_binds }
 
 // The last time at which each event could keep the gaps, if every link that hasn't ended took
 // whichever length suited it best.

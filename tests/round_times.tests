@@ -3,7 +3,7 @@ import contingent {
   Event, GapId, HistoryError, Plan, Timetable, carry_on, check, round_timetable,
   round_timetable_after,
 }
-import ./roast { carve, gap_a, gap_b, gap_c, roast, roasted, serve, start }
+import ./helpers/roast { carve, gap_a, gap_b, gap_c, roast, roasted, serve, start }
 
 fn roast_with(gap: GapId, min: Int? = none, max: Int? = none) -> Plan {
   var plan = roast()

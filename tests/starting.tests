@@ -1,7 +1,7 @@
 // Examples of starting a new run from a strategy, as a user of the package would.
 import contingent { Event, Gap, Link, Run, Window, carry_on, check }
-import ./dinner { bake, baked, dinner, sauce, serve }
-import ./roast { roast, roasted, start }
+import ./helpers/dinner { bake, baked, dinner, sauce, serve }
+import ./helpers/roast { roast, roasted, start }
 
 fn carried_on(history: [(Event, Int)]) -> Run {
   :fixed(_, run) = carry_on(roast(), 152, history).verdict else panic("it should be fixed")

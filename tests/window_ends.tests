@@ -1,7 +1,7 @@
 // Examples of when an action's window ends, as a user of the package would see it.
 import contingent { Event, Next, Plan, Refusal, Run, Window, carry_on, check }
-import ./dinner { bake, baked, baking, dinner, sauce }
-import ./steps { accepts }
+import ./helpers/dinner { bake, baked, baking, dinner, sauce }
+import ./helpers/steps { accepts }
 
 fn run_after(plan: Plan, event: Event, time: Int) -> Run {
   var run = start(plan)

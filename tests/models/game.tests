@@ -3,7 +3,7 @@
 //
 // It's as kind to the user as the spec allows: at each time, they learn which uncertain events
 // happen then and which don't, before they choose what to do.
-import ../src/plans { Constraint, Event, Gap, Link, Plan }
+import ../../src/plans { Constraint, Event, Gap, Link, Plan }
 
 pub data Game { links: List<Link?>, gaps: List<Gap>, solved: Map<Position, Bool> = Map() }
 
@@ -144,22 +144,4 @@ fn Game.longest_bound(self) -> Int {
   }
 
   longest
-}
-
-test "the user can react to an uncertain event, but can't anticipate it" {
-  (min, max, can_win) =
-    each((0, 0, true), (1, 2, true), (-1, -1, false), (-2, -1, false), (-3, -1, true))
-  var plan = Plan.new()
-  baked = plan.add_uncertain("baked", plan.add_event("bake"), 2, 4)
-  plan.add_gap(baked, plan.add_event("serve"), min, max)
-  var game = game_of(plan)
-  expect game.can_win() == can_win
-}
-
-test "the user can't shorten or lengthen a link" {
-  (min, max, can_win) = each((2, 4, true), (3, 4, false), (2, 3, false))
-  var plan = Plan.new()
-  plan.add_gap(Event(0), plan.add_uncertain("baked", plan.add_event("bake"), 2, 4), min, max)
-  var game = game_of(plan)
-  expect game.can_win() == can_win
 }

@@ -1,5 +1,5 @@
 // The plan that the examples of carrying on use.
-import ../src/plans { Constraint, Event, GapId, Plan }
+import ../../src/plans { Constraint, Event, GapId, Plan }
 
 pub const bake = Event(0)
 pub const baked = Event(1)

@@ -1,6 +1,6 @@
-// Plans for the tests to try.
+// Draws plans for the tests to try.
 import random
-import ../src/plans { Event, Plan }
+import ../../src/plans { Event, Plan }
 
 // A plan that's small enough for the game to solve.
 pub fn small_plan(edit rng: random.Rng) -> Plan { random_plan(edit rng, rng.between(3, 6), 3) }

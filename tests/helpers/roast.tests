@@ -1,5 +1,5 @@
 // The plan that the examples of round times and of starting afresh use.
-import ../src/plans { Event, GapId, Plan }
+import ../../src/plans { Event, GapId, Plan }
 
 pub const start = Event(0)
 pub const roasted = Event(1)

@@ -1,9 +1,7 @@
 // A second way to decide whether a plan can be guaranteed, for plans that are too large for the
 // game. It applies the rules of Morris and Muscettola, "Temporal Dynamic Controllability Revisited"
 // (2005), to every three events until nothing changes. It shares no code with the package's search.
-import random
-import ./game { Game, game_of }
-import ./samples { small_plan }
+import ./game { Game }
 
 // `limits[from][to]` is the most that `to` may come after `from`.
 type Limits = List<List<Int?>>
@@ -91,12 +89,4 @@ fn plus(limit: Int?, change: Int) -> Int? { (try limit) + change }
 
 fn lower(edit limit: Int?, other: Int?) {
   if other is some(bound) { limit = min(limit else bound, bound) }
-}
-
-test "the closure agrees with the game" (seed: u32) {
-  var rng = random.new(seed)
-  for _ in 0..10 {
-    var game = game_of(small_plan(edit rng))
-    expect is_controllable(game) == game.can_win()
-  }
 }
