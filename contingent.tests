@@ -1,6 +1,8 @@
 import random
 import ./tests/helpers/drawn_histories { random_past }
 import ./tests/helpers/drawn_plans { borderline_plans, small_plan }
+import ./tests/helpers/plain_times { plain_times }
+import ./tests/helpers/verdicts { start_if_possible }
 import ./tests/models/closure { is_controllable }
 import ./tests/models/game { game_of, game_of_only }
 
@@ -132,9 +134,7 @@ test "bounds of any size get the verdict that small ones do" (seed: u32) {
 
 test "a run can finish if no action is put off after time 2^61" (seed: u32) {
   var rng = random.new(seed)
-  if check(scaled_up(small_plan(edit rng))) is :fixed(_, strategy) | :reactive(strategy) {
-    finish_late(Run.new(strategy))
-  }
+  if start_if_possible(scaled_up(small_plan(edit rng))) is some(run) { finish_late(run) }
 }
 
 fn finish_late(take run: Run) {
@@ -190,7 +190,7 @@ test "the largest bounds, times and steps are rounded as small ones are" (seed: 
 
 fn round_times(plan: Plan, step: Int, now: Int, history: [(Event, Int)]) -> List<Int>? {
   timetable = round_timetable_after(plan, step, now, history) catch :no_timetable { return none }
-  timetable.items.filter_map(time => time.map(at => Int(at)))
+  plain_times(timetable).filter_map(time => time)
 }
 
 fn total_of(plan: Plan) -> Int {

@@ -1,27 +1,16 @@
 import random
 import ../contingent { check }
+import ../tests/helpers/dinner { bake, baked, pie_and_sauce, sauce }
 import ../tests/helpers/drawn_plans { borderline_plans, random_plan, small_plan }
+import ../tests/helpers/plain_times { plain_times }
 import ../tests/helpers/steps { accepts, expect_safe_steps, take_any_step }
+import ../tests/helpers/verdicts { start_if_possible, start_run }
 import ../tests/models/closure { is_controllable }
 import ../tests/models/game { game_of, keeps_gaps, nature_allows, rest_of }
-import ./plans { Plan }
-import ./propagation { derive }
-import ./strategies { strategy_of }
-
-fn start(plan: Plan) -> Run {
-  Run.new(strategy_of(:whole_plan, plan.links, plan.gaps, derive(plan.links, plan.gaps)))
-}
-
-const bake = Event(0)
-const baked = Event(1)
-const sauce = Event(2)
 
 // The sauce is made from 5 before the dish is baked to 2 after, and baking starts at 100.
 fn dinner_in_the_oven() -> Run {
-  var plan = Plan.new()
-  _ = plan.add_uncertain("baked", plan.add_event("bake"), 20, 30)
-  plan.add_gap(baked, plan.add_event("sauce"), -5, 2)
-  var run = start(plan)
+  var run = start_run(pie_and_sauce())
   expect run.next()
     == Next { actions: [Window { event: bake, earliest: 0, latest: none }], awaited: [] }
   expect run.record(sauce, 100) fails :not_ready
@@ -69,9 +58,9 @@ test "any way of following the instructions keeps every gap" (seed: u32) {
   var rng = random.new(seed)
   for _ in 0..20 {
     plan = random_plan(edit rng, rng.between(2, 15), scale)
-    var run = start(plan) catch _ { continue }
+    var run = start_if_possible(plan) else continue
     while not run.is_finished() { take_any_step(edit run, edit rng) }
-    expect keeps_gaps(plan.gaps, run.times.items.map(time => time.map(at => Int(at))))
+    expect keeps_gaps(plan.gaps, plain_times(run.times))
   }
 }
 
@@ -79,7 +68,7 @@ test "a step is allowed exactly when the game can still be won after it" (seed: 
   var rng = random.new(seed)
   for _ in 0..4 {
     plan = small_plan(edit rng)
-    var game = game_of(plan), run = start(plan) catch _ { continue }
+    var game = game_of(plan), run = start_if_possible(plan) else continue
     while not run.is_finished() {
       expect_safe_steps(plan, run, edit game)
       take_any_step(edit run, edit rng)
@@ -90,9 +79,9 @@ test "a step is allowed exactly when the game can still be won after it" (seed: 
 test "in a larger plan, a step at a window's edge is allowed exactly when the rest can be met" {
   var rng = random.new(each(0..20))
   (plan, _) = borderline_plans(edit rng, tried => check(tried) is not :impossible(_))
-  var run = start(plan)
+  var run = start_run(plan)
   while not run.is_finished() {
-    times = run.times.items.map(time => time.map(at => Int(at)))
+    times = plain_times(run.times)
     next = run.next()
     windows = next.actions + next.awaited
     window = rng.choice(windows) else panic("the run is stuck")

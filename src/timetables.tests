@@ -3,6 +3,7 @@ import ../contingent { check }
 import ../tests/helpers/dinner
 import ../tests/helpers/drawn_histories { Past, random_past }
 import ../tests/helpers/drawn_plans { borderline_plans, small_plan }
+import ../tests/helpers/plain_times { plain_times, plain_times_or_zero }
 import ../tests/models/game { keeps_gaps, still_binds }
 import ./plans { Plan }
 
@@ -124,7 +125,7 @@ test "there's a timetable exactly when one works in every scenario, and it's the
 
     expect timetable.items.map(time => time is none)
       == plan.links.items.map(link => link is not none)
-    times = timetable.items.map(time => Int(time else 0))
+    times = plain_times_or_zero(timetable)
     expect plain_timetable(plan, scenarios(plan)) == times
     for scenario in scenarios(plan) {
       expect keeps_gaps(plan.gaps, scenario.map(offset => some(times[offset.root] + offset.length)))
@@ -138,8 +139,7 @@ test "the same holds after a history, which can't be put off" (seed: u32) {
     plan = small_plan(edit rng)
     past = random_past(edit rng, plan, 3)
     timetable = find_timetable(Remainder.of(plan, past.now, past.entries()))
-    expect timetable.map(found => found.items.map(time => time.map(at => Int(at))))
-      == plain_timetable_after(plan, past)
+    expect timetable.map(found => plain_times(found)) == plain_timetable_after(plan, past)
   }
 }
 
@@ -161,7 +161,7 @@ test "a larger plan stops being fixed just when no timetable works" (seed: u32) 
   var rng = random.new(seed)
   (fixed, tighter) = borderline_plans(edit rng, tried => check(tried) is :fixed(_, _))
   :fixed(timetable, _) = check(fixed) else panic("it was fixed")
-  times = timetable.items.map(time => Int(time else 0))
+  times = plain_times_or_zero(timetable)
   expect plain_timetable(fixed, extreme_scenarios(fixed)) == times
   expect plain_timetable(tighter, extreme_scenarios(tighter)) is none
 }
@@ -176,10 +176,6 @@ test "a plan that only just isn't fixed is often reactive" {
   expect reactive >= 5
 }
 
-fn times_in(timetable: Timetable?) -> List<Int?>? {
-  timetable.map(found => found.items.map(time => time.map(at => Int(at))))
-}
-
 test "a round timetable is the earliest that works in every scenario, with or without a history" (
   seed: u32,
 ) {
@@ -187,8 +183,8 @@ test "a round timetable is the earliest that works in every scenario, with or wi
   for _ in 0..30 {
     (plan, step) = (small_plan(edit rng), rng.between(1, 6))
     for past in [Past { times: plan.names.map(_ => none) }, random_past(edit rng, plan, 3)] {
-      expect times_in(find_timetable(Remainder.of(plan, past.now, past.entries()), step))
-        == plain_timetable_after(plan, past, step)
+      timetable = find_timetable(Remainder.of(plan, past.now, past.entries()), step)
+      expect timetable.map(found => plain_times(found)) == plain_timetable_after(plan, past, step)
     }
   }
 }
@@ -199,8 +195,8 @@ test "the same holds of a larger plan, in which rounding one time often puts oth
     (plan, _) = borderline_plans(edit rng, tried => check(tried) is :fixed(_, _))
     ordinary = plain_timetable(plan, extreme_scenarios(plan)) else panic("it was fixed")
     for step in [2, 3, 5, 15, 1_000_000] {
-      found = find_timetable(Remainder.whole(plan), step)
-        .map(timetable => timetable.items.map(time => Int(time else 0)))
+      found =
+        find_timetable(Remainder.whole(plan), step).map(timetable => plain_times_or_zero(timetable))
       expect found == plain_timetable(plan, extreme_scenarios(plan), step)
       if found is none {
         lost += 1

@@ -3,13 +3,14 @@ import contingent {
   Broken, Event, Next, Outlook, Plan, Run, Window, carry_on, minimal_conflict_after,
 }
 import ./helpers/dinner { bake, baked, baking, dinner, gap_a, gap_b, gap_c, sauce, serve }
+import ./helpers/plain_times { plain_times }
 import ./helpers/steps { accepts }
+import ./helpers/verdicts { reactive_run_in }
 
 // Returns the verdict's run, if it's fixed with just these times.
 fn fixed_at(verdict: Outlook, sauce_time: Int?, serve_time: Int?) -> Run {
   :fixed(timetable, run) = verdict else panic("it should be fixed")
-  expect timetable.items.map(time => time.map(at => Int(at)))
-    == [none, none, sauce_time, serve_time]
+  expect plain_times(timetable) == [none, none, sauce_time, serve_time]
   run
 }
 
@@ -43,7 +44,7 @@ test "an observation can be reported late" {
 
 test "with no history, the plan starts at the present or later" {
   found = carry_on(dinner(), 50, [])
-  :reactive(run) = found.verdict else panic("it should be reactive")
+  run = reactive_run_in(found.verdict)
   expect found.broken.is_empty()
   expect run.next()
     == Next { actions: [Window { event: bake, earliest: 50, latest: none }], awaited: [] }
@@ -54,7 +55,7 @@ test "a link that's under way gets less uncertain as time passes" {
     [122, 123, 130].map(now => carry_on(dinner(), now, [(bake, 100)])) else panic("there are three")
   expect [early, later, last].all(found => found.broken.is_empty())
 
-  :reactive(run) = early.verdict else panic("it should be reactive")
+  run = reactive_run_in(early.verdict)
   expect awaits_baked(run, 122, 130) and accepts_just(run, sauce, 125, 130)
   expect awaits_baked(fixed_at(later.verdict, 125, 128), 123, 130)
   expect awaits_baked(fixed_at(last.verdict, 130, 133), 130, 130)
@@ -68,7 +69,7 @@ test "a link that's overdue needs new bounds" {
 
   plan.set_bounds(baking, 20, 42)
   found = carry_on(plan, 131, history)
-  :reactive(run) = found.verdict else panic("it should be reactive")
+  run = reactive_run_in(found.verdict)
 
   plan.set_bounds(baking, 20, 43)
   late = carry_on(plan, 131, history)

@@ -2,6 +2,7 @@
 // memory go with the number of rules, which is the same on any machine.
 import contingent { Event, Plan, carry_on, check }
 import random
+import ./helpers/verdicts { fixed_run_in }
 
 data Task { start: Event, end: Event }
 
@@ -20,7 +21,7 @@ fn add_tasks(edit plan: Plan, edit rng: random.Rng, count: Size) -> List<Task> {
 // The most rules that checking the plan gives, or carrying on from its first event.
 fn rule_count(plan: Plan, first: Event) -> Int {
   :fixed(_, whole) = check(plan) else panic("it should be fixed")
-  :fixed(_, run) = carry_on(plan, 0, [(first, 0)]).verdict else panic("it should be fixed")
+  run = fixed_run_in(carry_on(plan, 0, [(first, 0)]).verdict)
   max(
     whole.rules.items.sum(own => own.deadlines.size + own.delays.size + own.waits.size),
     run.strategy.rules.items.sum(own => own.deadlines.size + own.delays.size + own.waits.size),

@@ -3,11 +3,11 @@ import contingent { Broken, Event, GapId, Plan, Run, carry_on, check }
 import random
 import ./helpers/drawn_histories { random_past }
 import ./helpers/drawn_plans { borderline_plans, random_plan, small_plan }
+import ./helpers/plain_times { plain_times }
 import ./helpers/steps { expect_safe_steps, take_any_step }
+import ./helpers/verdicts { run_in, start_if_possible }
 import ./models/closure { is_controllable }
 import ./models/game { game_of, keeps_gaps, rest_of, still_binds }
-
-fn times_of(run: Run) -> List<Int?> { run.times.items.map(time => time.map(at => Int(at))) }
 
 fn plain_broken(plan: Plan, times: [Int?]) -> List<Broken> {
   var broken = List<Broken>()
@@ -41,12 +41,10 @@ test "following the instructions breaks nothing that wasn't listed as broken" (s
     rng.shuffle(edit history)
     found = carry_on(plan, past.now, history)
     expect found.broken == plain_broken(plan, past.times)
-    if found.verdict is :fixed(_, resumed) | :reactive(resumed) {
-      var run = copy resumed
-      expect times_of(run) == past.times and run.now == past.now
-      while not run.is_finished() { take_any_step(edit run, edit rng) }
-      expect plain_broken(plan, times_of(run)) == found.broken
-    }
+    var run = run_in(found.verdict) else continue
+    expect plain_times(run.times) == past.times and run.now == past.now
+    while not run.is_finished() { take_any_step(edit run, edit rng) }
+    expect plain_broken(plan, plain_times(run.times)) == found.broken
   }
 }
 
@@ -57,12 +55,10 @@ test "after carrying on, a step is allowed exactly when the rest can still be wo
     past = random_past(edit rng, plan, 3)
     var game = game_of(plan)
     game.gaps.retain(gap => still_binds(gap, past.times))
-    if carry_on(plan, past.now, past.entries()).verdict is :fixed(_, resumed) | :reactive(resumed) {
-      var run = copy resumed
-      while not run.is_finished() {
-        expect_safe_steps(plan, run, edit game)
-        take_any_step(edit run, edit rng)
-      }
+    var run = run_in(carry_on(plan, past.now, past.entries()).verdict) else continue
+    while not run.is_finished() {
+      expect_safe_steps(plan, run, edit game)
+      take_any_step(edit run, edit rng)
     }
   }
 }
@@ -113,19 +109,15 @@ test "carrying on from a run that kept to its instructions changes none of them"
   var rng = random.new(seed)
   (large, _) = borderline_plans(edit rng, tried => check(tried) is not :impossible(_))
   for plan in List.filled_by(10, _ => random_plan(edit rng, rng.between(2, 10), 3)) + [large] {
-    if check(plan) is :fixed(_, strategy) | :reactive(strategy) {
-      var run = Run.new(strategy)
-      loop {
-        found = carry_on(plan, run.now, run.history())
-        expect found.broken.is_empty()
-        match found.verdict {
-          :fixed(_, resumed) | :reactive(resumed) => expect_same_steps(run, resumed, edit rng)
-          :impossible(_) => panic("the run could go on")
-        }
+    var run = start_if_possible(plan) else continue
+    loop {
+      found = carry_on(plan, run.now, run.history())
+      expect found.broken.is_empty()
+      resumed = run_in(found.verdict) else panic("the run could go on")
+      expect_same_steps(run, resumed, edit rng)
 
-        if run.is_finished() { break }
-        take_any_step(edit run, edit rng)
-      }
+      if run.is_finished() { break }
+      take_any_step(edit run, edit rng)
     }
   }
 }

@@ -4,13 +4,15 @@ import contingent { Plan, Run, carry_on, check }
 import random
 import ./helpers/drawn_histories { random_past }
 import ./helpers/drawn_plans { borderline_plans, random_plan }
+import ./helpers/plain_times { plain_times }
 import ./helpers/steps { take_any_step }
+import ./helpers/verdicts { run_in, start_if_possible }
 import ./models/game { still_binds }
 
 // The last time at which each event could keep the gaps, if every link that hasn't ended took
 // whichever length suited it best.
 fn luckiest_times(plan: Plan, run: Run) -> List<Int?> {
-  times = run.times.items.map(time => time.map(at => Int(at)))
+  times = plain_times(run.times)
   var last = copy times
   loop {
     before = copy last
@@ -79,12 +81,10 @@ fn expect_exact_ends(plan: Plan, take run: Run, edit rng: random.Rng) {
 }
 
 fn expect_exact_ends_throughout(plan: Plan, edit rng: random.Rng) {
-  if check(plan) is :fixed(_, strategy) | :reactive(strategy) {
-    expect_exact_ends(plan, Run.new(strategy), edit rng)
-  }
+  if start_if_possible(plan) is some(run) { expect_exact_ends(plan, run, edit rng) }
 
   past = random_past(edit rng, plan, 3)
-  if carry_on(plan, past.now, past.entries()).verdict is :fixed(_, run) | :reactive(run) {
+  if run_in(carry_on(plan, past.now, past.entries()).verdict) is some(run) {
     expect_exact_ends(plan, run, edit rng)
   }
 }

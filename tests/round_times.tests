@@ -1,8 +1,8 @@
 // Examples of asking for round times, as a user of the package would.
 import contingent {
-  Event, GapId, HistoryError, Plan, Timetable, carry_on, check, round_timetable,
-  round_timetable_after,
+  Event, GapId, HistoryError, Plan, carry_on, check, round_timetable, round_timetable_after,
 }
+import ./helpers/plain_times { plain_times }
 import ./helpers/roast { carve, gap_a, gap_b, gap_c, roast, roasted, serve, start }
 
 fn roast_with(gap: GapId, min: Int? = none, max: Int? = none) -> Plan {
@@ -11,14 +11,10 @@ fn roast_with(gap: GapId, min: Int? = none, max: Int? = none) -> Plan {
   plan
 }
 
-fn times(timetable: Timetable) -> List<Int?> {
-  timetable.items.map(time => time.map(at => Int(at)))
-}
-
-fn whole(plan: Plan, step: Int) -> List<Int?> { times(round_timetable(plan, step)) }
+fn whole(plan: Plan, step: Int) -> List<Int?> { plain_times(round_timetable(plan, step)) }
 
 fn left(plan: Plan, step: Int, now: Int, history: [(Event, Int)]) -> List<Int?> {
-  times(round_timetable_after(plan, step, now, history))
+  plain_times(round_timetable_after(plan, step, now, history))
 }
 
 test "the wall chart has the actions at multiples of the step" {
@@ -28,7 +24,7 @@ test "the wall chart has the actions at multiples of the step" {
   expect whole(plan, 15) == [some(0), none, some(75), some(90)]
 
   :fixed(ordinary, _) = check(plan) else panic("it should be fixed")
-  expect times(ordinary) == [some(0), none, some(61), some(76)]
+  expect plain_times(ordinary) == [some(0), none, some(61), some(76)]
 }
 
 test "what's left is rounded on the user's clock" {

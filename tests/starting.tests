@@ -2,10 +2,10 @@
 import contingent { Event, Gap, Link, Run, Window, carry_on, check }
 import ./helpers/dinner { bake, baked, dinner, sauce, serve }
 import ./helpers/roast { roast, roasted, start }
+import ./helpers/verdicts { fixed_run_in, reactive_run_in }
 
 fn carried_on(history: [(Event, Int)]) -> Run {
-  :fixed(_, run) = carry_on(roast(), 152, history).verdict else panic("it should be fixed")
-  run
+  fixed_run_in(carry_on(roast(), 152, history).verdict)
 }
 
 test "the next day's run can't be started from one that was carried on" {
@@ -14,7 +14,7 @@ test "the next day's run can't be started from one that was carried on" {
 }
 
 test "a carried-on run's implied edges and waits can be read" {
-  :reactive(run) = carry_on(dinner(), 110, [(bake, 100)]).verdict else panic("it's reactive")
+  run = reactive_run_in(carry_on(dinner(), 110, [(bake, 100)]).verdict)
   rules = run.strategy.rules
   expect rules[sauce].deadlines[baked] == 2 and rules[sauce].waits[baked] == 25
   expect rules[serve].delays[sauce] == 3
@@ -33,19 +33,19 @@ test "any number of runs can be started from an ordinary check" {
 
 test "a carried-on run's strategy has the links and gaps that are left" {
   plan = dinner()
-  :fixed(_, baking) = carry_on(plan, 124, [(bake, 100)]).verdict else panic("it should be fixed")
+  baking = fixed_run_in(carry_on(plan, 124, [(bake, 100)]).verdict)
   expect baking.strategy.links[baked] == Link { start: bake, min: 24, max: 30 }
   expect baking.strategy.gaps == plan.gaps
 
   history = [(bake, 100), (baked, 124), (sauce, 125)]
-  :fixed(_, serving) = carry_on(plan, 126, history).verdict else panic("it should be fixed")
+  serving = fixed_run_in(carry_on(plan, 126, history).verdict)
   waived = Gap { from: baked, to: sauce, min: none, max: none }
   expect serving.strategy.links[baked] is none
   expect serving.strategy.gaps == [waived, plan.gaps[1], plan.gaps[2]]
 }
 
 test "no run starts from a carried-on run's strategy, even if the history was empty" {
-  :reactive(run) = carry_on(dinner(), 0, []).verdict else panic("it should be reactive")
+  run = reactive_run_in(carry_on(dinner(), 0, []).verdict)
   expect Run.new(run.strategy) fails :carried_on
 }
 

@@ -1,26 +1,18 @@
 // Examples of when an action's window ends, as a user of the package would see it.
-import contingent { Event, Next, Plan, Refusal, Run, Window, carry_on, check }
-import ./helpers/dinner { bake, baked, baking, dinner, sauce }
+import contingent { Event, Next, Plan, Refusal, Run, Window, carry_on }
+import ./helpers/dinner { bake, baked, baking, dinner, pie_and_sauce, sauce }
 import ./helpers/steps { accepts }
+import ./helpers/verdicts { run_in, start_run }
 
 fn run_after(plan: Plan, event: Event, time: Int) -> Run {
-  var run = start(plan)
+  var run = start_run(plan)
   run.record(event, time)
   run
 }
 
-fn start(plan: Plan) -> Run {
-  match check(plan) {
-    :fixed(_, strategy) | :reactive(strategy) => Run.new(strategy)
-    :impossible(_) => panic("it should be possible")
-  }
-}
-
 fn actions_after_baking(plan: Plan, now: Int) -> List<Window> {
-  match carry_on(plan, now, [(bake, 100)]).verdict {
-    :fixed(_, run) | :reactive(run) => run.next().actions
-    :impossible(_) => panic("it should be possible")
-  }
+  run = run_in(carry_on(plan, now, [(bake, 100)]).verdict) else panic("it should be possible")
+  run.next().actions
 }
 
 test "the sauce's window ends 2 after the longest that baking can take" {
@@ -44,13 +36,11 @@ test "so it does after carrying on" {
 }
 
 test "a window only has no end if nothing limits it" {
-  var plan = Plan.new()
-  _ = plan.add_uncertain("baked", plan.add_event("bake"), 20, 30)
-  plan.add_gap(baked, plan.add_event("sauce"), -5, 2)
+  var plan = pie_and_sauce()
   salad = plan.add_event("salad")
   plan.add_gap(bake, salad, min: 0)
 
-  expect start(plan).next().actions[0] == Window { event: bake, earliest: 0, latest: none }
+  expect start_run(plan).next().actions[0] == Window { event: bake, earliest: 0, latest: none }
   expect run_after(plan, bake, 0).next().actions == [
     Window { event: sauce, earliest: 25, latest: 32 },
     Window { event: salad, earliest: 0, latest: none },
@@ -141,7 +131,7 @@ test "a link that takes no time ends just as it starts, and is recorded after it
   press = plan.add_event("press")
   lit = plan.add_uncertain("lit", press, 0, 0)
 
-  var run = start(plan)
+  var run = start_run(plan)
   expect run.record(lit, 5) fails :not_ready
   run.record(press, 5)
   window = Window { event: lit, earliest: 5, latest: 5 }

@@ -1,9 +1,9 @@
 // Draws histories for the tests to carry on from.
 import random
-import ../../contingent { check }
 import ../../src/plans { Event, Plan }
-import ../../src/runs { Run }
+import ./plain_times { plain_times }
 import ./steps { take_any_step }
+import ./verdicts { start_if_possible }
 
 // When each event happened, if it has by `now`.
 pub data Past { times: List<Int?> = [], now: Int = 0 }
@@ -43,11 +43,7 @@ pub fn random_past(edit rng: random.Rng, plan: Plan, scale: Int) -> Past {
 
 // A time for each event, which follows the instructions if the plan has any.
 fn rehearsal(edit rng: random.Rng, plan: Plan, scale: Int) -> List<Int> {
-  if check(plan) is :fixed(_, strategy) | :reactive(strategy) {
-    var run = Run.new(strategy)
-    while not run.is_finished() { take_any_step(edit run, edit rng) }
-    return run.times.items.map(time => Int(time else panic("it's finished")))
-  }
-
-  plan.names.map(_ => rng.below(3 * scale))
+  var run = start_if_possible(plan) else return plan.names.map(_ => rng.below(3 * scale))
+  while not run.is_finished() { take_any_step(edit run, edit rng) }
+  plain_times(run.times).map(time => time else panic("it's finished"))
 }

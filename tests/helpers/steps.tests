@@ -3,6 +3,7 @@ import random
 import ../../src/plans { Event, Plan }
 import ../../src/runs { Run }
 import ../models/game { Game, nature_allows }
+import ./plain_times { plain_times }
 
 // Takes one of the steps that the instructions allow, often at the very edge of its window.
 pub fn take_any_step(edit run: Run, edit rng: random.Rng) {
@@ -23,7 +24,7 @@ pub fn accepts(take run: Run, event: Event, at: Int) -> Bool {
 
 // The run accepts a step that's due soon exactly when the game can still be won after it.
 pub fn expect_safe_steps(plan: Plan, run: Run, edit game: Game) {
-  times = run.times.items.map(time => time.map(at => Int(at)))
+  times = plain_times(run.times)
   for index, time in times {
     if time is not none { continue }
     for at in run.now..run.now + 7 {
