@@ -19,7 +19,10 @@ fn crews(size: Size, count: Int, idle: Int) -> Plan {
   plan
 }
 
-// The limit is for each call, and is a fifth of what it once took.
+// Most pairs of these 2,000 events get a rule. A call needs about a second, but going over every
+// pair of each event's rules as well would take 20 s at an idle time of 60, and 40 s at 40. The
+// limit is for each call, and lies between, so that a slow machine passes and such cubic work
+// doesn't.
 fn try_crews(idle: Int, limit: Duration) {
   plan = crews(10, 100, idle)
   begun = Clock.monotonic()

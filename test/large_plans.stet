@@ -118,30 +118,42 @@ fn try_plan(title: Str, plan: Plan, expected: Str, is_run: Bool = true) {
   }
 }
 
-// Ten crews are halfway through 500 tasks each, and one task has just taken 35 in place of 20
-// to 30.
-fn try_overrun() {
-  var plan = Plan.new()
+data Task { start: Event, end: Event }
+
+// `crews` has each crew's tasks in order.
+data TenCrews { plan: Plan, kickoff: Event, crews: List<List<Task>> }
+
+// Ten crews each do 500 tasks of 20 to 30, one after another, from `lead_time` after the kickoff. A
+// crew's nth task is due n times `time_per_task` after the kickoff.
+fn ten_crews(time_per_task: Int, lead_time: Int = 0) -> TenCrews {
+  var plan = Plan.new(), crews = List<List<Task>>()
   kickoff = plan.add_event("kickoff")
-  var history: List<(Event, Int)> = [(kickoff, 0)]
-  var broken = List<Broken>(), expected_starts = List<(Event, Int)>()
   for crew in 0..10 {
-    var previous = kickoff
+    var tasks = List<Task>(), previous = kickoff
     for task in 1..=500 {
       start = plan.add_event("start {crew}.{task}")
       end = plan.add_uncertain("end {crew}.{task}", start, 20, 30)
-      plan.add_gap(previous, start, min: 0)
-      plan.add_gap(kickoff, end, max: 31 * task)
+      plan.add_gap(previous, start, min: if task == 1 { lead_time } else { 0 })
+      plan.add_gap(kickoff, end, max: time_per_task * task)
+      tasks.push(Task { start, end })
       previous = end
+    }
 
-      length = if crew == 3 and task == 250 { 35 } else { 25 }
-      if length == 35 { broken.push(Broken { constraint: :link(end), length }) }
-      if task <= 250 {
-        history.extend([(start, 25 * (task - 1)), (end, 25 * (task - 1) + length)])
-      }
+    crews.push(tasks)
+  }
 
-      if task == 251 { expected_starts.push((start, 6260)) }
-      if task == 500 { expected_starts.push((start, 13730)) }
+  TenCrews { plan, kickoff, crews }
+}
+
+// The crews are halfway through. Every task has taken 25, apart from one that has just taken 35.
+fn try_overrun() {
+  TenCrews { plan, kickoff, crews } = ten_crews(time_per_task: 31)
+  overrun = crews[3][249].end
+  var history: List<(Event, Int)> = [(kickoff, 0)]
+  for tasks in crews {
+    for index, Task { start, end } in tasks[..250] {
+      length = if end == overrun { 35 } else { 25 }
+      history.extend([(start, 25 * index), (end, 25 * index + length)])
     }
   }
 
@@ -153,8 +165,13 @@ fn try_overrun() {
 
   :fixed(timetable, run) = found.verdict else panic("the verdict is wrong")
   if too_late.verdict is not :impossible(_) { panic("the next tasks can't be on time") }
-  if found.broken != broken { panic("just the one link is broken") }
-  if expected_starts.any(((start, time)) => timetable[start] != time) {
+  if found.broken != [Broken { constraint: :link(overrun), length: 35 }] {
+    panic("just the one link is broken")
+  }
+
+  if crews.any(
+    tasks => timetable[tasks[250].start] != 6260 or timetable[tasks[499].start] != 13730
+  ) {
     panic("the timetable is wrong")
   }
 
@@ -162,22 +179,10 @@ fn try_overrun() {
   carry_out(plan, run)
 }
 
-// Ten crews do 500 tasks each, all with deadlines, and ask what's next after the kickoff.
+// The crews ask what's next after the kickoff.
 fn try_first_windows() {
-  var plan = Plan.new(), expected = List<Window>()
-  kickoff = plan.add_event("kickoff")
-  for crew in 0..10 {
-    var previous = kickoff
-    for task in 1..=500 {
-      start = plan.add_event("start {crew}.{task}")
-      plan.add_gap(previous, start, min: 0)
-      previous = plan.add_uncertain("end {crew}.{task}", start, 20, 30)
-      plan.add_gap(kickoff, previous, max: 31 * task)
-      if task == 1 {
-        expected.push(Window { event: start, earliest: 0, latest: 1 })
-      }
-    }
-  }
+  TenCrews { plan, kickoff, crews } = ten_crews(time_per_task: 31)
+  expected = crews.map(tasks => Window { event: tasks[0].start, earliest: 0, latest: 1 })
 
   :fixed(_, strategy) = contingent.check(plan) else panic("the verdict is wrong")
   var run = Run.new(strategy)
@@ -192,24 +197,12 @@ fn try_first_windows() {
   if taken > 3ms { panic("asking what's next is too slow") }
 }
 
-// Ten crews do 500 tasks each, from 2 after the kickoff, and want their times in fives.
+// The crews can't start until 2 after the kickoff, and want their times in fives.
 fn try_round_times() {
-  var plan = Plan.new()
-  kickoff = plan.add_event("kickoff")
+  TenCrews { plan, kickoff, crews } = ten_crews(time_per_task: 40, lead_time: 2)
   var expected_starts: List<(Event, Int)> = [(kickoff, 0)]
-  for crew in 0..10 {
-    var previous = kickoff
-    for task in 1..=500 {
-      start = plan.add_event("start {crew}.{task}")
-      end = plan.add_uncertain("end {crew}.{task}", start, 20, 30)
-      plan.add_gap(previous, start, min: if task == 1 { 2 } else { 0 })
-      plan.add_gap(kickoff, end, max: 40 * task)
-      previous = end
-
-      if task == 1 { expected_starts.push((start, 5)) }
-      if task == 2 { expected_starts.push((start, 35)) }
-      if task == 500 { expected_starts.push((start, 14975)) }
-    }
+  for tasks in crews {
+    expected_starts.extend([(tasks[0].start, 5), (tasks[1].start, 35), (tasks[499].start, 14975)])
   }
 
   begun = Clock.monotonic()
