@@ -52,9 +52,10 @@ data Node {
   // The uncertain events whose links start here.
   link_ends: List<Event> = [],
   progress: Progress = :unstarted,
+  // These are set when its search finishes. The rank is how many searches have yet to finish then.
   rank: Size = 0,
-  // The highest rank of this event and all that its search had to wait for, directly or not.
-  top_rank: Size = 0,
+  // This only saves time, as `is_worth_a_look` explains.
+  first_awaited: Turn = 0,
 }
 
 type Graph {
@@ -332,8 +333,8 @@ fn Graph.finish(edit self, event: Event) {
   claim if (old self).is_caught_up(event, []) { @is_caught_up(event, []) }
   claim @is_intact()
 
-  top_rank = @top_rank_of(event)
-  successors = @successors_of(event, top_rank)
+  first_awaited = @first_awaited_by(event)
+  successors = @successors_of(event, first_awaited)
   @unfinished -= 1
   edit node = @nodes[event]
   for from, Edge { weight, .. } in node.edges {
@@ -351,7 +352,7 @@ fn Graph.finish(edit self, event: Event) {
   node.successors = proof_only(successors)
   node.progress = :finished
   node.rank = @unfinished
-  node.top_rank = top_rank
+  node.first_awaited = first_awaited
 }
 
 fn Graph.extend(edit self, edit search: Search, lead: Lead) {

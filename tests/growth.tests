@@ -1,8 +1,8 @@
 // A longer chain of tasks gets no more rules for each task, whatever obvious gaps it has. Time and
 // memory go with the number of rules, which is the same on any machine.
-import contingent { Event, Plan, carry_on, check }
+import contingent { Event, Plan, Strategy, carry_on, check }
 import random
-import ./helpers/verdicts { fixed_run_in }
+import ./helpers/verdicts { fixed_run_in, start_run }
 
 data Task { start: Event, end: Event }
 
@@ -19,13 +19,14 @@ fn add_tasks(edit plan: Plan, edit rng: random.Rng, count: Size) -> List<Task> {
 }
 
 // The most rules that checking the plan gives, or carrying on from its first event.
-fn rule_count(plan: Plan, first: Event) -> Int {
+fn most_rules(plan: Plan, first: Event) -> Int {
   :fixed(_, whole) = check(plan) else panic("it should be fixed")
   run = fixed_run_in(carry_on(plan, 0, [(first, 0)]).verdict)
-  max(
-    whole.rules.items.sum(own => own.deadlines.size + own.delays.size + own.waits.size),
-    run.strategy.rules.items.sum(own => own.deadlines.size + own.delays.size + own.waits.size),
-  )
+  max(count_rules(whole), count_rules(run.strategy))
+}
+
+fn count_rules(strategy: Strategy) -> Int {
+  strategy.rules.items.sum(own => own.deadlines.size + own.delays.size + own.waits.size)
 }
 
 // Each task starts after the last one ended. Other gaps ask for some of what follows from that, of
@@ -50,9 +51,22 @@ fn rules_for_chain(seed: u32, count: Size) -> Int {
     }
   }
 
-  rule_count(plan, tasks[0].start)
+  most_rules(plan, tasks[0].start)
 }
 
 test "gaps that rule out nothing leave a chain's rules in proportion to its length" (seed: u32) {
   expect 2 * rules_for_chain(seed, 80) < 5 * rules_for_chain(seed, 40)
+}
+
+test "a chain gets no more rules if its tasks are also said to end in order" {
+  var plan = Plan.new(), order = random.new(each(0..10))
+  tasks = add_tasks(edit plan, edit order, 80)
+  for index in 1..tasks.size {
+    plan.add_gap(tasks[index - 1].end, tasks[index].start, min: 0)
+  }
+
+  plain = start_run(plan).strategy
+
+  for index in 1..tasks.size { plan.add_gap(tasks[index - 1].end, tasks[index].end, min: 0) }
+  expect count_rules(start_run(plan).strategy) == count_rules(plain)
 }
