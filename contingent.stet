@@ -10,6 +10,7 @@ import ./src/guarantees {
 import ./src/harms
 import ./src/histories
 import ./src/narrowing
+import ./src/outcomes
 import ./src/pins
 import ./src/plans
 import ./src/propagation
@@ -18,16 +19,8 @@ import ./src/rounding
 import ./src/rules
 import ./src/runs
 import ./src/strategies { strategy_of }
+import ./src/times
 import ./src/timetables { is_best_round, is_rounded_up }
-import ./src/outcomes
-
-pub type Step = rounding.Step
-
-pub type Present = histories.Present
-
-pub type History = histories.History
-
-pub type Outcome = outcomes.Outcome
 
 // What the user states.
 pub type Plan = plans.Plan
@@ -40,6 +33,7 @@ pub type Span = plans.Span
 pub type Constraint = plans.Constraint
 
 // What `check` finds.
+pub type Time = times.Time
 pub type Timetable = timetables.Timetable
 pub type Strategy = strategies.Strategy
 pub type Scope = strategies.Scope
@@ -50,7 +44,6 @@ pub type Conflict = propagation.Conflict
 pub type Run = runs.Run
 pub type Next = runs.Next
 pub type Window = runs.Window
-pub type Time = runs.Time
 pub type Refusal = runs.Refusal
 pub type StartError = runs.StartError
 
@@ -60,6 +53,14 @@ pub type HistoryError = histories.HistoryError
 
 // Asking for round times.
 pub type RoundingError = rounding.RoundingError
+
+// None of this file's calls takes or returns these. Stet has a package export each type that an
+// exported one mentions: a Run's claims mention Outcome, whose own mention History, which has a
+// Present. Step stays so that a program which names it still builds.
+pub type Outcome = outcomes.Outcome
+pub type History = histories.History
+pub type Present = histories.Present
+pub type Step = rounding.Step
 
 pub type Verdict =
   // The timetable works for all durations. The strategy does too, and leaves more choice.

@@ -1,4 +1,5 @@
 import random
+import ./src/times { max_time }
 import ./tests/helpers/drawn_histories { random_past }
 import ./tests/helpers/drawn_plans { borderline_plans, small_plan }
 import ./tests/helpers/plain_times { plain_times }
@@ -37,9 +38,9 @@ test "the longest plan that's allowed can be carried out" {
   expect timetable[serve] == plans.max_total
 
   var run = Run.new(strategy)
-  run.record(bake, runs.max_time - plans.max_total)
-  run.record(baked, runs.max_time - 1)
-  run.record(serve, runs.max_time)
+  run.record(bake, max_time - plans.max_total)
+  run.record(baked, max_time - 1)
+  run.record(serve, max_time)
   expect run.is_finished()
 }
 
@@ -180,7 +181,7 @@ test "the largest bounds, times and steps are rounded as small ones are" (seed: 
     history = past.entries().map(((event, time)) => (event, time * factor))
     expected = round_times(small, step, past.now, past.entries())
     found = round_times(scaled_by(small, factor), step * factor, past.now * factor, history)
-    if expected is some(times) and times.all(time => time <= runs.max_time / factor) {
+    if expected is some(times) and times.all(time => time <= max_time / factor) {
       expect found == times.map(time => time * factor)
     } else {
       expect found is none

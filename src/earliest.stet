@@ -6,7 +6,7 @@ part proofs/earliest
 
 import ./outcomes { Outcome }
 import ./plans { Event, Gap, Span }
-import ./runs { Time, max_time }
+import ./times { Time, max_time }
 
 // The times that an event may have, with both ends included.
 pub data Range { soonest: Time, last: Time } where soonest <= last

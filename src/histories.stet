@@ -3,7 +3,7 @@
 import ./guarantees { comes_before }
 import ./plans { Constraint, Event, GapId, Plan, max_total }
 import ./rounding { Step }
-import ./runs { Time, Times }
+import ./times { Time, Times }
 
 // This leaves time for all of a plan's bounds before the last time that a run can record.
 pub type Present = Int where 0 <= it <= max_total

@@ -12,14 +12,7 @@ import ./proofs/policies
 import ./strategies {
   Strategy, ensures, ensures_wait, has_rule, is_closed, is_held_back_by, is_ranked,
 }
-
-// This leaves room in 64 bits to add any of a plan's bounds.
-pub const max_time = 2 * max_total
-
-pub type Time = Int where 0 <= it <= max_time
-
-// When each event happened, or none if it hasn't yet.
-pub type Times = SideTable<Event, Time?>
+import ./times { Time, Times, max_time }
 
 // When an event may happen, with both ends included, unless something else is recorded first.
 // `latest` is the last time at which any run could still have it, or none if nothing limits that.

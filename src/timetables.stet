@@ -10,7 +10,7 @@ import ./plans { Event, Gap, Link, Links, Span, are_ordered, max_total, size_of 
 import ./proofs/policies { Durations, all_durations, none_are_left_out }
 import ./remainders { Remainder, longest_of }
 import ./rounding { Step, gap_in_steps, is_counted, past_step, steps_keep_alike }
-import ./runs { Time, max_time }
+import ./times { Time, max_time }
 
 // A time for each event that the user has yet to decide, and none for any other.
 pub type Timetable = SideTable<Event, Time?>
