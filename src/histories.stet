@@ -2,7 +2,6 @@
 
 import ./guarantees { comes_before }
 import ./plans { Constraint, Event, GapId, Plan, max_total }
-import ./rounding { Step }
 import ./times { Time, Times }
 
 // This leaves time for all of a plan's bounds before the last time that a run can record.
@@ -122,34 +121,6 @@ pub spec fn History.suits(self, plan: Plan) -> Bool {
 // It says nothing of any event, as suits a plan that hasn't begun.
 pub fn History.blank() -> History {
   History { times: Times.new(), now: 0, first: none, origin: 0 }
-}
-
-// Counts time in whole steps. What has happened is rounded down, and the present up, to the first
-// step at which an action can still be done.
-pub fn History.in_steps(self, step: Step) -> History {
-  claim never panics
-  claim result.is_in_steps(self, step)
-
-  now = @now.ceil_div(step)
-  History {
-    times: Times.filled_by(@times.items, found => found.map(time => time / step)),
-    now,
-    first: @first,
-    origin: if @first is none { now } else { @origin / step },
-  }
-}
-
-pub spec fn History.is_in_steps(self, real: History, step: Step) -> Bool {
-  @times.items.size == real.times.items.size
-    and @first == real.first
-    and @now == real.now.ceil_div(step)
-    and every event: Event {
-      if real.time(event) is some(time) {
-        @time(event) == time / step
-      } else {
-        @time(event) is none
-      }
-    }
 }
 
 fn History.new(take times: Times, now: Present) -> History {

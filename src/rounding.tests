@@ -1,10 +1,17 @@
 import ../tests/helpers/dinner { bake, baked, dinner, sauce, serve }
 
 test "counting in steps rounds the past down and the present up" {
-  history = History.of(dinner(), 126, [(bake, 103), (baked, 125)]).in_steps(5)
-  expect history.times.items == [some(20), some(25), none, none]
-  expect history.origin == 20 and history.now == 26
-  expect History.of(dinner(), 126, []).in_steps(5).origin == 26
+  ranges = ranges_in_steps(History.of(dinner(), 126, [(bake, 103), (baked, 125)]), 4, 5)
+  to_come = Range { soonest: 26, last: (1 << 62) / 5 }
+  expect ranges.items
+    == [Range { soonest: 20, last: 20 }, Range { soonest: 25, last: 25 }, to_come, to_come]
+  expect ranges_in_steps(History.of(dinner(), 126, []), 4, 5).items == List.filled(4, to_come)
+}
+
+test "round times come back on the user's clock, with the past as it was" {
+  history = History.of(dinner(), 126, [(bake, 103), (baked, 125)])
+  gaps = [Gap { from: bake, to: serve, min: 33, max: none }]
+  expect earliest_round_times(history, 4, 5, gaps)?.items == [103, 125, 130, 140]
 }
 
 test "a gap in steps allows just the round times that the gap did" {

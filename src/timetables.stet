@@ -2,14 +2,13 @@
 
 part proofs/following, proofs/round_times, proofs/timetables, proofs/totals
 
-import ./earliest { Range, Ranges, earliest_times, is_no_later, is_solution, is_within, outcome_of }
+import ./earliest { is_no_later, outcome_of }
 import ./guarantees { Policy, Selection, is_possible_after }
-import ./histories { History }
 import ./outcomes { Outcome }
 import ./plans { Event, Gap, Link, Links, Span, are_ordered, max_total, size_of }
 import ./proofs/policies { Durations, all_durations, none_are_left_out }
 import ./remainders { Remainder, longest_of }
-import ./rounding { Step, gap_in_steps, is_counted, past_step, steps_keep_alike }
+import ./rounding { Step, earliest_round_times, is_allowed, is_round_solution }
 import ./times { Time, max_time }
 
 // A time for each event that the user has yet to decide, and none for any other.
@@ -108,58 +107,35 @@ pub fn find_timetable(rest: Remainder, step: Step = 1) -> Timetable? {
 
   // Only rounding can take a time past the end of the clock, so that never makes a plan reactive.
   claim if step == 1 and result is none {
-    every late: Outcome { not is_late_solution(rest, moved_gaps(rest), late) }
+    every late: Outcome { not is_late_solution(rest, gaps_without_links(rest), late) }
+  } by {
+    clock_is_long_enough(rest, gaps_without_links(rest))
   }
 
-  moved = moved_gaps(rest)
-  gaps = moved.map(gap => gap_in_steps(rest.history, step, gap))
-  history = rest.history.in_steps(step)
-  spec counting = Counting { step, moved, history, gaps }
-  ranges = ranges_of(history, rest.links.items.size, max_time / step)
-  proof round_times_are_solutions(rest, counting, ranges)
-  proof if step == 1 { clock_is_long_enough(rest, counting, ranges) }
-  times = try earliest_times(ranges, gaps)
-
-  timetable = timetable_of(rest, step, times)
-  proof times_work(rest, counting, outcome_of(times), timetable)
-  timetable
+  gaps = gaps_without_links(rest)
+  proof round_timetables_are_solutions(rest, step, gaps)
+  times = try earliest_round_times(rest.history, rest.links.items.size, step, gaps)
+  actions_left(rest, times)
 }
 
-// What has happened stays where it is, and the rest may be from the present to `last`.
-fn ranges_of(history: History, size: Size, last: Time) -> Ranges {
-  proved require size <= 1 << 32 and history.now <= last
-  claim never panics
-  claim result.items.size == size and are_ranges_of(history, last, result)
-
-  items = List.filled_by(size, index => {
-    time = history.time(Event(index))
-    Range { soonest: time else history.now, last: time else last }
-  })
-
-  Ranges { items }
-}
-
-// Puts the actions that are left on the user's clock, from times that count steps.
-fn timetable_of(rest: Remainder, step: Step, times: SideTable<Event, Time>) -> Timetable {
+// Leaves out the times of events that have happened, or that happen by themselves.
+fn actions_left(rest: Remainder, times: SideTable<Event, Time>) -> Timetable {
   proved require times.items.size == rest.links.items.size
-  proved require every event: Event {
-    if times.get(event) is some(time) { time <= max_time / step }
-  }
-
   claim never panics
-  claim has_steps_of(rest, step, result, outcome_of(times))
+  claim has_actions_of(rest, result, outcome_of(times))
 
   items = List<Time?>.filled_by(times.items.size, index => {
     event = Event(index)
     if rest.links[event] is not none or rest.history.time(event) is not none { return none }
-    times[event] * step
+    times[event]
   })
 
   Timetable { items }
 }
 
-// The gaps that are left, between events that have no links.
-fn moved_gaps(rest: Remainder) -> List<Gap> {
+// The gaps that are left, moved back to events that have no links. Nothing about these is
+// uncertain, and a timetable keeps them just if it keeps the stated ones for all durations.
+fn gaps_without_links(rest: Remainder) -> List<Gap> {
   claim never panics
   claim terminates
   claim ask_no_more(rest, result)
@@ -171,9 +147,7 @@ fn moved_gaps(rest: Remainder) -> List<Gap> {
   }
 
   proof gaps_have_room(rest)
-  moved = rest.stated_gaps.map(gap => without_links(rest, rest.gap_left(gap)))
-
-  moved
+  rest.stated_gaps.map(gap => without_links(rest, rest.gap_left(gap)))
 }
 
 // Moves a gap's ends back along their links, and narrows it by all that those may vary. Links that

@@ -1,106 +1,48 @@
-// Why counting in steps finds round timetables. A round timetable and its count of steps each give
-// the other, and one keeps the moved gaps just if the other keeps them in steps.
+// Why the earliest round times that keep the moved gaps make the soonest round timetable. Each
+// round timetable that works gives such times, so none is missed.
 part of timetables
 
-// What the search is given: the history, and the gaps that were moved off their links, in steps.
-spec data Counting { step: Step, moved: List<Gap>, history: History, gaps: List<Gap> }
-
-spec fn Counting.is_of(self, rest: Remainder) -> Bool {
-  ask_no_more(rest, @moved)
-    and @history.is_in_steps(rest.history, @step)
-    and @gaps.size == @moved.size
-    and every index, gap in @moved { @gaps[index] == gap_in_steps(rest.history, @step, gap) }
-}
-
-// The timetable has just the actions that are left, each at the outcome's number of steps.
-spec fn has_steps_of(rest: Remainder, step: Step, timetable: Timetable, counted: Outcome) -> Bool {
+// The timetable has just the actions that are left, each at its time in the outcome.
+spec fn has_actions_of(rest: Remainder, timetable: Timetable, outcome: Outcome) -> Bool {
   timetable.items.size == rest.links.items.size and every event: Event {
     is_left = rest.links.get(event) is some(none) and rest.history.time(event) is none
     if timetable.get(event) is some(some(time)) {
-      is_left and time == counted.time(event) * step
+      is_left and time == outcome.time(event)
     } else {
       not is_left
     }
   }
 }
 
-// Each event that has no link is at the outcome's number of steps, or just past it if it has
-// happened.
-spec fn has_times_of(rest: Remainder, step: Step, timetable: Timetable, counted: Outcome) -> Bool {
-  every event: Event {
-    if rest.links.get(event) is some(none) {
-      time_in(rest, timetable, event)
-        == counted.time(event) * step + past_step(rest.history, step, event)
-    }
-  }
+// No moved gap limits an uncertain event, so it may as well have the first round time.
+spec fn round_time_in(rest: Remainder, step: Step, timetable: Timetable, event: Event) -> Int {
+  if timetable.get(event) is some(some(time)) { return time }
+  rest.history.time(event) else (rest.history.now.ceil_div(step) * step)
 }
 
-// What has happened has its time, and the plan's other events are at the present or later.
-spec fn starts_from(rest: Remainder, history: History, outcome: Outcome) -> Bool {
-  every event: Event {
-    if Int(event) < rest.links.items.size {
-      match history.time(event) {
-        some(time) => outcome.time(event) == time
-        none => outcome.time(event) >= history.now
-      }
-    }
-  }
-}
-
-spec fn are_ranges_of(history: History, last: Int, ranges: Ranges) -> Bool {
-  every event: Event {
-    if ranges.get(event) is some(range) {
-      range.soonest == (history.time(event) else history.now)
-        and range.last == (history.time(event) else last)
-    }
-  }
-}
-
-spec fn steps_to(rest: Remainder, step: Step, timetable: Timetable, event: Event) -> Int {
-  if timetable.get(event) is some(some(time)) { return time / step }
-  if rest.history.time(event) is some(time) { time / step } else { rest.history.now.ceil_div(step) }
-}
-
-spec fn steps_in(rest: Remainder, step: Step, timetable: Timetable) -> Outcome {
+spec fn round_times_in(rest: Remainder, step: Step, timetable: Timetable) -> Outcome {
   opaque
 
-  claim every event: Event { result.time(event) == steps_to(rest, step, timetable, event) }
+  claim every event: Event {
+    result.time(event) == round_time_in(rest, step, timetable, event)
+  }
 
   Outcome {
-    times: range_list(0, 1 << 32).map(index => steps_to(rest, step, timetable, Event(index))),
+    times: range_list(0, 1 << 32).map(index => round_time_in(rest, step, timetable, Event(index))),
   }
 }
 
-proof fn steps_keep(rest: Remainder, counting: Counting, timetable: Timetable) {
-  spec step = counting.step
-  spec counted = steps_in(rest, step, timetable)
+proof fn round_timetables_are_solutions(rest: Remainder, step: Step, moved: [Gap]) {
+  spec size = rest.links.items.size
 
-  require counting.is_of(rest), always_works(rest, timetable), is_round(timetable, step)
-
-  claim has_times_of(rest, step, timetable, counted)
-  claim starts_from(rest, counting.history, counted)
-  claim every event: Event { counted.time(event) <= max_time / step }
-
-  claim every gap in counting.gaps { counted.keeps(gap) }
-
-  on_time_keeps(rest, counting.moved, timetable)
-  prove every index, gap in counting.gaps { counted.keeps(gap) } by {
-    steps_keep_alike(rest.history, step, counting.moved[index], on_time(rest, timetable), counted)
-  }
-}
-
-proof fn round_times_are_solutions(rest: Remainder, counting: Counting, ranges: Ranges) {
-  spec step = counting.step
-
-  require counting.is_of(rest), ranges.items.size == rest.links.items.size
-  require are_ranges_of(counting.history, max_time / step, ranges)
+  require ask_no_more(rest, moved)
 
   claim every timetable: Timetable {
     if always_works(rest, timetable) and is_round(timetable, step) {
-      is_solution(ranges, counting.gaps, steps_in(rest, step, timetable))
+      is_round_solution(rest.history, size, step, moved, round_times_in(rest, step, timetable))
     }
   } by {
-    steps_keep(rest, counting, timetable)
+    on_time_keeps(rest, moved, timetable)
   }
 }
 

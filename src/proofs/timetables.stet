@@ -127,17 +127,3 @@ proof fn on_time_keeps(rest: Remainder, moved: [Gap], timetable: Timetable) {
   prove keeps_to_timetable(rest, timetable, outcome) and outcome.fits(rest.links)
   prove every gap in moved { outcome.keeps(gap) }
 }
-
-proof fn times_work(rest: Remainder, counting: Counting, counted: Outcome, timetable: Timetable) {
-  require counting.is_of(rest), has_times_of(rest, counting.step, timetable, counted)
-  require every gap in counting.gaps { counted.keeps(gap) }
-  claim every outcome: Outcome {
-    if keeps_to_timetable(rest, timetable, outcome) {
-      every gap in counting.moved { outcome.keeps(gap) }
-    }
-  } by {
-    prove every index, gap in counting.moved { outcome.keeps(gap) } by {
-      steps_keep_alike(rest.history, counting.step, gap, outcome, counted)
-    }
-  }
-}

@@ -220,21 +220,31 @@ spec fn squeezed_outcome(rest: Remainder, late: Outcome) -> Outcome {
   }
 }
 
-// It keeps the gaps from the present on, though it may go past the end of the clock.
-spec fn is_late_solution(rest: Remainder, moved: [Gap], late: Outcome) -> Bool {
-  starts_from(rest, rest.history, late) and every gap in moved { late.keeps(gap) }
+// What has happened has its time, and the plan's other events are at the present or later.
+spec fn starts_from_now(rest: Remainder, outcome: Outcome) -> Bool {
+  every event: Event {
+    if Int(event) < rest.links.items.size {
+      match rest.history.time(event) {
+        some(time) => outcome.time(event) == time
+        none => outcome.time(event) >= rest.history.now
+      }
+    }
+  }
 }
 
-proof fn clock_is_long_enough(rest: Remainder, counting: Counting, ranges: Ranges) {
-  require counting.is_of(rest), counting.step == 1, ranges.items.size == rest.links.items.size
-  require are_ranges_of(counting.history, max_time, ranges)
-  require every gap in counting.moved { is_from_plan(rest, gap) }
+// It keeps the gaps from the present on, though it may go past the end of the clock.
+spec fn is_late_solution(rest: Remainder, moved: [Gap], late: Outcome) -> Bool {
+  starts_from_now(rest, late) and every gap in moved { late.keeps(gap) }
+}
+
+proof fn clock_is_long_enough(rest: Remainder, moved: [Gap]) {
+  require every gap in moved { is_from_plan(rest, gap) }
   claim every late: Outcome {
-    if is_late_solution(rest, counting.moved, late) {
-      is_solution(ranges, counting.gaps, squeezed_outcome(rest, late))
+    if is_late_solution(rest, moved, late) {
+      is_round_solution(rest.history, rest.links.items.size, 1, moved, squeezed_outcome(rest, late))
     }
   } by {
-    prove every gap in counting.moved { squeezed_outcome(rest, late).keeps(gap) } by {
+    prove every gap in moved { squeezed_outcome(rest, late).keeps(gap) } by {
       if gap.from != gap.to {
         if gap.min is some(min) {
           squeezing_keeps_bound(rest, late, gap, gap.from, gap.to, min)
