@@ -17,8 +17,8 @@ None.
 6. Any plan that I can state gets a verdict, without a crash or a hang.
 7. Carrying on from a run that kept to its instructions, with the same plan, at its last recorded
    time up to 2^61, finds nothing broken and allows exactly the steps that the run allows.
-8. Every time in a round timetable is a multiple of the rounding step, and is no earlier than in the
-   ordinary timetable. Rounding to 1 gives exactly the ordinary timetable, whenever there is one.
+8. Every time in a round timetable is a multiple of the interval, and is no earlier than in the
+   ordinary timetable. An interval of 1 gives exactly the ordinary timetable, whenever there is one.
 9. A run only starts from the beginning with a strategy for the whole plan.
 10. A window never ends before a time at which some run could still do the action, or after the last
     time that the luckiest durations would allow.

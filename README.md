@@ -1,11 +1,22 @@
 # contingent
 
-A Stet package for plans with uncertain durations. You decide when baking starts, but only know that
-it takes 20 to 30 minutes. It tells you whether your timing constraints can be met whatever such
-durations turn out to be, and when to act as you observe them. (The literature calls these plans
-simple temporal networks with uncertainty.)
+This is a Stet package for plans with uncertain durations. You decide when baking starts, but only
+know that it takes 20 to 30 minutes. The package tells you whether your timing constraints can be met
+whatever such durations turn out to be, and when to act as you observe them. (The literature calls
+these plans simple temporal networks with uncertainty.)
 
-Add it with `stet add PATH/TO/contingent kitchen/contingent`, where `kitchen` is a scope of your choice.
+## Getting started
+
+Make a program, and add this package to it. Here `kitchen` is a scope of your choice.
+
+```sh
+stet new dinner tool empty
+cd dinner
+stet add PATH/TO/contingent kitchen/contingent
+```
+
+Each example on this page is a whole program. Save it as src/main.stet, and run it with
+`stet run src/main.stet`. This one states a plan, checks it, and asks when to make the sauce.
 
 ```stet
 import kitchen/contingent { Plan, Run, check }
@@ -25,9 +36,9 @@ fn main() {
     :reactive(strategy) => {
       var run = Run.new(strategy)
       run.record(bake, 0)
-      show(plan, run)  // sauce from 25 to 32
+      show(plan, run)
       run.record(baked, 22)
-      show(plan, run)  // sauce from 22 to 24
+      show(plan, run)
     }
   }
 }
@@ -40,21 +51,35 @@ fn show(plan: Plan, run: Run) {
 }
 ```
 
-[demo/main.stet](demo/main.stet) is a whole program that gets each verdict and runs a plan to its end.
-Build it with `stet build demo/main.stet -o tmp/demo`.
+It prints the sauce's window while the pie is in the oven, and again once that's baked:
+
+```text
+sauce from 25 to 32
+sauce from 22 to 24
+```
+
+`check` gives one of three verdicts. A plan is *fixed* if one timetable works for all durations. It's
+*reactive*, as this one is, if no timetable does, but you can meet it by reacting to what you observe.
+It's *impossible* if nothing can guarantee it, and you then get a *conflict*, which names constraints
+that can't be guaranteed together.
+
+[demo/main.stet](demo/main.stet) gets each verdict, and runs a plan to its end. Run it from this
+package's folder with `stet run demo/main.stet`.
 
 ## Stating and checking a plan
 
 | Call | What it does |
 |-|-|
-| `plan.add_event(name)` | Adds an event whose time you decide. |
-| `plan.add_uncertain(name, start, min, max)` | Adds an event that happens by itself, `min` to `max` after `start`. That's its *link*. |
-| `plan.add_gap(from, to, min, max)` | Requires `to` to be `min` to `max` after `from`. Either bound may be negative or left out. |
-| `plan.set_bounds(constraint, min, max)` | Replaces both bounds of `:link(event)` or `:gap(id)`. A gap's bound that's left out no longer applies, so leaving out both waives it. A link needs both, or it's refused as an `invalid_duration`. Earlier verdicts and runs are unaffected. |
-| `check(plan)` | Returns `:fixed(timetable, strategy)`, `:reactive(strategy)` or `:impossible(conflict)`. If the plan has several conflicts, it names one. |
-| `minimal_conflict(plan)` | Returns a conflict that dropping any one constraint would resolve. It can be [much slower](#size) than `check`. |
-| `plan.describe(constraint)` | Puts one of a conflict's constraints into words. |
-| `strategy.rules[event]` | Has the event's implied edges (`deadlines` and `delays`) and its conditional `waits`. |
+| `plan.add_event(name)` | It adds an *action*, which is an event whose time you decide. |
+| `plan.add_uncertain(name, start, min, max)` | It adds an event that happens by itself, `min` to `max` after `start`. That's the event's *link*. |
+| `plan.add_gap(from, to, min, max)` | It adds a *gap*, which requires `to` to be `min` to `max` after `from`. Either bound may be negative or left out. |
+| `plan.set_bounds(constraint, min, max)` | It replaces both bounds of `:link(event)` or `:gap(id)`. A gap's bound that's left out no longer applies, so leaving out both waives it. A link needs both, or it's refused as an `invalid_duration`. |
+| `check(plan)` | It returns `:fixed(timetable, strategy)`, `:reactive(strategy)` or `:impossible(conflict)`. If the plan has several conflicts, it names one. |
+| `minimal_conflict(plan)` | It returns a conflict that dropping any one constraint would resolve. It can be [much slower](#size) than `check`. |
+| `plan.describe(constraint)` | It puts one of a conflict's constraints into words. |
+| `strategy.rules[event]` | It has the event's implied edges (`deadlines` and `delays`) and its conditional `waits`. |
+
+Adding to a plan or giving it new bounds doesn't affect earlier verdicts and runs.
 
 Times are whole numbers in a unit of your choice, and bounds include both ends. No event comes first
 unless your gaps say so. So to count deadlines from "now", add an event for it, and a gap with
@@ -62,8 +87,9 @@ unless your gaps say so. So to count deadlines from "now", add an event for it, 
 
 ## Running a plan
 
-`run.next()` returns a window for each of the `actions` that you may do next, and for each uncertain
-event that's `awaited`. Until `run.is_finished()`:
+`Run.new(strategy)` starts a run, and each event that you record is one *step* of it. `run.next()`
+returns a window of time for each of the `actions` that you may do next, and for each uncertain event
+that's `awaited`. Do the following until `run.is_finished()`:
 
 - Do any action at any time in its window, and don't let an action's window close.
 - Call `run.record(event, time)` for each action as you do it, and each uncertain event as it happens.
@@ -86,17 +112,38 @@ present time and each event so far with its time, in any order. It takes those a
 run would have refused them, and has every other event happen at `now` or later.
 
 ```stet
-recovery = carry_on(plan, 133, [(bake, 100), (baked, 133)])
-for broken in recovery.broken {
-  Console.print("{plan.describe(broken.constraint)}, but it was {broken.length}")
-}
+import kitchen/contingent { Plan, carry_on }
 
-match recovery.verdict {
-  :fixed(_, run) | :reactive(run) => show(plan, run)  // sauce from 133 to 135
-  :impossible(conflict) => for constraint in conflict.constraints {
-    Console.print(plan.describe(constraint))
+fn main() {
+  var plan = Plan.new()
+  bake = plan.add_event("bake")
+  baked = plan.add_uncertain("baked", bake, 20, 30)
+  sauce = plan.add_event("sauce")
+  plan.add_gap(baked, sauce, -5, 2)
+
+  // It's now 133, and the pie has only just come out.
+  recovery = carry_on(plan, 133, [(bake, 100), (baked, 133)])
+  for broken in recovery.broken {
+    Console.print("{plan.describe(broken.constraint)}, but it was {broken.length}")
+  }
+
+  match recovery.verdict {
+    :fixed(_, run) | :reactive(run) => for window in run.next().actions {
+      end = if window.latest is some(latest) { " to {latest}" } else { "" }
+      Console.print("{plan.names[window.event]} from {window.earliest}{end}")
+    }
+    :impossible(conflict) => for constraint in conflict.constraints {
+      Console.print(plan.describe(constraint))
+    }
   }
 }
+```
+
+It prints what was broken, and what to do next:
+
+```text
+baked happens 20 to 30 after bake, but it was 33
+sauce from 133 to 135
 ```
 
 - A link or gap is `broken` if both of its events have happened and its bounds weren't kept. That
@@ -114,25 +161,57 @@ match recovery.verdict {
 
 ## Round times
 
-`round_timetable(plan, step)` returns a timetable whose times are multiples of `step`, counted from 0
-on your clock. `round_timetable_after(plan, step, now, history)` does so for what's left of a plan, and
-takes the history as it is, round or not. Say that a roast's timetable is 0, 61 and 76:
+`round_timetable(plan, 5)` returns a timetable whose times are multiples of 5, counted from 0 on your
+clock. This page calls that number the *interval*. The code calls it `step`, but it has nothing to do
+with the steps of a run. `round_timetable_after(plan, 5, now, history)` does the same for what's left
+of a plan, and takes the history as it is, round or not.
 
 ```stet
-fives = round_timetable(roast, 5)  // start 0, carve 65, serve 80
-tens = round_timetable(roast, 10)  // 0, 70 and 90, since serving is at least 15 after carving
-left = round_timetable_after(roast, 5, 152, [(start, 103), (roasted, 150)])  // carve 160, serve 175
+import kitchen/contingent { Event, Plan, Timetable, round_timetable, round_timetable_after }
+
+fn main() {
+  var plan = Plan.new()
+  start = plan.add_event("start")
+  roasted = plan.add_uncertain("roasted", start, 42, 53)
+  carve = plan.add_event("carve")
+  serve = plan.add_event("serve")
+  plan.add_gap(roasted, carve, min: 8)
+  plan.add_gap(carve, serve, min: 15)
+  plan.add_gap(start, serve, max: 120)
+
+  for interval in [1, 5, 10] { show(plan, round_timetable(plan, interval)) }
+  show(plan, round_timetable_after(plan, 5, 152, [(start, 103), (roasted, 150)]))
+}
+
+fn show(plan: Plan, timetable: Timetable) {
+  var parts = List<Text>()
+  for event: Event, name in plan.names {
+    if timetable[event] is some(time) { parts.push("{name} at {time}") }
+  }
+
+  Console.print(parts.join(", "))
+}
+```
+
+It prints the ordinary timetable, then the ones in fives and in tens, and then what's left at 152. In
+tens, serving goes up to 90, since it has to be at least 15 after carving.
+
+```text
+start at 0, carve at 61, serve at 76
+start at 0, carve at 65, serve at 80
+start at 0, carve at 70, serve at 90
+carve at 160, serve at 175
 ```
 
 A round timetable keeps every gap, as the ordinary one does. Each time goes up by as little as that
 allows, which may be further than its next multiple. Even the first action may be put off, if a
 deadline is counted from it. The calls fail with the first of these that applies:
 
-1. `RoundingError.invalid_step`, for a step outside 1 to 2^61.
-2. The `HistoryError` that `carry_on` would give.
-3. `RoundingError.no_timetable`, if the plan is reactive or impossible, or a time would pass 2^62. A
-   fixed plan gets this too if no round times keep its gaps, as with a gap of 16 to 19 between two
-   actions at a step of 5. The error doesn't say which constraints are in the way.
+1. They give `RoundingError.invalid_step` for an interval outside 1 to 2^61.
+2. `round_timetable_after` gives any `HistoryError` that `carry_on` would.
+3. They give `RoundingError.no_timetable` if the plan is reactive or impossible, or a time would pass
+   2^62. A fixed plan gets this too if no round times keep its gaps, as with a gap of 16 to 19 between
+   two actions at an interval of 5. The error doesn't say which constraints are in the way.
 
 ## What's proved
 
@@ -198,16 +277,18 @@ the bounds, in a run that ends by time 2^62.
 
 - Both calls always end. `round_timetable` never panics, and `round_timetable_after` only where
   `carry_on` may.
-- A round timetable has just the actions that are left, each at a multiple of the step and none before
-  the present. It keeps every gap for all durations, unless both of the gap's events had happened. No
-  other such timetable has any event sooner.
+- A round timetable has just the actions that are left, each at a multiple of the interval and none
+  before the present. It keeps every gap for all durations, unless both of the gap's events had
+  happened. No other such timetable has any event sooner.
 - There's only a round timetable if there's an ordinary one, and none of its times is earlier than in
-  that. A step of 1 gives exactly the ordinary timetable, whenever there is one.
+  that. An interval of 1 gives exactly the ordinary timetable, whenever there is one.
 - The calls are refused exactly for [the reasons above](#round-times), in that order, and a
   `HistoryError` is a true one. `no_timetable` means that no round times up to 2^62 would work.
 
-**Where the proofs stop.** They take Stet's standard library at its word, and say nothing of how much
-time or memory a call needs. These are only tested:
+## What's only tested
+
+The proofs take Stet's standard library at its word, and say nothing of how much time or memory a call
+needs. These rules are only tested:
 
 - A run only refuses a step that's impossible or could lead to a broken gap. That's compared with a
   search of every move that you and nature could make, in random plans of up to 6 events, and with a
@@ -219,55 +300,62 @@ time or memory a call needs. These are only tested:
 - Carrying on from a run that kept to its instructions, at its last recorded time, finds nothing broken
   and allows exactly the steps that the run allows. That's compared at each step, in plans of up to 40.
 - Of several faults in a history, `round_timetable_after` names the one that `carry_on` does.
-- The reason that `add_gap`, `add_uncertain` or `set_bounds` gives for a refusal, and the wording of
-  messages and of `describe`.
+- If several windows have closed, or a history has several faults, the one that's named is the one
+  that [NOTES.md](NOTES.md) says.
+- `add_gap`, `add_uncertain` and `set_bounds` give the right reason for a refusal, and messages and
+  `describe` are worded correctly.
 
 In case the definitions are wrong, verdicts and conflicts are also compared with that search, and with
 a second algorithm on plans of up to 40 events that only just pass or only just fail. Carrying on from
 random histories is compared with both too. Timetables, round or not, are compared with putting
 actions off until no combination of durations breaks a gap.
 
-After changing a proof, run `slow/import.sh`, which checks that an importing program can prove it too.
-
 ## Size
 
+**A plan is cheap if each event gets only a few rules,** which are its implied edges and waits. That's
+so of chains of tasks, of crews that work side by side, and of deadlines that are all counted from the
+kickoff. Gaps between neighboring tasks that only restate their order add next to nothing. Such a plan
+takes hundredths of a second to check at 10,000 events.
+
+**A plan is costly if most pairs of its events get a rule.** A few thousand events can then take
+seconds, and 10,000 can take gigabytes. That can happen in these ways:
+
+- There are upper limits between tasks, such as on how long a crew may stand idle. Those add up to a
+  limit between most pairs.
+- Many events follow many uncertain ones, so that each has to wait for each.
+- Gaps join tasks that are further apart than neighbors, even if they only restate the order.
+
 For n events, `check` takes n³ log n time and n² memory at worst. That isn't proved, though memory is
-tested. The cost depends on how many pairs of events get an implied edge or a wait. Deadlines that are
-all counted from the kickoff add few. Upper limits between tasks add up to a limit between most pairs,
-and where many events follow many uncertain ones, each has to wait for each. On one core:
+tested. These are some of its costs on one core:
 
-| Plan | Events | Gaps | `check` |
-|-|-:|-:|-:|
-| One chain of tasks | 200,000 | 100,000 | 0.04 s |
-| The same, but each also starts and ends after the last one started | 200,000 | 300,000 | 0.07 s |
-| Ten crews with one deadline | 10,000 | 9,500 | 0.01 s |
-| Ten crews, with a deadline from the kickoff on every task | 10,000 | 14,500 | 0.01 s |
-| Ten crews that wait for each other, and may stand idle for 40 or for 60 at most | 2,000 | 2,000 | 0.4 s, 0.1 GB |
-| The same limits on idle time, in a longer plan | 4,000 | 4,000 | 2 to 3 s, 0.4 GB |
-| Ten crews, with a limit from each task to the third after it | 2,000 | 2,900 | 0.3 s |
-| The same limits between tasks, in a longer plan | 10,000 | 14,500 | 40 s, 2 GB |
-| 3,300 tasks, then a meeting, then 3,300 more events | 10,000 | 6,700 | 1 s, 0.8 GB |
-| 5,000 tasks that each start shortly before one event, and end by it | 10,000 | 10,000 | 1 s, 2 GB |
-| Links that each start as the last ends, with a deadline on each | 40,000 | 40,000 | 2 s |
-| A gap between every two events | 1,000 | 500,000 | 2 s |
+| Plan | Events | `check` |
+|-|-:|-:|
+| One chain of tasks | 200,000 | 0.04 s |
+| Ten crews, with a deadline from the kickoff on every task | 10,000 | 0.01 s |
+| Ten crews that wait for each other, with limited idle time | 4,000 | 2 to 3 s, 0.4 GB |
+| 5,000 tasks that each start shortly before one event, and end by it | 10,000 | 1 s, 2 GB |
+| Ten crews, with a limit from each task to the third after it | 10,000 | 40 s, 2 GB |
 
-A gap between neighboring tasks that only restates their order adds next to nothing. One between tasks
-that are further apart can still give most pairs of events a rule.
+The other calls compare with `check` as follows.
 
-`minimal_conflict` goes over every event once for each constraint in `check`'s conflict. That took 25 s
-for a conflict of 10,000 constraints in 10,000 events, and 18 s for one of 400 in 200,000 events.
-
-`carry_on` took up to three times as long as `check` on the plans that were tried, and as long on the
-crews with limited idle time. It took 3 ms halfway through ten crews' 10,000 events.
-`minimal_conflict_after` took nearly twice as long as `minimal_conflict`.
-
-A round timetable needs no implied edges, so it takes less time than `check`, and memory in proportion
-to the plan. It took at most 5 ms on hundreds of plans of 10,000 events, at steps from 1 to 60, and
-0.2 s for a chain of 2 million. For n events and m gaps, its worst case is n × m time.
-
-Each step of a run looks at every event and its rules. `next` also follows deadlines back from the
-actions, to find where their windows end. It took 0.02 ms for ten crews' 10,000 events with a deadline
-on every task, 10 to 30 ms in plans with a few million rules, and 0.2 s in the slowest plan above.
+- A round timetable is cheaper, since it needs no rules. It takes milliseconds for 10,000 events, and
+  memory in proportion to the plan. For n events and m gaps, its worst case is n × m time.
+- `carry_on` takes up to three times as long as `check`.
+- `minimal_conflict` is costly if the conflict is long, since it goes over every event once for each
+  constraint in it. A conflict of 10,000 constraints in 10,000 events takes 25 s.
+  `minimal_conflict_after` takes nearly twice as long.
+- Each step of a run looks at every event and its rules. So `next` takes well under a millisecond for
+  the crews with deadlines, and 0.2 s in the table's last plan.
 
 So that everything fits in 64 bits, the sizes of a plan's bounds may add up to 2^61, and times go from
-0 to 2^62. A rounding step and the times that you carry on from don't count toward that sum.
+0 to 2^62. A rounding interval and the times that you carry on from don't count toward that sum.
+
+## Working on the package
+
+[contingent.stet](contingent.stet) has the public calls and their claims. The code is in src/, and its
+lemmas are in src/proofs/. A module's own tests are beside it, and the others are in tests/, with their
+shared helpers in tests/helpers/ and the slow models in tests/models/. The scripts in test/ time large
+plans, and run this page's examples.
+
+A change has to pass `stet prove --thorough` and `stet test --thorough --scripts`. After changing a
+proof, also run `slow/import.sh`, which makes sure that an importing program can prove it too.
