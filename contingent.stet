@@ -291,6 +291,8 @@ pub proof fn rounding_only_puts_off(plan: Plan, step: Int) {
   }
 
   timetables.timetables_guarantee(Remainder.whole(plan))
+
+  // The ordinary timetable is the soonest of all, and a round one is among those.
   timetables.soonest_is_rounded_up(Remainder.whole(plan), step)
 }
 

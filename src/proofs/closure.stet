@@ -241,15 +241,11 @@ proof fn event_is_ranked_and_closed(graph: Graph, book: RuleBook, event: Event) 
   // Each deadline was put in front of each delay.
   prove every other, delay in own.delays {
     every from, limit in own.deadlines { ensures(links, book, from, other, limit - delay) }
-  } by {
-    rule_is_written(graph, book, from, :event(other), limit - delay)
   }
 
   // And in front of each wait.
   prove every end, wait in own.waits {
     every from, limit in own.deadlines { ensures_wait(links, book, from, end, wait - limit) }
-  } by {
-    rule_is_written(graph, book, from, :latest_start(end), limit - wait)
   }
 
   if links[event] is some(link) {
@@ -259,15 +255,11 @@ proof fn event_is_ranked_and_closed(graph: Graph, book: RuleBook, event: Event) 
     // So was the link, in front of each delay.
     prove every other, delay in own.delays {
       ensures(links, book, link.start, other, link.min - delay)
-    } by {
-      rule_is_written(graph, book, link.start, :event(other), link.min - delay)
     }
 
     // And in front of each wait.
     prove every end, wait in own.waits {
       ensures_wait(links, book, link.start, end, wait - link.min)
-    } by {
-      rule_is_written(graph, book, link.start, :latest_start(end), link.min - wait)
     }
 
     prove every from, limit in own.deadlines {

@@ -46,6 +46,7 @@ proof fn first_is_free(
     // This event waits for nothing, yet its pin would pass on to it all that the first waited for.
     prove every other: Event { not rules[first].delays.has(other) }
 
+    // That goes for a wait as well as for a delay.
     prove every end: Event { not rules[first].waits.has(end) } by {
       if rules[first].waits.get(end) is some(length) and links[end] is some(awaited) {
         prove is_ranked(links, rules, awaited.start), ensures_wait(links, rules, event, end, length)
